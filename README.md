@@ -1,0 +1,3 @@
+# The Tablecloth Trick
+
+A puzzle in a web page, written in Stet. SPEC.md has the brief.

@@ -1,0 +1,3 @@
+view Page() {
+  <main><h1>"The Tablecloth Trick"</h1></main>
+}
