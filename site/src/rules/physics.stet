@@ -1,6 +1,34 @@
 // What the moving parts of the rules have in common.
+import ./vector { Vector, cm }
 
 pub const ticks_per_second = 500
 
 // In millimeters a second, each second.
 pub const gravity = 9810
+
+// The table's top reaches this far from its middle.
+pub const table_corner = cm(80, 50)
+
+pub fn is_on_table(point: Vector) -> Bool {
+  point.x.abs() <= table_corner.x and point.y.abs() <= table_corner.y
+}
+
+// A velocity after one tick of rubbing on a surface, where `friction` is a percentage of the
+// weight.
+pub fn rubbed(velocity: Vector, surface: Vector, friction: Int) -> Vector {
+  proved require friction >= 1
+
+  // Friction brings a thing closer to the surface's velocity, and never past it.
+  claim is_between(result.x, velocity.x, surface.x) and is_between(result.y, velocity.y, surface.y)
+  claim if velocity != surface { result != velocity }
+
+  slip = velocity.minus(surface)
+  slip_speed = slip.length()
+  slowing = friction * (gravity * 10 / ticks_per_second)
+  if slip_speed <= slowing { return surface }
+  surface.plus(slip.scaled(slip_speed - slowing, slip_speed))
+}
+
+pub spec fn is_between(number: Int, one: Int, other: Int) -> Bool {
+  one <= number <= other or other <= number <= one
+}
