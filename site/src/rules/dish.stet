@@ -79,3 +79,15 @@ fn Dish.slid(self, surface: Vector, friction: Int, tick: Int) -> Dish {
   toppled_at = if tilt.is_past_saving(@kind.build()) { some(tick) } else { none }
   Dish { kind: @kind, position, velocity, heading, tilt, toppled_at, fell_at }
 }
+
+pub fn Dish.touches(self, other: Dish) -> Bool {
+  @fell_at is none
+    and other.fell_at is none
+    and @position != other.position
+    and @position.is_within(@kind.radius() + other.kind.radius(), other.position)
+}
+
+// A knock changes where a dish is going, but can't topple it.
+pub fn Dish.knocked(self, change: Vector) -> Dish {
+  Dish { ..self, velocity: @velocity.plus(change) }
+}

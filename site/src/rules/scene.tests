@@ -1,0 +1,54 @@
+import ./cloth { Cloth, box }
+import ./crockery { Kind }
+import ./pull { Pull }
+import ./vector { cm }
+
+const runner = Cloth { outline: box(-70, -5, 0, 5) }
+const to_the_right = Yank(runner, Pull { bearing: 90, speed: 180 })
+
+test "a dish on bare wood is knocked aside by one on the cloth, which glances the other way" {
+  after = outcome([Dish(:plate, cm(-20, 0)), Dish(:plate, cm(15, 12))], to_the_right)
+  expect after[1].position.x > 20 * centimeter and after[1].position.y > 15 * centimeter
+  expect after[0].position.y < 0
+}
+
+test "dishes that pass each other don't affect each other" {
+  (mover, bystander) = (Dish(:plate, cm(-20, 0)), Dish(:plate, cm(15, 22)))
+  expect outcome([mover, bystander], to_the_right) == outcome([mover], to_the_right) + [bystander]
+}
+
+test "a knock is equal and opposite, and dishes that are parting feel none" {
+  dish = Dish(:cup, zero).knocked(cm(100, 0))
+  ahead = Dish(:cup, cm(12, 0))
+  expect knocks_on(dish, [ahead]) == cm(-85, 0) and knocks_on(ahead, [dish]) == cm(85, 0)
+  expect knocks_on(dish, [Dish(:cup, cm(-12, 0))]) == zero
+}
+
+// Six dishes in two rows, on a cloth that covers the table.
+fn crowd(kinds: [Kind; 6]) -> List<Dish> {
+  List.filled_by(6, i => Dish(kinds[i], cm(i % 3 * 22 - 22, i / 3 * 22 - 11)))
+}
+
+const full_cloth = Cloth { outline: box(-80, -50, 80, 50) }
+
+test "a crowded table comes to rest by itself, with no dish inside another" (
+  kinds: [Kind; 6],
+  pull: Pull,
+) {
+  scenes = film(crowd(kinds), Yank(full_cloth, pull))
+  expect scenes.size < last_tick
+  dishes = scenes[scenes.size - 1].dishes
+  for dish in dishes {
+    expect dish.is_still()
+    for other in dishes.filter(other => dish.touches(other)) {
+      overlap =
+        dish.kind.radius() + other.kind.radius() - dish.position.minus(other.position).length()
+      expect overlap < centimeter
+    }
+  }
+}
+
+test "the order in which the dishes are listed makes no difference" (kinds: [Kind; 6], pull: Pull) {
+  yank = Yank(full_cloth, pull)
+  expect outcome(crowd(kinds).reversed(), yank) == outcome(crowd(kinds), yank).reversed()
+}
