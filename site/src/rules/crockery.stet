@@ -18,7 +18,7 @@ pub table Kind | noun: Str | width: Millimeters | height: Millimeters | base: Mi
   bowl        | "soup bowl"   | 160 | 70  | 80  | 19
   cup         | "teacup"      | 130 | 70  | 80  | 31
   teapot      | "teapot"      | 180 | 150 | 100 | 42
-  glass       | "wine glass"  | 90  | 190 | 64  | 36
+  glass       | "wine glass"  | 90  | 190 | 65  | 36
   candlestick | "candlestick" | 90  | 280 | 72  | 30
   stand       | "fruit stand" | 200 | 300 | 90  | 34
 }

@@ -31,20 +31,16 @@ fn crowd(kinds: [Kind; 6]) -> List<Dish> {
 
 const full_cloth = Cloth { outline: box(-80, -50, 80, 50) }
 
-test "a crowded table comes to rest by itself, with no dish inside another" (
-  kinds: [Kind; 6],
-  pull: Pull,
-) {
+fn overlap(dish: Dish, other: Dish) -> Int {
+  if not dish.touches(other) { return 0 }
+  dish.kind.radius() + other.kind.radius() - dish.position.minus(other.position).length()
+}
+
+test "dishes never sink into each other, and come to rest in time" (kinds: [Kind; 6], pull: Pull) {
   scenes = film(crowd(kinds), Yank(full_cloth, pull))
-  expect scenes.size < last_tick
-  dishes = scenes[scenes.size - 1].dishes
-  for dish in dishes {
-    expect dish.is_still()
-    for other in dishes.filter(other => dish.touches(other)) {
-      overlap =
-        dish.kind.radius() + other.kind.radius() - dish.position.minus(other.position).length()
-      expect overlap < centimeter
-    }
+  expect scenes.size < last_tick and scenes[scenes.size - 1].dishes.all(dish => dish.is_still())
+  for scene in scenes {
+    expect scene.dishes.all(dish => scene.dishes.all(other => overlap(dish, other) < centimeter))
   }
 }
 

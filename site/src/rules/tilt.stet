@@ -7,7 +7,7 @@ import ./physics { gravity, ticks_per_second }
 pub const radian = 1_000_000
 
 // A dish keeps this percentage of its spin when its foot slaps back down.
-const bounce = 55
+const bounce = 30
 
 // Below this spin, it stays down.
 const least_spin = radian / 20
