@@ -1,3 +1,8 @@
+import ./stage { Stage }
+
 view Page() {
-  <main><h1>"The Tablecloth Trick"</h1></main>
+  <main class="dark game">
+    <header><h1>"The Tablecloth Trick"</h1></header>
+    <div class="stage"><Stage/></div>
+  </main>
 }

@@ -1,0 +1,43 @@
+// The canvas, which is repainted whenever what it shows has changed.
+import browser
+import ./draw/camera { pixels_high }
+import ./draw/picture { Layers, paint }
+import ./rules/menu
+
+const most_pixels_wide = 2100
+
+var pixels_wide = 900
+var layers: Layers? = none
+
+fn follow_size(canvas: HTMLCanvasElement) {
+  ResizeObserver(_ => {
+    wanted = F64(canvas.client_width) * window.device_pixel_ratio
+    @pixels_wide = wanted.to_int_clamped(300, most_pixels_wide)
+  }).observe(canvas)
+}
+
+task prepare_layers {
+  restart on @pixels_wide
+
+  @layers = Layers(menu.levels[0], @pixels_wide)
+}
+
+task repaint {
+  restart on @layers
+
+  await next_draw()
+  ready = @layers else return
+  pen = document.element("canvas#stage").get_context("2d") else return
+  paint(pen, ready)
+}
+
+pub view Stage() {
+  <canvas
+    id="stage"
+    width={@pixels_wide}
+    height={pixels_high(@pixels_wide)}
+    role="img"
+    aria-label="The table"
+    on.mount={follow_size(element)}
+  ></canvas>
+}

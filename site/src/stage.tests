@@ -1,0 +1,23 @@
+import test_tabs { BrowserTab, TestColor, css, open_tab, wait }
+
+with test_tabs
+
+// The color at a point of the table's top, which is given in centimeters.
+fn color_on_table(tab: BrowserTab, x: F64, y: F64) -> TestColor {
+  scale = tab.bounding_box(css("#stage")).width / 186.0
+  tab.color_at(css("#stage"), (x + 93.0) * scale, (y * 0.8 + 66.0) * scale)
+}
+
+fn is_wood(color: TestColor) -> Bool { color.r > color.g + 30 and color.g > color.b + 25 }
+
+fn is_cherry(color: TestColor) -> Bool { color.r > color.g + 50 and color.g < color.b + 10 }
+
+test "the cloth is drawn where the rules have it" {
+  tab = open_tab("/")
+  wait(100ms)
+
+  // It runs from (-72, -40) to (60, 44).
+  expect is_cherry(color_on_table(tab, -69.0, -37.0)) and is_cherry(color_on_table(tab, 57.0, 41.0))
+  expect is_wood(color_on_table(tab, -74.0, -37.0)) and is_wood(color_on_table(tab, -69.0, -42.0))
+  expect is_wood(color_on_table(tab, 62.0, 41.0)) and is_wood(color_on_table(tab, 57.0, 47.0))
+}
