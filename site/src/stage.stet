@@ -28,7 +28,7 @@ task repaint {
   await next_draw()
   ready = @layers else return
   pen = document.element("canvas#stage").get_context("2d") else return
-  paint(pen, ready)
+  paint(pen, ready, menu.levels[0])
 }
 
 pub view Stage() {

@@ -21,3 +21,11 @@ test "the cloth is drawn where the rules have it" {
   expect is_wood(color_on_table(tab, -74.0, -37.0)) and is_wood(color_on_table(tab, -69.0, -42.0))
   expect is_wood(color_on_table(tab, 62.0, 41.0)) and is_wood(color_on_table(tab, 57.0, 47.0))
 }
+
+fn is_china(color: TestColor) -> Bool { color.r > 220 and color.g > 220 and color.b > 200 }
+
+test "the plate is drawn where it starts" {
+  tab = open_tab("/")
+  wait(100ms)
+  expect is_china(color_on_table(tab, -6.0, 26.0)) and is_cherry(color_on_table(tab, -20.0, 26.0))
+}

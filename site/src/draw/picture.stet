@@ -2,6 +2,7 @@
 import browser
 import ../rules/level { Level }
 import ./camera { Pen, Point, copy_layer, make_layer, start_picture }
+import ./dishes { paint_dishes }
 import ./linen { paint_cloth }
 import ./room { paint_room }
 
@@ -15,10 +16,11 @@ pub fn Layers.new(level: Level, pixels_wide: Int) -> Layers {
   }
 }
 
-pub fn paint(pen: Pen, layers: Layers) {
+pub fn paint(pen: Pen, layers: Layers, level: Level) {
   start_picture(pen)
   copy_layer(pen, layers.room)
   paint_sliding_cloth(pen, layers.cloth, Point {})
+  paint_dishes(pen, level.dishes)
 }
 
 fn paint_sliding_cloth(pen: Pen, cloth: HTMLCanvasElement, shift: Point) {
