@@ -29,3 +29,12 @@ test "the plate is drawn where it starts" {
   wait(100ms)
   expect is_china(color_on_table(tab, -6.0, 26.0)) and is_cherry(color_on_table(tab, -20.0, 26.0))
 }
+
+test "a place's ring is five centimeters wider than its dish" {
+  tab = open_tab("/")
+  wait(100ms)
+
+  // The plate's place is at (22, 26), and the ring shades the cloth inside it.
+  (inside, outside) = (color_on_table(tab, 36.5, 26.0), color_on_table(tab, 38.5, 26.0))
+  expect is_cherry(outside) and inside.r < outside.r - 15
+}

@@ -38,6 +38,20 @@ pub fn paint_pieces(pen: Pen, pieces: [Piece], pose: Pose) {
   pen.restore()
 }
 
+// An upright dish's bodies, all in one flat color.
+pub fn paint_silhouette(pen: Pen, pieces: [Piece], pose: Pose, color: Str) {
+  pen.save()
+  pen.translate(pose.foot.x, pose.foot.y)
+  pen.begin_path()
+  for piece in pieces {
+    if piece is :body(_, profile) { trace_body(pen, profile, pose) }
+  }
+
+  pen.fill_style = color
+  pen.fill()
+  pen.restore()
+}
+
 fn paint_piece(pen: Pen, piece: Piece, pose: Pose) {
   match piece {
     :body(glaze, profile) => paint_body(pen, glaze, profile, pose)
@@ -71,9 +85,13 @@ fn paint_body(pen: Pen, glaze: Glaze, profile: [(F64, F64)], pose: Pose) {
   shine.add_color_stop(0.55, glaze.middle)
   shine.add_color_stop(1, glaze.dark)
   pen.begin_path()
-  for i in 1..profile.size { trace_band(pen, profile[i - 1], profile[i], pose) }
+  trace_body(pen, profile, pose)
   pen.fill_style = shine
   pen.fill()
+}
+
+fn trace_body(pen: Pen, profile: [(F64, F64)], pose: Pose) {
+  for i in 1..profile.size { trace_band(pen, profile[i - 1], profile[i], pose) }
 }
 
 // Adds the outline of a slice of a cone, which is two ellipses and the lines that touch both.

@@ -4,6 +4,7 @@ import ../rules/level { Level }
 import ./camera { Pen, Point, copy_layer, make_layer, start_picture }
 import ./dishes { paint_dishes }
 import ./linen { paint_cloth }
+import ./marks { paint_place }
 import ./room { paint_room }
 
 // The parts of the picture that stay the same for a whole level.
@@ -20,6 +21,7 @@ pub fn paint(pen: Pen, layers: Layers, level: Level) {
   start_picture(pen)
   copy_layer(pen, layers.room)
   paint_sliding_cloth(pen, layers.cloth, Point {})
+  for place in level.places { paint_place(pen, place, none) }
   paint_dishes(pen, level.dishes)
 }
 

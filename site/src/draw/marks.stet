@@ -1,0 +1,61 @@
+// The place settings. A dish is in its place when all of it is inside the ring.
+import browser
+import ../rules/place { Place, Verdict, leeway }
+import ./camera { Pen, Point, in_cm, lying_flat, point, project, trace_circle }
+import ./china { pieces }
+import ./lathe { Pose, paint_silhouette }
+
+pub const cream = "#fff3d6"
+pub const served_color = "#8df0a6"
+pub const missed_color = "#ff8d7a"
+
+fn ring_radius(place: Place) -> F64 { in_cm(place.kind.radius() + leeway) }
+
+// The verdict is none until a pull has been judged.
+pub fn paint_place(pen: Pen, place: Place, verdict: Verdict?) {
+  lying_flat(pen, () => paint_ring(pen, place, verdict))
+  if verdict == :served { return }
+
+  center = project(point(place.position))
+  paint_silhouette(pen, pieces(place.kind), Pose(center), "rgb(255 243 214 / 0.27)")
+  paint_label(
+    pen,
+    place.kind.noun,
+    project(point(place.position) + Point { y: ring_radius(place) }),
+  )
+}
+
+fn paint_ring(pen: Pen, place: Place, verdict: Verdict?) {
+  trace_circle(pen, point(place.position), ring_radius(place))
+  pen.fill_style = if verdict == :served { "rgb(141 240 166 / 0.16)" } else { "rgb(20 8 4 / 0.24)" }
+  pen.fill()
+  pen.stroke_style = match verdict {
+    none => cream
+    some(:served) => served_color
+    else => missed_color
+  }
+
+  pen.line_width = 0.55
+  if verdict != :served { pen.set_line_dash([1.8, 1.6]) }
+  pen.stroke()
+}
+
+// Some words on a dark tag, centered on a point of the picture.
+pub fn paint_label(pen: Pen, words: Str, center: Point, size: F64 = 2.4, color: Str = cream) {
+  pen.save()
+  pen.translate(center.x, center.y)
+
+  // Browsers lay out very small type badly, so it's set large and scaled down.
+  pen.scale(size / 20.0, size / 20.0)
+  pen.font = "600 20px system-ui, sans-serif"
+  pen.text_align = :center
+  pen.text_baseline = :middle
+  width = pen.measure_text(words).width + 20.0
+  pen.begin_path()
+  pen.round_rect(-width / 2.0, -15, width, 30, 15)
+  pen.fill_style = "rgb(28 14 10 / 0.8)"
+  pen.fill()
+  pen.fill_style = color
+  pen.fill_text(words, 0, 1)
+  pen.restore()
+}
