@@ -6,10 +6,47 @@
   --font-heading: "Iowan Old Style", "Palatino Linotype", Palatino, Georgia, "Liberation Serif", serif;
   --gold: #e9bc5c;
   --cream: #f3e8d0;
+  --faded: #bfae97;
+  --night: #150e0c;
+  --panel: #231815;
+  --line: #43302a;
+  --served: #8df0a6;
+  --missed: #ff9d8c;
 }
 
-body { background: #150e0c; color: var(--cream) }
+html, body, .game { background: var(--night); color: var(--cream) }
 
-.game { max-width: 60rem; margin: auto }
+/* The picture is 3 by 2, so this width lets the whole game fit the window's height. */
+.game {
+  max-width: max(60rem, (100dvh - 7rem) * 1.5 + 23rem);
+  margin: auto;
+  padding: 0.75rem 1.25rem 1.25rem;
+}
 
+.game > header { display: flex; align-items: center; gap: 0.5rem 1.5rem; min-height: 3.5rem; margin-bottom: 0.75rem }
+h1 { color: var(--gold); font-size: 1.7rem; font-style: italic; white-space: nowrap }
+
+main { display: grid; grid-template-columns: minmax(0, 1fr) 19.5rem; gap: 1rem; align-items: start }
+
+.stage { position: relative }
 canvas#stage { display: block; width: 100%; aspect-ratio: 3 / 2; border-radius: 14px }
+
+aside {
+  display: flex;
+  flex-direction: column;
+  align-self: stretch;
+  gap: 0.9rem;
+  padding: 1.1rem;
+  border: 1px solid var(--line);
+  border-radius: 14px;
+  background: var(--panel);
+}
+
+aside h2 { font-size: 1.5rem }
+aside hgroup p { color: var(--faded) }
+
+@media (max-width: 56rem) {
+  .game { padding: 0.5rem }
+  main { grid-template-columns: minmax(0, 1fr); gap: 0.5rem }
+  h1 { font-size: 1.35rem }
+}

@@ -1,8 +1,24 @@
+import ./controls { Controls }
+import ./game
 import ./stage { Stage }
 
 view Page() {
-  <main class="dark game">
+  <div class="dark game">
     <header><h1>"The Tablecloth Trick"</h1></header>
-    <div class="stage"><Stage/></div>
-  </main>
+    <main>
+      <div class="stage"><Stage/></div>
+      <aside>
+        <hgroup>
+          <h2>{game.level.name}</h2>
+          <p>{game.level.note}</p>
+        </hgroup>
+        <Controls/>
+        <p role="status">
+          if game.phase == :judged {
+            if game.is_won { "The table is set." } else { "Not quite." }
+          }
+        </p>
+      </aside>
+    </main>
+  </div>
 }

@@ -1,13 +1,20 @@
 // The canvas, which is repainted whenever what it shows has changed.
 import browser
 import ./draw/camera { pixels_high }
-import ./draw/picture { Layers, paint }
-import ./rules/menu
+import ./draw/picture { Layers, Picture, paint }
+import ./game
 
 const most_pixels_wide = 2100
 
 var pixels_wide = 900
 var layers: Layers? = none
+
+live picture = Picture {
+  level: game.level,
+  scene: game.scene,
+  pull: game.aim,
+  is_judged: game.phase == :judged,
+}
 
 fn follow_size(canvas: HTMLCanvasElement) {
   ResizeObserver(_ => {
@@ -17,18 +24,18 @@ fn follow_size(canvas: HTMLCanvasElement) {
 }
 
 task prepare_layers {
-  restart on @pixels_wide
+  restart on @pixels_wide, game.level
 
-  @layers = Layers(menu.levels[0], @pixels_wide)
+  @layers = Layers(game.level, @pixels_wide)
 }
 
 task repaint {
-  restart on @layers
+  restart on @layers, @picture
 
   await next_draw()
   ready = @layers else return
   pen = document.element("canvas#stage").get_context("2d") else return
-  paint(pen, ready, menu.levels[0])
+  paint(pen, ready, @picture)
 }
 
 pub view Stage() {

@@ -1,4 +1,5 @@
-import test_tabs { BrowserTab, TestColor, css, open_tab, wait }
+import test_tabs { BrowserTab, TestColor, css }
+import ./helpers { open_game, yank }
 
 with test_tabs
 
@@ -13,8 +14,7 @@ fn is_wood(color: TestColor) -> Bool { color.r > color.g + 30 and color.g > colo
 fn is_cherry(color: TestColor) -> Bool { color.r > color.g + 50 and color.g < color.b + 10 }
 
 test "the cloth is drawn where the rules have it" {
-  tab = open_tab("/")
-  wait(100ms)
+  tab = open_game()
 
   // It runs from (-72, -40) to (60, 44).
   expect is_cherry(color_on_table(tab, -69.0, -37.0)) and is_cherry(color_on_table(tab, 57.0, 41.0))
@@ -25,16 +25,22 @@ test "the cloth is drawn where the rules have it" {
 fn is_china(color: TestColor) -> Bool { color.r > 220 and color.g > 220 and color.b > 200 }
 
 test "the plate is drawn where it starts" {
-  tab = open_tab("/")
-  wait(100ms)
+  tab = open_game()
   expect is_china(color_on_table(tab, -6.0, 26.0)) and is_cherry(color_on_table(tab, -20.0, 26.0))
 }
 
 test "a place's ring is five centimeters wider than its dish" {
-  tab = open_tab("/")
-  wait(100ms)
+  tab = open_game()
 
   // The plate's place is at (22, 26), and the ring shades the cloth inside it.
   (inside, outside) = (color_on_table(tab, 36.5, 26.0), color_on_table(tab, 38.5, 26.0))
   expect is_cherry(outside) and inside.r < outside.r - 15
+}
+
+test "a yank takes the cloth away and moves the plate, and laying it again undoes both" {
+  tab = open_game()
+  yank(tab, 90, 260)
+  expect is_china(color_on_table(tab, 21.0, 26.0)) and is_wood(color_on_table(tab, -6.0, 26.0))
+  tab.click("Lay it again")
+  expect is_china(color_on_table(tab, -6.0, 26.0)) and is_cherry(color_on_table(tab, -20.0, 26.0))
 }

@@ -1,11 +1,16 @@
 // Puts a whole frame together.
 import browser
 import ../rules/level { Level }
-import ./camera { Pen, Point, copy_layer, make_layer, start_picture }
+import ../rules/pull { Pull, Yank }
+import ../rules/scene { Scene, cloth_travel }
+import ./camera { Pen, Point, copy_layer, in_cm, make_layer, point, project, start_picture }
 import ./dishes { paint_dishes }
 import ./linen { paint_cloth }
 import ./marks { paint_place }
 import ./room { paint_room }
+
+// The cloth fades over the last centimeters of its flight, when no dish can be on it.
+const fade_distance = 10.0
 
 // The parts of the picture that stay the same for a whole level.
 pub data Layers { room: HTMLCanvasElement, cloth: HTMLCanvasElement }
@@ -17,20 +22,28 @@ pub fn Layers.new(level: Level, pixels_wide: Int) -> Layers {
   }
 }
 
-pub fn paint(pen: Pen, layers: Layers, level: Level) {
+// All that a frame shows.
+pub data Picture { level: Level, scene: Scene, pull: Pull, is_judged: Bool }
+
+pub fn paint(pen: Pen, layers: Layers, picture: Picture) {
+  (level, scene) = (picture.level, picture.scene)
   start_picture(pen)
   copy_layer(pen, layers.room)
-  paint_sliding_cloth(pen, layers.cloth, Point {})
-  for place in level.places { paint_place(pen, place, none) }
-  paint_dishes(pen, level.dishes)
+  paint_sliding_cloth(pen, layers.cloth, point(Yank(level.cloth, picture.pull).offset(scene.tick)))
+  for place in level.places {
+    paint_place(pen, place, if picture.is_judged { place.verdict(scene.dishes) } else { none })
+  }
+
+  paint_dishes(pen, scene.dishes)
 }
 
-fn paint_sliding_cloth(pen: Pen, cloth: HTMLCanvasElement, shift: Point) {
+fn paint_sliding_cloth(pen: Pen, cloth: HTMLCanvasElement, offset: Point) {
   pen.save()
+  pen.global_alpha = ((in_cm(cloth_travel) - offset.length()) / fade_distance).clamp(0.0, 1.0)
   pen.shadow_color = "rgb(30 12 0 / 0.45)"
 
   // A shadow is measured in pixels, whatever the pen's scale.
   pen.shadow_offset_y = F64(pen.canvas.width) / 400.0
-  copy_layer(pen, cloth, shift: shift)
+  copy_layer(pen, cloth, shift: project(offset))
   pen.restore()
 }

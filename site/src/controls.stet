@@ -1,0 +1,78 @@
+// The sliders that set the pull, and the button that makes it.
+import icons { Icon }
+import ./game
+import ./rules/pull { fastest, slowest }
+import ./words { bearing_text, speed_text }
+
+fn go_on() {
+  match game.phase {
+    :aiming => game.yank()
+    :pulling => return
+    :judged => game.lay_again()
+  }
+}
+
+table go_label(phase: game.Phase) -> Str {
+  :aiming  => "Yank!"
+  :pulling => "Whoosh…"
+  :judged  => "Lay it again"
+}
+
+pub view Controls() {
+  <form class="controls" on.submit={go_on()}>
+    <fieldset disabled={game.phase == :pulling}>
+      <Dial
+        name="Direction"
+        reading={bearing_text(game.aim.bearing)}
+        less="Turn counterclockwise"
+        more="Turn clockwise"
+        on.nudge={game.take_aim(game.aim.adjusted(turn: value))}
+      >
+        <input
+          type="range"
+          aria-label="Direction"
+          aria-valuetext={bearing_text(game.aim.bearing)}
+          min="0"
+          max="359"
+          value={game.aim.bearing}
+          on.input={game.set_bearing(value)}
+        />
+      </Dial>
+      <Dial
+        name="Speed"
+        reading={speed_text(game.aim.speed)}
+        less="Slower"
+        more="Faster"
+        on.nudge={game.take_aim(game.aim.adjusted(faster: 2 * value))}
+      >
+        <input
+          type="range"
+          aria-label="Speed"
+          aria-valuetext={speed_text(game.aim.speed)}
+          min={slowest}
+          max={fastest}
+          value={game.aim.speed}
+          on.input={game.set_speed(value)}
+        />
+      </Dial>
+    </fieldset>
+    // This is never disabled, since it would then lose the focus.
+    <button id="go" class="primary" aria-disabled={game.phase == :pulling}>
+      {go_label(game.phase)}
+    </button>
+  </form>
+}
+
+// A slider with its reading above it, and a button on each side that sends -1 or 1.
+view Dial(name: Str, reading: Str, less: Str, more: Str, on.nudge: Int, children: view()) {
+  <div class="dial">
+    <p><span>{name}</span><b class="reading">{reading}</b></p>
+    <button type="button" class="icon small" aria-label={less} on.click={on.nudge(-1)}>
+      <Icon name={icons.minus}/>
+    </button>
+    children()
+    <button type="button" class="icon small" aria-label={more} on.click={on.nudge(1)}>
+      <Icon name={icons.plus}/>
+    </button>
+  </div>
+}

@@ -1,0 +1,70 @@
+// The state of the table that's being played.
+import ./rules/level { Level }
+import ./rules/menu
+import ./rules/physics { ticks_per_second }
+import ./rules/place { is_properly_set }
+import ./rules/pull { Bearing, Pull, Speed, Yank }
+import ./rules/scene { Scene, film }
+
+// A real yank is over in half a second, so it's shown in slow motion while the dishes move.
+const slow_motion = 0.3
+
+pub type Phase = aiming | pulling | judged
+
+pub var level: Level = menu.levels[0]
+pub var phase = Phase.aiming
+pub var aim = Pull { bearing: 45, speed: 300 }
+
+// The latest yank's scenes, and the tick that's on show.
+var scenes = List<Scene>()
+var playhead = 0.0
+
+pub live scene = @scenes.get(@playhead.to_int_clamped(0, @scenes.size))
+  else Scene { dishes: @level.dishes }
+
+pub live is_won = @phase == :judged and is_properly_set(@level.places, @scene.dishes)
+
+// Taking aim lays the table again, if it has been pulled.
+pub fn take_aim(pull: Pull) {
+  if @phase == :pulling { return }
+  lay_again()
+  @aim = pull
+}
+
+pub fn set_bearing(bearing: Bearing) { take_aim(Pull { ..@aim, bearing }) }
+pub fn set_speed(speed: Speed) { take_aim(Pull { ..@aim, speed }) }
+
+pub fn lay_again() {
+  @phase = :aiming
+  @scenes = []
+  @playhead = 0.0
+}
+
+pub fn yank() {
+  if @phase != :aiming { return }
+  @scenes = film(@level.dishes, Yank(@level.cloth, @aim))
+  @phase = :pulling
+}
+
+task play {
+  run while @phase == :pulling
+
+  end = F64(@scenes.size - 1)
+  var last_frame = await Window.next_frame()
+  while @playhead < end {
+    now = await Window.next_frame()
+
+    // A hidden tab gets no frames, so a long gap counts as a short one.
+    seconds = min(now - last_frame, 100.0) / 1000.0
+    last_frame = now
+    pace = if @scene.tick > 0 and @scene.dishes.all(dish => dish.is_still()) {
+      1.0
+    } else {
+      slow_motion
+    }
+
+    @playhead = min(@playhead + seconds * pace * F64(ticks_per_second), end)
+  }
+
+  @phase = :judged
+}
