@@ -57,11 +57,7 @@ task play {
     // A hidden tab gets no frames, so a long gap counts as a short one.
     seconds = min(now - last_frame, 100.0) / 1000.0
     last_frame = now
-    pace = if @scene.tick > 0 and @scene.dishes.all(dish => dish.is_still()) {
-      1.0
-    } else {
-      slow_motion
-    }
+    pace = if @scene.tick > 0 and @scene.is_calm() { 1.0 } else { slow_motion }
 
     @playhead = min(@playhead + seconds * pace * F64(ticks_per_second), end)
   }

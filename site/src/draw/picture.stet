@@ -34,7 +34,7 @@ pub fn paint(pen: Pen, layers: Layers, picture: Picture) {
     paint_place(pen, place, if picture.is_judged { place.verdict(scene.dishes) } else { none })
   }
 
-  paint_dishes(pen, scene.dishes)
+  paint_dishes(pen, scene.dishes, scene.tick)
 }
 
 fn paint_sliding_cloth(pen: Pen, cloth: HTMLCanvasElement, offset: Point) {

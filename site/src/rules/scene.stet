@@ -55,9 +55,18 @@ fn knock(dish: Dish, other: Dish) -> Vector {
   if closing_speed > 0 { away.scaled(closing_speed * knock_percent / 100, distance) } else { zero }
 }
 
+// Whether every dish has stopped, and any that has toppled or fallen has had time to land.
+pub fn Scene.is_calm(self) -> Bool {
+  landed_by = @tick - ticks_per_second / 2
+  @dishes.all(
+    dish => dish.is_still()
+      and (dish.is_upright() or max(dish.toppled_at else 0, dish.fell_at else 0) < landed_by)
+  )
+}
+
 fn Scene.is_over(self, yank: Yank) -> Bool {
   is_cloth_gone = not yank.offset(@tick).is_within(cloth_travel, zero)
-  @tick >= last_tick or (is_cloth_gone and @dishes.all(dish => dish.is_still()))
+  @tick >= last_tick or (is_cloth_gone and @is_calm())
 }
 
 // Every scene of a pull, in order. A scene's place in the list is its tick.

@@ -48,3 +48,9 @@ test "the order in which the dishes are listed makes no difference" (kinds: [Kin
   yank = Yank(full_cloth, pull)
   expect outcome(crowd(kinds).reversed(), yank) == outcome(crowd(kinds), yank).reversed()
 }
+
+test "a pull goes on until a dish that drops off the table has had time to land" {
+  scenes = film([Dish(:teapot, cm(-5, 0))], to_the_right)
+  fell_at = scenes[scenes.size - 1].dishes[0].fell_at else panic("the teapot should fall")
+  expect scenes.size > fell_at + ticks_per_second / 2
+}
