@@ -2,7 +2,7 @@
 
 @palette { color: #e2b04a; gray: warm }
 
-:root {
+:root, .game {
   --font-heading: "Iowan Old Style", "Palatino Linotype", Palatino, Georgia, "Liberation Serif", serif;
   --gold: #e9bc5c;
   --cream: #f3e8d0;

@@ -1,5 +1,6 @@
 // The sliders that set the pull, and the button that makes it.
 import icons { Icon }
+import ./draw/picture { Phase }
 import ./game
 import ./rules/pull { fastest, slowest }
 import ./words { bearing_text, speed_text }
@@ -12,7 +13,7 @@ fn go_on() {
   }
 }
 
-table go_label(phase: game.Phase) -> Str {
+table go_label(phase: Phase) -> Str {
   :aiming  => "Yank!"
   :pulling => "Whoosh…"
   :judged  => "Lay it again"

@@ -1,4 +1,5 @@
 // The state of the table that's being played.
+import ./draw/picture { Phase }
 import ./rules/level { Level }
 import ./rules/menu
 import ./rules/physics { ticks_per_second }
@@ -8,8 +9,6 @@ import ./rules/scene { Scene, film }
 
 // A real yank is over in half a second, so it's shown in slow motion while the dishes move.
 const slow_motion = 0.3
-
-pub type Phase = aiming | pulling | judged
 
 pub var level: Level = menu.levels[0]
 pub var phase = Phase.aiming

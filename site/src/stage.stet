@@ -9,12 +9,7 @@ const most_pixels_wide = 2100
 var pixels_wide = 900
 var layers: Layers? = none
 
-live picture = Picture {
-  level: game.level,
-  scene: game.scene,
-  pull: game.aim,
-  is_judged: game.phase == :judged,
-}
+live picture = Picture { level: game.level, scene: game.scene, pull: game.aim, phase: game.phase }
 
 fn follow_size(canvas: HTMLCanvasElement) {
   ResizeObserver(_ => {

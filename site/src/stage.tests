@@ -1,5 +1,5 @@
 import test_tabs { BrowserTab, TestColor, css }
-import ./helpers { open_game, yank }
+import ./helpers { open_game, set_pull, yank }
 
 with test_tabs
 
@@ -42,5 +42,16 @@ test "a yank takes the cloth away and moves the plate, and laying it again undoe
   yank(tab, 90, 260)
   expect is_china(color_on_table(tab, 21.0, 26.0)) and is_wood(color_on_table(tab, -6.0, 26.0))
   tab.click("Lay it again")
-  expect is_china(color_on_table(tab, -6.0, 26.0)) and is_cherry(color_on_table(tab, -20.0, 26.0))
+  expect is_china(color_on_table(tab, -6.0, 26.0)) and is_cherry(color_on_table(tab, -20.0, 31.0))
+}
+
+fn is_gilded(color: TestColor) -> Bool { color.r > 180 and color.g > 105 and color.b < 100 }
+
+test "the cloth that will pass under the plate is picked out in gold" {
+  tab = open_game()
+  set_pull(tab, 90, 300)
+  expect is_gilded(color_on_table(tab, -60.0, 26.0)) and is_cherry(color_on_table(tab, 50.0, 30.0))
+  set_pull(tab, 270, 300)
+  expect is_gilded(color_on_table(tab, 50.0, 26.0)) and is_cherry(color_on_table(tab, -60.0, 30.0))
+  expect not is_gilded(color_on_table(tab, -60.0, 26.0))
 }

@@ -1,4 +1,5 @@
-// The place settings. A dish is in its place when all of it is inside the ring.
+// The place settings. A low dish is in its place when its rim is inside the ring, and a tall one
+// when its foot is.
 import browser
 import ../rules/place { Place, Verdict, leeway }
 import ./camera { Pen, Point, in_cm, lying_flat, point, project, trace_circle }
@@ -9,7 +10,10 @@ pub const cream = "#fff3d6"
 pub const served_color = "#8df0a6"
 pub const missed_color = "#ff8d7a"
 
-fn ring_radius(place: Place) -> F64 { in_cm(place.kind.radius() + leeway) }
+fn ring_radius(place: Place) -> F64 {
+  kind = place.kind
+  in_cm(leeway) + F64(if kind.build().can_rock() { kind.base } else { kind.width }) / 20.0
+}
 
 // The verdict is none until a pull has been judged.
 pub fn paint_place(pen: Pen, place: Place, verdict: Verdict?) {

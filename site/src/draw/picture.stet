@@ -5,9 +5,11 @@ import ../rules/pull { Pull, Yank }
 import ../rules/scene { Scene, cloth_travel }
 import ./camera { Pen, Point, copy_layer, in_cm, make_layer, point, project, start_picture }
 import ./dishes { paint_dishes }
+import ./guides { paint_guides }
 import ./linen { paint_cloth }
 import ./marks { paint_place }
 import ./room { paint_room }
+import ./waiter { paint_hand }
 
 // The cloth fades over the last centimeters of its flight, when no dish can be on it.
 const fade_distance = 10.0
@@ -22,16 +24,21 @@ pub fn Layers.new(level: Level, pixels_wide: Int) -> Layers {
   }
 }
 
+pub type Phase = aiming | pulling | judged
+
 // All that a frame shows.
-pub data Picture { level: Level, scene: Scene, pull: Pull, is_judged: Bool }
+pub data Picture { level: Level, scene: Scene, pull: Pull, phase: Phase }
 
 pub fn paint(pen: Pen, layers: Layers, picture: Picture) {
-  (level, scene) = (picture.level, picture.scene)
+  Picture { level, scene, pull, phase } = picture
+  offset = point(Yank(level.cloth, pull).offset(scene.tick))
   start_picture(pen)
   copy_layer(pen, layers.room)
-  paint_sliding_cloth(pen, layers.cloth, point(Yank(level.cloth, picture.pull).offset(scene.tick)))
+  paint_sliding_cloth(pen, layers.cloth, offset)
+  if phase != :judged { paint_hand(pen, level.cloth, pull, offset) }
+  if phase == :aiming { paint_guides(pen, scene.dishes, level.cloth, pull) }
   for place in level.places {
-    paint_place(pen, place, if picture.is_judged { place.verdict(scene.dishes) } else { none })
+    paint_place(pen, place, if phase == :judged { place.verdict(scene.dishes) } else { none })
   }
 
   paint_dishes(pen, scene.dishes, scene.tick)
