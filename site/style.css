@@ -29,7 +29,8 @@ h1 { color: var(--gold); font-size: 1.7rem; font-style: italic; white-space: now
 main { display: grid; grid-template-columns: minmax(0, 1fr) 19.5rem; gap: 1rem; align-items: start }
 
 .stage { position: relative }
-canvas#stage { display: block; width: 100%; aspect-ratio: 3 / 2; border-radius: 14px }
+canvas#stage { display: block; width: 100%; aspect-ratio: 3 / 2; border-radius: 14px; cursor: grab; touch-action: none; user-select: none }
+canvas#stage.held { cursor: grabbing }
 
 aside {
   display: flex;

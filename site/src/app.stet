@@ -1,9 +1,10 @@
 import ./controls { Controls }
+import ./drag
 import ./game
 import ./stage { Stage }
 
 view Page() {
-  <div class="dark game">
+  <div class="dark game" on.keydown.escape={drag.cancel()}>
     <header><h1>"The Tablecloth Trick"</h1></header>
     <main>
       <div class="stage"><Stage/></div>

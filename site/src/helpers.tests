@@ -1,4 +1,4 @@
-import test_tabs { BrowserTab, becomes_true, css, open_tab, wait }
+import test_tabs { BrowserTab, TestColor, becomes_true, css, open_tab, wait }
 
 // Few frames keep the tests quick.
 pub fn open_game(address: Str = "/") -> BrowserTab {
@@ -25,3 +25,14 @@ pub fn yank(tab: BrowserTab, bearing: Int, speed: Int) {
 }
 
 pub fn readings(tab: BrowserTab) -> List<Text> { tab.texts(css(".reading")) }
+
+// Where a point of the table's top, which is given in centimeters, is in the canvas.
+pub fn on_screen(tab: BrowserTab, x: F64, y: F64) -> (F64, F64) {
+  scale = tab.bounding_box(css("#stage")).width / 186.0
+  ((x + 93.0) * scale, (y * 0.8 + 66.0) * scale)
+}
+
+pub fn color_on_table(tab: BrowserTab, x: F64, y: F64) -> TestColor {
+  (across, down) = on_screen(tab, x, y)
+  tab.color_at(css("#stage"), across, down)
+}

@@ -1,15 +1,31 @@
 // The canvas, which is repainted whenever what it shows has changed.
 import browser
+import ./drag
+import ./draw/arrow { Arrow }
 import ./draw/camera { pixels_high }
 import ./draw/picture { Layers, Picture, paint }
 import ./game
+import ./gesture { stretch_for }
+import ./words { pull_text }
 
 const most_pixels_wide = 2100
 
 var pixels_wide = 900
 var layers: Layers? = none
 
-live picture = Picture { level: game.level, scene: game.scene, pull: game.aim, phase: game.phase }
+live arrow = drag.grip.map(from => Arrow {
+  from,
+  to: from + stretch_for(game.aim),
+  words: pull_text(game.aim),
+})
+
+live picture = Picture {
+  level: game.level,
+  scene: game.scene,
+  pull: game.aim,
+  phase: game.phase,
+  arrow: @arrow,
+}
 
 fn follow_size(canvas: HTMLCanvasElement) {
   ResizeObserver(_ => {
@@ -40,6 +56,11 @@ pub view Stage() {
     height={pixels_high(@pixels_wide)}
     role="img"
     aria-label="The table"
+    class.held={drag.grip is not none}
+    on.pointerdown={drag.press(event)}
+    on.pointermove={drag.move(event)}
+    on.pointerup={drag.release(event)}
+    on.pointercancel={drag.cancel()}
     on.mount={follow_size(element)}
   ></canvas>
 }

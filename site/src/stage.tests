@@ -1,13 +1,7 @@
-import test_tabs { BrowserTab, TestColor, css }
-import ./helpers { open_game, set_pull, yank }
+import test_tabs { TestColor }
+import ./helpers { color_on_table, open_game, set_pull, yank }
 
 with test_tabs
-
-// The color at a point of the table's top, which is given in centimeters.
-fn color_on_table(tab: BrowserTab, x: F64, y: F64) -> TestColor {
-  scale = tab.bounding_box(css("#stage")).width / 186.0
-  tab.color_at(css("#stage"), (x + 93.0) * scale, (y * 0.8 + 66.0) * scale)
-}
 
 fn is_wood(color: TestColor) -> Bool { color.r > color.g + 30 and color.g > color.b + 25 }
 

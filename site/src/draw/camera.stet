@@ -34,6 +34,11 @@ pub fn project(spot: Point, height: F64 = 0.0) -> Point {
   Point { x: spot.x, y: spot.y * depth - height * rise }
 }
 
+// The point of the table's plane that's these fractions of the way across and down the picture.
+pub fn unproject(across: F64, down: F64) -> Point {
+  Point { x: view_left + across * view_width, y: (view_top + down * view_height) / depth }
+}
+
 // Clears a canvas, and sets its pen to draw in the picture's centimeters.
 pub fn start_picture(pen: Pen) {
   pen.reset()

@@ -3,6 +3,7 @@ import browser
 import ../rules/level { Level }
 import ../rules/pull { Pull, Yank }
 import ../rules/scene { Scene, cloth_travel }
+import ./arrow { Arrow, paint_arrow }
 import ./camera { Pen, Point, copy_layer, in_cm, make_layer, point, project, start_picture }
 import ./dishes { paint_dishes }
 import ./guides { paint_guides }
@@ -27,10 +28,10 @@ pub fn Layers.new(level: Level, pixels_wide: Int) -> Layers {
 pub type Phase = aiming | pulling | judged
 
 // All that a frame shows.
-pub data Picture { level: Level, scene: Scene, pull: Pull, phase: Phase }
+pub data Picture { level: Level, scene: Scene, pull: Pull, phase: Phase, arrow: Arrow? }
 
 pub fn paint(pen: Pen, layers: Layers, picture: Picture) {
-  Picture { level, scene, pull, phase } = picture
+  Picture { level, scene, pull, phase, arrow } = picture
   offset = point(Yank(level.cloth, pull).offset(scene.tick))
   start_picture(pen)
   copy_layer(pen, layers.room)
@@ -42,6 +43,7 @@ pub fn paint(pen: Pen, layers: Layers, picture: Picture) {
   }
 
   paint_dishes(pen, scene.dishes, scene.tick)
+  if arrow is some(dragged) { paint_arrow(pen, dragged) }
 }
 
 fn paint_sliding_cloth(pen: Pen, cloth: HTMLCanvasElement, offset: Point) {
