@@ -1,6 +1,7 @@
 import ./controls { Controls }
 import ./drag
 import ./game
+import ./report { Report }
 import ./stage { Stage }
 
 view Page() {
@@ -14,11 +15,7 @@ view Page() {
           <p>{game.level.note}</p>
         </hgroup>
         <Controls/>
-        <p role="status">
-          if game.phase == :judged {
-            if game.is_won { "The table is set." } else { "Not quite." }
-          }
-        </p>
+        <Report/>
       </aside>
     </main>
   </div>

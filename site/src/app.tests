@@ -1,4 +1,4 @@
-import test_tabs { css, role, wait }
+import test_tabs { css, wait }
 import ./helpers { open_game, readings, set_pull, watch_to_the_end, yank }
 
 with test_tabs
@@ -6,9 +6,9 @@ with test_tabs
 test "the right pull sets the table, and a wrong one doesn't" {
   tab = open_game()
   yank(tab, 90, 400)
-  expect tab.texts(role(:status)) == ["Not quite."]
+  expect tab.texts(css(".advice")) == ["Too brisk. A slower pull drags them further."]
   yank(tab, 90, 260)
-  expect tab.texts(role(:status)) == ["The table is set."]
+  expect tab.texts(css(".advice")) == ["The table is set. Dinner is served!"]
 }
 
 test "the sliders and their buttons set the pull" {
@@ -31,5 +31,26 @@ test "a pull can't be changed or made again once it has begun" {
   expect tab.is_disabled("Faster")
   tab.press("enter")
   watch_to_the_end(tab)
-  expect tab.texts(role(:status)) == ["The table is set."]
+  expect tab.texts(css(".advice")) == ["The table is set. Dinner is served!"]
+}
+
+test "the report gives each dish's miss, and counts the yanks" {
+  tab = open_game()
+  expect tab.count(css(".remarks")) == 0
+  yank(tab, 90, 320)
+
+  // By school mechanics the plate goes 15.5 of its 28 cm, the glass 13.4 of 24, the candlestick 7.2
+  // of 13 and the bowl 16.6 of 29. A miss is rounded up.
+  expect tab.texts(css(".tally")) == ["Yank 1, 90° at 3.20 m/s: 0 of 4 in place"]
+  expect tab.texts(css(".remarks li")) == [
+    "plate 13 cm short",
+    "wine glass 11 cm short",
+    "candlestick 6 cm short",
+    "soup bowl 13 cm short",
+  ]
+
+  // Now the candlestick goes 9.1 cm, which is near enough.
+  yank(tab, 90, 290)
+  expect tab.texts(css(".tally")) == ["Yank 2, 90° at 2.90 m/s: 1 of 4 in place"]
+  expect tab.texts(css(".remarks li.served")) == ["candlestick in place"]
 }

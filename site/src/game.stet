@@ -3,8 +3,8 @@ import ./draw/picture { Phase }
 import ./rules/level { Level }
 import ./rules/menu
 import ./rules/physics { ticks_per_second }
-import ./rules/place { is_properly_set }
 import ./rules/pull { Bearing, Pull, Speed, Yank }
+import ./rules/review { Review }
 import ./rules/scene { Scene, film }
 
 // A real yank is over in half a second, so it's shown in slow motion while the dishes move.
@@ -14,6 +14,10 @@ pub var level: Level = menu.levels[0]
 pub var phase = Phase.aiming
 pub var aim = Pull { bearing: 45, speed: 300 }
 
+// How many yanks at this table have been judged, and what came of the latest.
+pub var yanks = 0
+pub var review: Review? = none
+
 // The latest yank's scenes, and the tick that's on show.
 var scenes = List<Scene>()
 var playhead = 0.0
@@ -21,7 +25,7 @@ var playhead = 0.0
 pub live scene = @scenes.get(@playhead.to_int_clamped(0, @scenes.size))
   else Scene { dishes: @level.dishes }
 
-pub live is_won = @phase == :judged and is_properly_set(@level.places, @scene.dishes)
+pub live is_won = @phase == :judged and @review?.is_perfect() == true
 
 // Taking aim lays the table again, if it has been pulled.
 pub fn take_aim(pull: Pull) {
@@ -61,5 +65,12 @@ task play {
     @playhead = min(@playhead + seconds * pace * F64(ticks_per_second), end)
   }
 
+  judge()
+}
+
+fn judge() {
+  ending = @scenes.last() else return
+  @review = Review(@level, @aim, ending.dishes)
+  @yanks += 1
   @phase = :judged
 }

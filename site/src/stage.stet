@@ -25,6 +25,7 @@ live picture = Picture {
   pull: game.aim,
   phase: game.phase,
   arrow: @arrow,
+  review: game.review,
 }
 
 fn follow_size(canvas: HTMLCanvasElement) {

@@ -49,3 +49,13 @@ test "the cloth that will pass under the plate is picked out in gold" {
   expect is_gilded(color_on_table(tab, 50.0, 26.0)) and is_cherry(color_on_table(tab, -60.0, 30.0))
   expect not is_gilded(color_on_table(tab, -60.0, 26.0))
 }
+
+fn is_sky_blue(color: TestColor) -> Bool { color.b > 220 and color.r < 190 }
+
+test "a cross marks where the latest yank left the plate" {
+  tab = open_game()
+  expect not is_sky_blue(color_on_table(tab, 9.6, 26.0))
+  yank(tab, 90, 320)
+  tab.click("Lay it again")
+  expect is_sky_blue(color_on_table(tab, 9.6, 26.0))
+}

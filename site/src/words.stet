@@ -1,5 +1,6 @@
 // How figures and results are put into words.
 import ./rules/pull { Bearing, Pull, Speed }
+import ./rules/review { Advice, Remark }
 
 pub fn bearing_text(bearing: Bearing) -> Text { "{bearing}°" }
 
@@ -8,3 +9,26 @@ pub fn speed_text(speed: Speed) -> Text { "{speed / 100}.{(speed % 100).zero_pad
 pub fn pull_text(pull: Pull) -> Text { "{bearing_text(pull.bearing)} at {speed_text(pull.speed)}" }
 
 expect speed_text(205) == "2.05 m/s"
+
+pub fn remark_text(remark: Remark) -> Text {
+  match remark {
+    :served => "in place"
+    :crowded => "crowded"
+    :wrong_kind(kind) => "got a {kind.noun}"
+    :toppled => "toppled"
+    :on_floor => "on the floor"
+    :unmoved => "never moved"
+    :wrong_way => "went the wrong way"
+    :wide(distance) => "{distance} cm wide"
+    :short(distance) => "{distance} cm short"
+    :too_far(distance) => "{distance} cm too far"
+  }
+}
+
+pub table advice_text(advice: Advice) -> Str {
+  :perfect => "The table is set. Dinner is served!"
+  :turn    => "Off the line. Try another direction."
+  :slower  => "Too brisk. A slower pull drags them further."
+  :faster  => "Too leisurely. A faster pull drags them less."
+  :nearly  => "A muddle. Change the angle a little."
+}

@@ -1,13 +1,15 @@
 // The place settings. A low dish is in its place when its rim is inside the ring, and a tall one
 // when its foot is.
 import browser
-import ../rules/place { Place, Verdict, leeway }
-import ./camera { Pen, Point, in_cm, lying_flat, point, project, trace_circle }
+import ../rules/dish { Dish }
+import ../rules/place { Place, leeway }
+import ../rules/review { Remark }
+import ./camera { Pen, Point, in_cm, lying_flat, point, project, stroke_line, trace_circle }
 import ./china { pieces }
 import ./lathe { Pose, paint_silhouette }
 
-pub const cream = "#fff3d6"
-pub const served_color = "#8df0a6"
+const cream = "#fff3d6"
+const served_color = "#8df0a6"
 pub const missed_color = "#ff8d7a"
 
 fn ring_radius(place: Place) -> F64 {
@@ -15,32 +17,48 @@ fn ring_radius(place: Place) -> F64 {
   in_cm(leeway) + F64(if kind.build().can_rock() { kind.base } else { kind.width }) / 20.0
 }
 
-// The verdict is none until a pull has been judged.
-pub fn paint_place(pen: Pen, place: Place, verdict: Verdict?) {
-  lying_flat(pen, () => paint_ring(pen, place, verdict))
-  if verdict == :served { return }
+// The remark is none until a pull has been judged.
+pub fn paint_place(pen: Pen, place: Place, remark: Remark?) {
+  lying_flat(pen, () => paint_ring(pen, place, remark))
+  if remark == :served { return }
 
-  center = project(point(place.position))
-  paint_silhouette(pen, pieces(place.kind), Pose(center), "rgb(255 243 214 / 0.27)")
-  paint_label(
-    pen,
-    place.kind.noun,
-    project(point(place.position) + Point { y: ring_radius(place) }),
-  )
+  pose = Pose(project(point(place.position)))
+  paint_silhouette(pen, pieces(place.kind), pose, "rgb(255 243 214 / 0.27)")
 }
 
-fn paint_ring(pen: Pen, place: Place, verdict: Verdict?) {
+// Some words on the near edge of a place's ring.
+pub fn paint_tag(pen: Pen, place: Place, words: Str, color: Str = cream) {
+  edge = point(place.position) + Point { y: ring_radius(place) }
+  paint_label(pen, words, project(edge), color: color)
+}
+
+// Marks where the latest yank left each dish.
+pub fn paint_crosses(pen: Pen, dishes: [Dish]) {
+  lying_flat(pen, () => {
+    for (ink, width) in [("rgb(28 14 10 / 0.7)", 1.3), ("#9fe3ff", 0.6)] {
+      pen.stroke_style = ink
+      pen.line_width = width
+      for dish in dishes.filter(dish => dish.fell_at is none) {
+        for arm in [Point { x: 1.3, y: 1.3 }, Point { x: 1.3, y: -1.3 }] {
+          stroke_line(pen, point(dish.position) - arm, point(dish.position) + arm)
+        }
+      }
+    }
+  })
+}
+
+fn paint_ring(pen: Pen, place: Place, remark: Remark?) {
   trace_circle(pen, point(place.position), ring_radius(place))
-  pen.fill_style = if verdict == :served { "rgb(141 240 166 / 0.16)" } else { "rgb(20 8 4 / 0.24)" }
+  pen.fill_style = if remark == :served { "rgb(141 240 166 / 0.16)" } else { "rgb(20 8 4 / 0.24)" }
   pen.fill()
-  pen.stroke_style = match verdict {
+  pen.stroke_style = match remark {
     none => cream
     some(:served) => served_color
     else => missed_color
   }
 
   pen.line_width = 0.55
-  if verdict != :served { pen.set_line_dash([1.8, 1.6]) }
+  if remark != :served { pen.set_line_dash([1.8, 1.6]) }
   pen.stroke()
 }
 

@@ -2,13 +2,15 @@
 import browser
 import ../rules/level { Level }
 import ../rules/pull { Pull, Yank }
+import ../rules/review { Review }
 import ../rules/scene { Scene, cloth_travel }
+import ../words { remark_text }
 import ./arrow { Arrow, paint_arrow }
 import ./camera { Pen, Point, copy_layer, in_cm, make_layer, point, project, start_picture }
 import ./dishes { paint_dishes }
 import ./guides { paint_guides }
 import ./linen { paint_cloth }
-import ./marks { paint_place }
+import ./marks { missed_color, paint_crosses, paint_place, paint_tag }
 import ./room { paint_room }
 import ./waiter { paint_hand }
 
@@ -28,22 +30,47 @@ pub fn Layers.new(level: Level, pixels_wide: Int) -> Layers {
 pub type Phase = aiming | pulling | judged
 
 // All that a frame shows.
-pub data Picture { level: Level, scene: Scene, pull: Pull, phase: Phase, arrow: Arrow? }
+pub data Picture {
+  level: Level,
+  scene: Scene,
+  pull: Pull,
+  phase: Phase,
+  arrow: Arrow?,
+  review: Review?,
+}
 
 pub fn paint(pen: Pen, layers: Layers, picture: Picture) {
-  Picture { level, scene, pull, phase, arrow } = picture
-  offset = point(Yank(level.cloth, pull).offset(scene.tick))
   start_picture(pen)
   copy_layer(pen, layers.room)
-  paint_sliding_cloth(pen, layers.cloth, offset)
-  if phase != :judged { paint_hand(pen, level.cloth, pull, offset) }
-  if phase == :aiming { paint_guides(pen, scene.dishes, level.cloth, pull) }
-  for place in level.places {
-    paint_place(pen, place, if phase == :judged { place.verdict(scene.dishes) } else { none })
+  if picture.phase == :judged and picture.review is some(review) {
+    paint_aftermath(pen, picture, review)
+  } else {
+    paint_attempt(pen, layers, picture)
   }
+}
 
+fn paint_attempt(pen: Pen, layers: Layers, picture: Picture) {
+  Picture { level, scene, pull, phase, arrow, review } = picture
+  offset = point(Yank(level.cloth, pull).offset(scene.tick))
+  paint_sliding_cloth(pen, layers.cloth, offset)
+  paint_hand(pen, level.cloth, pull, offset)
+  if phase == :aiming { paint_guides(pen, scene.dishes, level.cloth, pull) }
+  for place in level.places { paint_place(pen, place, none) }
+  for place in level.places { paint_tag(pen, place, place.kind.noun) }
+  if phase == :aiming and review is some(latest) { paint_crosses(pen, latest.dishes) }
   paint_dishes(pen, scene.dishes, scene.tick)
   if arrow is some(dragged) { paint_arrow(pen, dragged) }
+}
+
+fn paint_aftermath(pen: Pen, picture: Picture, review: Review) {
+  places = picture.level.places
+  for i, remark in review.remarks { paint_place(pen, places[i], remark) }
+  paint_dishes(pen, picture.scene.dishes, picture.scene.tick)
+  for i, remark in review.remarks {
+    if remark != :served {
+      paint_tag(pen, places[i], remark_text(remark), color: missed_color)
+    }
+  }
 }
 
 fn paint_sliding_cloth(pen: Pen, cloth: HTMLCanvasElement, offset: Point) {

@@ -1,0 +1,33 @@
+// The head waiter's word on the latest yank.
+import icons { Icon }
+import ./game
+import ./words { advice_text, pull_text, remark_text }
+
+pub view Report() {
+  <section class="report">
+    <div role="status">
+      if game.review is some(review) {
+        <p class="tally">
+          "Yank {game.yanks}, {pull_text(review.pull)}: {review.served_count()} of {review.remarks.size} in place"
+        </p>
+        <p class="advice">{advice_text(review.advice())}</p>
+      } else {
+        <p class="advice">
+          "Drag the cloth the way you want to pull, and let go. A longer drag is a faster yank."
+        </p>
+      }
+    </div>
+    if game.review is some(review) {
+      <ul class="remarks">
+        for i, remark in review.remarks key i {
+          place = game.level.places.get(i) else continue
+          <li class.served={remark == :served}>
+            <Icon name={if remark == :served { icons.check } else { icons.x }}/>
+            <span>"{place.kind.noun} "</span>
+            <b>{remark_text(remark)}</b>
+          </li>
+        }
+      </ul>
+    }
+  </section>
+}

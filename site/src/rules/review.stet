@@ -1,0 +1,104 @@
+// What the head waiter makes of a finished pull. Only `served` decides anything, and the rest is
+// advice.
+import ./crockery { Kind }
+import ./dish { Dish }
+import ./level { Level }
+import ./place { Place, leeway }
+import ./pull { Pull }
+import ./vector { Vector, centimeter }
+
+// Distances are in centimeters, from a dish's middle to its place's middle.
+pub type Remark =
+  | served
+  | crowded
+  | wrong_kind(Kind)
+  | toppled
+  | on_floor
+  | unmoved
+  | wrong_way
+  | wide(Int)
+  | short(Int)
+  | too_far(Int)
+
+// There's a remark for each of the level's places, in the same order.
+pub data Review { pull: Pull, dishes: List<Dish>, remarks: List<Remark> }
+
+pub fn Review.new(level: Level, pull: Pull, dishes: [Dish]) -> Review {
+  claim result.remarks.size == level.places.size
+  claim every i, place in level.places {
+    (result.remarks[i] == :served) == (place.verdict(dishes) == :served)
+  }
+
+  partners = pair_up(level.places, dishes)
+  var remarks = List<Remark>()
+  for i, place in level.places {
+    partner = partners.get(i) else panic("a level has a dish for each place")
+    remarks.push(match place.verdict(dishes) {
+      :served => :served
+      :crowded => :crowded
+      :toppled => :toppled
+      :wrong_kind(kind) => :wrong_kind(kind)
+      :empty => miss(place, level.dishes[partner].position, dishes[partner], pull)
+    })
+  }
+
+  Review { pull, dishes, remarks }
+}
+
+pub fn Review.served_count(self) -> Int { @remarks.count(remark => remark == :served) }
+
+pub fn Review.is_perfect(self) -> Bool { @remarks.all(remark => remark == :served) }
+
+// Gives each place a dish of its kind to be compared with, taking the closest pairs first.
+fn pair_up(places: [Place], dishes: [Dish]) -> Map<Int, Int> {
+  var pairs = List<(Int, Int, Int)>()
+  for p, place in places {
+    for d, dish in dishes {
+      if dish.kind == place.kind {
+        pairs.push((dish.position.minus(place.position).length(), p, d))
+      }
+    }
+  }
+
+  var partners = Map<Int, Int>()
+  for (_, p, d) in pairs.sorted() {
+    if not partners.has(p) and not partners.any((_, taken) => taken == d) { partners[p] = d }
+  }
+
+  partners
+}
+
+fn miss(place: Place, start: Vector, dish: Dish, pull: Pull) -> Remark {
+  claim result != :served
+
+  if dish.fell_at is not none { return :on_floor }
+  if dish.toppled_at is not none { return :toppled }
+  if dish.position == start { return :unmoved }
+  if part_along(pull, place.position.minus(start)) < 0 { return :wrong_way }
+
+  gap = place.position.minus(dish.position)
+  aside = part_along(pull.adjusted(turn: 90), gap).abs()
+  ahead = part_along(pull, gap)
+
+  // No change of speed would mend a miss that's mostly to one side, or further to it than the
+  // leeway.
+  if aside > min(leeway, ahead.abs()) { return :wide(in_whole_cm(gap)) }
+  if ahead > 0 { :short(in_whole_cm(gap)) } else { :too_far(in_whole_cm(gap)) }
+}
+
+fn part_along(pull: Pull, vector: Vector) -> Int { vector.dot(pull.along(centimeter)) / centimeter }
+
+// This rounds up, so that a dish that has just missed is never said to be within the leeway.
+fn in_whole_cm(gap: Vector) -> Int { (gap.length() + 1).ceil_div(centimeter) }
+
+pub type Advice = perfect | turn | slower | faster | nearly
+
+// Goes by the commonest kind of miss.
+pub fn Review.advice(self) -> Advice {
+  if @is_perfect() { return :perfect }
+  astray = @remarks.count(remark => remark is :wide(_) | :wrong_way | :unmoved)
+  short = @remarks.count(remark => remark is :short(_))
+  long = @remarks.count(remark => remark is :too_far(_) | :toppled | :on_floor)
+  if astray > 0 and astray >= max(short, long) { return :turn }
+  if short > long { :slower } else if long > short { :faster } else { :nearly }
+}

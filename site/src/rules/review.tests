@@ -1,0 +1,61 @@
+import ./cloth { Cloth, box }
+import ./menu { levels }
+import ./pull { Yank }
+import ./scene { outcome }
+import ./vector { cm }
+
+const rightward = Pull { bearing: 90, speed: 250 }
+
+// Two plates start 40 cm to the left of their places.
+const two_plates = Level {
+  name: "",
+  note: "",
+  fabric: :cherry,
+  cloth: Cloth { outline: box(-80, -50, 80, 50) },
+  places: [
+    Place { kind: :plate, position: cm(0, -30) },
+    Place { kind: :plate, position: cm(0, 30) },
+  ],
+  dishes: [Dish(:plate, cm(-40, -30)), Dish(:plate, cm(-40, 30))],
+  solution: rightward,
+}
+
+fn ending(far: Vector, near: Vector, pull: Pull = rightward) -> Review {
+  Review(two_plates, pull, [Dish(:plate, far), Dish(:plate, near)])
+}
+
+test "a miss is short, too far or wide, as seen along the pull" {
+  expect ending(cm(-12, -28), cm(9, 31)).remarks == [:short(13), :too_far(10)]
+  expect ending(cm(-20, -24), cm(4, 35)).remarks == [:wide(21), :wide(7)]
+  expect ending(cm(-40, -30), cm(2, 32)).remarks == [:unmoved, :served]
+
+  leftward = Pull { bearing: 270, speed: 250 }
+  expect ending(cm(-50, -30), cm(-50, 30), pull: leftward).remarks == [:wrong_way, :wrong_way]
+}
+
+test "a dish that's in one place isn't held against another" {
+  expect ending(cm(0, 30), cm(70, 31)).remarks == [:wide(93), :served]
+}
+
+test "the advice follows most of the misses" {
+  expect ending(cm(0, -30), cm(0, 30)).advice() == :perfect
+  expect ending(cm(-9, -30), cm(0, 30)).advice() == :slower
+  expect ending(cm(9, -30), cm(0, 30)).advice() == :faster
+  expect ending(cm(9, -30), cm(0, 40)).advice() == :turn
+  expect ending(cm(9, -30), cm(-9, 30)).advice() == :nearly
+}
+
+fn reviewed(level: Level, pull: Pull) -> Review {
+  Review(level, pull, outcome(level.dishes, Yank(level.cloth, pull)))
+}
+
+test "a pull that's far too slow leaves dishes toppled and on the floor" {
+  remarks = reviewed(levels[0], Pull { bearing: 90, speed: 150 }).remarks
+  expect remarks[0] == :on_floor and remarks[2] == :toppled
+}
+
+test "a review is perfect just when the table is set" (pull: Pull, pick: u8) {
+  level = levels[Int(pick) % levels.size]
+  expect reviewed(level, pull).is_perfect() == level.is_set_by(pull)
+  expect reviewed(level, level.solution).is_perfect()
+}
