@@ -23,7 +23,7 @@ html, body, .game { background: var(--night); color: var(--cream) }
   padding: 0.75rem 1.25rem 1.25rem;
 }
 
-.game > header { display: flex; align-items: center; gap: 0.5rem 1.5rem; min-height: 3.5rem; margin-bottom: 0.75rem }
+.game > header { display: flex; flex-wrap: wrap; align-items: center; gap: 0.5rem 1.5rem; min-height: 3.5rem; margin-bottom: 0.75rem }
 h1 { color: var(--gold); font-size: 1.7rem; font-style: italic; white-space: nowrap }
 
 main { display: grid; grid-template-columns: minmax(0, 1fr) 19.5rem; gap: 1rem; align-items: start }
@@ -43,7 +43,8 @@ aside {
   background: var(--panel);
 }
 
-aside h2 { font-size: 1.5rem }
+h2, h3 { font-family: var(--font-heading) }
+aside h2 { font-size: 1.6rem }
 aside hgroup p { color: var(--faded) }
 
 @media (max-width: 56rem) {

@@ -1,14 +1,23 @@
+import widgets/tooltips
+import ./applause { Applause }
 import ./controls { Controls }
 import ./drag
 import ./game
 import ./report { Report }
 import ./stage { Stage }
+import ./tables { Tables }
 
 view Page() {
   <div class="dark game" on.keydown.escape={drag.cancel()}>
-    <header><h1>"The Tablecloth Trick"</h1></header>
+    <header>
+      <h1>"The Tablecloth Trick"</h1>
+      <Tables/>
+    </header>
     <main>
-      <div class="stage"><Stage/></div>
+      <div class="stage">
+        <Stage/>
+        if game.is_won { <Applause/> }
+      </div>
       <aside>
         <hgroup>
           <h2>{game.level.name}</h2>
@@ -18,5 +27,6 @@ view Page() {
         <Report/>
       </aside>
     </main>
+    <tooltips.Tooltips/>
   </div>
 }

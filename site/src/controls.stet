@@ -9,14 +9,15 @@ fn go_on() {
   match game.phase {
     :aiming => game.yank()
     :pulling => return
-    :judged => game.lay_again()
+    :judged => if game.is_won { game.move_on() } else { game.lay_again() }
   }
 }
 
-table go_label(phase: Phase) -> Str {
-  :aiming  => "Yank!"
-  :pulling => "Whoosh…"
-  :judged  => "Lay it again"
+table go_label(phase: Phase, is_won: Bool) -> Str {
+  :aiming  | _     => "Yank!"
+  :pulling | _     => "Whoosh…"
+  :judged  | false => "Lay it again"
+  :judged  | true  => "Next table"
 }
 
 pub view Controls() {
@@ -59,7 +60,7 @@ pub view Controls() {
     </fieldset>
     // This is never disabled, since it would then lose the focus.
     <button id="go" class="primary" aria-disabled={game.phase == :pulling}>
-      {go_label(game.phase)}
+      {go_label(game.phase, game.is_won)}
     </button>
   </form>
 }

@@ -1,18 +1,24 @@
 // The state of the table that's being played.
 import ./draw/picture { Phase }
-import ./rules/level { Level }
-import ./rules/menu
+import ./progress
+import ./rules/menu { levels }
 import ./rules/physics { ticks_per_second }
 import ./rules/pull { Bearing, Pull, Speed, Yank }
 import ./rules/review { Review }
 import ./rules/scene { Scene, film }
+import ./rules/score { stars_for }
 
 // A real yank is over in half a second, so it's shown in slow motion while the dishes move.
 const slow_motion = 0.3
 
-pub var level: Level = menu.levels[0]
+const first_aim = Pull { bearing: 45, speed: 300 }
+
+// The table's place in the menu.
+pub var number = progress.first_unset() else 0
+pub live level = levels[@number]
+
 pub var phase = Phase.aiming
-pub var aim = Pull { bearing: 45, speed: 300 }
+pub var aim = first_aim
 
 // How many yanks at this table have been judged, and what came of the latest.
 pub var yanks = 0
@@ -26,6 +32,24 @@ pub live scene = @scenes.get(@playhead.to_int_clamped(0, @scenes.size))
   else Scene { dishes: @level.dishes }
 
 pub live is_won = @phase == :judged and @review?.is_perfect() == true
+
+pub live stars = stars_for(@yanks)
+
+pub fn sit_at(number: Int) {
+  if number == @number { return take_aim(@aim) }
+
+  // A yank that's still being shown has happened all the same.
+  if @phase == :pulling { judge() }
+  lay_again()
+  @number = number
+  @aim = first_aim
+  @yanks = 0
+  @review = none
+}
+
+pub fn move_on() {
+  sit_at(progress.first_unset(start: @number + 1) else (@number + 1) % levels.size)
+}
 
 // Taking aim lays the table again, if it has been pulled.
 pub fn take_aim(pull: Pull) {
@@ -73,4 +97,5 @@ fn judge() {
   @review = Review(@level, @aim, ending.dishes)
   @yanks += 1
   @phase = :judged
+  if @is_won { progress.record(@level.name, @stars) }
 }

@@ -19,6 +19,7 @@ pub fn watch_to_the_end(tab: BrowserTab) {
 }
 
 pub fn yank(tab: BrowserTab, bearing: Int, speed: Int) {
+  if tab.is_visible("Lay it again") { tab.click("Lay it again") }
   set_pull(tab, bearing, speed)
   tab.click("Yank!")
   watch_to_the_end(tab)

@@ -35,7 +35,7 @@ test "a yank takes the cloth away and moves the plate, and laying it again undoe
   tab = open_game()
   yank(tab, 90, 260)
   expect is_china(color_on_table(tab, 21.0, 26.0)) and is_wood(color_on_table(tab, -6.0, 26.0))
-  tab.click("Lay it again")
+  tab.click("Table 1: Table for One, 3 stars")
   expect is_china(color_on_table(tab, -6.0, 26.0)) and is_cherry(color_on_table(tab, -20.0, 31.0))
 }
 
@@ -58,4 +58,15 @@ test "a cross marks where the latest yank left the plate" {
   yank(tab, 90, 320)
   tab.click("Lay it again")
   expect is_sky_blue(color_on_table(tab, 9.6, 26.0))
+}
+
+fn is_tag(color: TestColor) -> Bool { color.r < 60 and color.g < 60 and color.b < 60 }
+
+test "a place's tag moves off the near edge of its ring when a dish would hide it" {
+  tab = open_game()
+  tab.click("Table 3: The Centerpiece, 0 stars")
+
+  // Of the two glasses' rings, the fruit stand hides the near edge of the one at (-23, -27).
+  expect is_tag(color_on_table(tab, -23.0, 43.0))
+  expect is_tag(color_on_table(tab, -23.0, -37.0))
 }

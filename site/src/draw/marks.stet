@@ -4,7 +4,7 @@ import browser
 import ../rules/dish { Dish }
 import ../rules/place { Place, leeway }
 import ../rules/review { Remark }
-import ./camera { Pen, Point, in_cm, lying_flat, point, project, stroke_line, trace_circle }
+import ./camera { Pen, Point, depth, in_cm, lying_flat, point, project, stroke_line, trace_circle }
 import ./china { pieces }
 import ./lathe { Pose, paint_silhouette }
 
@@ -26,10 +26,28 @@ pub fn paint_place(pen: Pen, place: Place, remark: Remark?) {
   paint_silhouette(pen, pieces(place.kind), pose, "rgb(255 243 214 / 0.27)")
 }
 
-// Some words on the near edge of a place's ring.
-pub fn paint_tag(pen: Pen, place: Place, words: Str, color: Str = cream) {
-  edge = point(place.position) + Point { y: ring_radius(place) }
-  paint_label(pen, words, project(edge), color: color)
+// Some words on a place's ring: at its near edge, unless one of the dishes is in the way there.
+pub fn paint_tag(pen: Pen, place: Place, words: Str, dishes: [Dish], color: Str = cream) {
+  half_width = 0.7 * F64(words.size) + 1.0
+  sides = [
+    Point { y: 1.0 },
+    Point { x: 0.7, y: 0.8 },
+    Point { x: -0.7, y: 0.8 },
+    Point { y: -1.0 },
+    Point { x: 0.8, y: -0.7 },
+    Point { x: -0.8, y: -0.7 },
+  ]
+  spots = sides.map(side => project(point(place.position) + side * ring_radius(place)))
+  clear = spots.first_where(spot => not dishes.any(dish => is_in_the_way(dish, spot, half_width)))
+  paint_label(pen, words, clear else spots[0], color: color)
+}
+
+fn is_in_the_way(dish: Dish, spot: Point, half_width: F64) -> Bool {
+  radius = in_cm(dish.kind.radius())
+  foot = project(point(dish.position))
+  top = project(point(dish.position), height: F64(dish.kind.height) / 10.0)
+  (spot.x - foot.x).abs() < radius + half_width - 1.0
+    and top.y - radius * depth < spot.y < foot.y + radius * depth
 }
 
 // Marks where the latest yank left each dish.

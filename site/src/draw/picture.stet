@@ -56,7 +56,7 @@ fn paint_attempt(pen: Pen, layers: Layers, picture: Picture) {
   paint_hand(pen, level.cloth, pull, offset)
   if phase == :aiming { paint_guides(pen, scene.dishes, level.cloth, pull) }
   for place in level.places { paint_place(pen, place, none) }
-  for place in level.places { paint_tag(pen, place, place.kind.noun) }
+  for place in level.places { paint_tag(pen, place, place.kind.noun, level.dishes) }
   if phase == :aiming and review is some(latest) { paint_crosses(pen, latest.dishes) }
   paint_dishes(pen, scene.dishes, scene.tick)
   if arrow is some(dragged) { paint_arrow(pen, dragged) }
@@ -68,7 +68,7 @@ fn paint_aftermath(pen: Pen, picture: Picture, review: Review) {
   paint_dishes(pen, picture.scene.dishes, picture.scene.tick)
   for i, remark in review.remarks {
     if remark != :served {
-      paint_tag(pen, places[i], remark_text(remark), color: missed_color)
+      paint_tag(pen, places[i], remark_text(remark), review.dishes, color: missed_color)
     }
   }
 }

@@ -1,11 +1,12 @@
-// One puzzle, and the waiter's way of laying it wrongly.
+// One puzzle: a cloth, the dishes as the waiter has laid them, and the places where they belong.
 import ./cloth { Cloth }
+import ./crockery { Kind }
 import ./dish { Dish }
 import ./physics { is_on_table }
 import ./place { Place, Places, is_properly_set, leeway }
 import ./pull { Pull, Yank }
 import ./scene { outcome }
-import ./vector { centimeter }
+import ./vector { Vector, centimeter }
 
 pub type Fabric = cherry | cornflower | olive | plum | teal | midnight
 
@@ -18,6 +19,22 @@ pub data Level {
   dishes: List<Dish>,
   // One pull that sets the table. Others close to it do too.
   solution: Pull,
+}
+
+pub data Trip { kind: Kind, start: Vector, end: Vector }
+
+pub fn Level.new(
+  name: Str,
+  note: Str,
+  fabric: Fabric,
+  cloth: Cloth,
+  trips: [Trip],
+  solution: Pull,
+) -> Level {
+  places = Places.of(trips.map(trip => Place { kind: trip.kind, position: trip.end }))
+    else panic("two places are too close")
+  dishes = trips.map(trip => Dish(trip.kind, trip.start))
+  Level { name, note, fabric, cloth, places, dishes, solution }
 }
 
 pub fn Level.is_set_by(self, pull: Pull) -> Bool {
@@ -35,39 +52,4 @@ pub fn Level.is_mislaid(self) -> Bool {
 
 fn is_nearly_in(place: Place, dish: Dish) -> Bool {
   dish.kind == place.kind and dish.position.is_within(leeway + 2 * centimeter, place.position)
-}
-
-// Makes a level from the finished table, by working out where each dish would have to start.
-pub fn worked_back(
-  name: Str,
-  note: Str,
-  fabric: Fabric,
-  cloth: Cloth,
-  places: Places,
-  solution: Pull,
-) -> Level {
-  dishes = places.map(place => start_for(place, cloth, solution))
-  Level { name, note, fabric, cloth, places, dishes, solution }
-}
-
-const longest_trip_cm = 100
-
-// The further back a dish starts, the less cloth is behind it and the shorter its trip. So there's
-// a start from which the trip is just long enough, and a binary search finds it.
-fn start_for(place: Place, cloth: Cloth, pull: Pull) -> Dish {
-  yank = Yank(cloth, pull)
-  distance = longest_trip_cm.partition_point(
-    distance => overshoots(set_back(place, pull, distance), distance, yank)
-  )
-  set_back(place, pull, distance)
-}
-
-fn set_back(place: Place, pull: Pull, centimeters: Int) -> Dish {
-  Dish(place.kind, place.position.minus(pull.along(centimeters * centimeter)))
-}
-
-fn overshoots(dish: Dish, centimeters: Int, yank: Yank) -> Bool {
-  stopped = outcome([dish], yank)[0]
-  not stopped.is_upright()
-    or not stopped.position.is_within(centimeters * centimeter, dish.position)
 }

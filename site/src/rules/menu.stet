@@ -1,50 +1,243 @@
 // The restaurant's tables, in the order that they're played. Lengths are in centimeters.
 import ./cloth { Cloth, box, disc, polygon }
 import ./crockery { Kind }
-import ./level { Level, worked_back }
-import ./place { Place }
+import ./level { Level, Trip }
+import ./patterns { heart, ring_of_holes, scalloped, star }
 import ./pull { Pull }
 import ./vector { cm }
 
-pub const levels: List<Level> = [table_for_one(), tea_for_two(), the_centerpiece()]
+pub const levels: List<Level> = [
+  table_for_one(), tea_for_two(), the_centerpiece(), the_pennant(), moths(), after_you(),
+  grandmothers_doily(), musical_bowls(), valentine(), the_cannon(), the_third_star(), the_banquet(),
+]
 
-fn at(kind: Kind, x: Int, y: Int) -> Place { Place { kind, position: cm(x, y) } }
+// Where a dish starts, and where it belongs.
+fn trip(kind: Kind, start: (Int, Int), end: (Int, Int)) -> Trip {
+  Trip { kind, start: cm(start.0, start.1), end: cm(end.0, end.1) }
+}
 
 fn table_for_one() -> Level {
-  worked_back(
+  Level(
     "Table for One",
-    "The slower you pull, the longer the cloth drags each dish, and the further it goes.",
+    "Bring every dish to its ring with one yank. The slower you pull, the further they're dragged.",
     :cherry,
     Cloth { outline: box(-72, -40, 60, 44) },
-    [at(:plate, 22, 26), at(:glass, 4, 0), at(:candlestick, -16, -22), at(:bowl, 38, -18)],
+    [
+      trip(:plate, (-6, 26), (22, 26)),
+      trip(:glass, (-20, 2), (4, 2)),
+      trip(:candlestick, (-29, -30), (-16, -30)),
+      trip(:bowl, (9, -18), (38, -18)),
+    ],
     Pull { bearing: 90, speed: 260 },
   )
 }
 
 fn tea_for_two() -> Level {
-  worked_back(
+  Level(
     "Tea for Two",
-    "Every dish travels along the pull. Find the line that takes each one to a place of its own.",
+    "Dishes travel along the dotted lines. The more gold cloth there is behind one, the further it goes.",
     :cornflower,
     Cloth { outline: box(-64, -46, 76, 46) },
     [
-      at(:teapot, -12, 0), at(:plate, -38, 28), at(:cup, -8, 32), at(:plate, 14, -28),
-      at(:cup, -16, -32),
+      trip(:teapot, (26, 1), (7, 5)),
+      trip(:plate, (-10, 23), (-46, 31)),
+      trip(:cup, (27, 31), (14, 34)),
+      trip(:plate, (23, -32), (10, -29)),
+      trip(:cup, (-28, -35), (-41, -32)),
     ],
-    Pull { bearing: 255, speed: 280 },
+    Pull { bearing: 257, speed: 298 },
   )
 }
 
 fn the_centerpiece() -> Level {
-  worked_back(
+  Level(
     "The Centerpiece",
     "A fruit stand is tall, and its foot is narrow. Drag it for too long and over it goes.",
     :olive,
     Cloth { outline: box(-76, -46, 70, 46) },
     [
-      at(:stand, 14, 0), at(:plate, 24, 32), at(:plate, 24, -30), at(:glass, -2, -34),
-      at(:glass, -2, 30),
+      trip(:stand, (-13, -1), (14, 4)),
+      trip(:plate, (7, 24), (44, 31)),
+      trip(:plate, (7, -31), (44, -24)),
+      trip(:glass, (-35, -29), (-23, -27)),
+      trip(:glass, (-35, 31), (-23, 33)),
     ],
-    Pull { bearing: 98, speed: 280 },
+    Pull { bearing: 99, speed: 287 },
+  )
+}
+
+fn the_pennant() -> Level {
+  Level(
+    "The Pennant",
+    "This cloth has a long tail, so the dishes down the middle get the longest ride.",
+    :plum,
+    Cloth {
+      outline: polygon([(-70, -48), (-10, -48), (76, -9), (76, 9), (-10, 48), (-70, 48), (-56, 0)]),
+    },
+    [
+      trip(:bowl, (-6, 0), (-46, 1)),
+      trip(:plate, (-27, -31), (-48, -31)),
+      trip(:plate, (-24, 31), (-48, 31)),
+      trip(:candlestick, (33, -6), (19, -6)),
+    ],
+    Pull { bearing: 269, speed: 232 },
+  )
+}
+
+fn moths() -> Level {
+  Level(
+    "Moths!",
+    "A dish feels nothing while a hole passes under it. It only skids, and waits for more cloth.",
+    :teal,
+    Cloth {
+      outline: box(-76, -46, 66, 46),
+      holes: [
+        disc(-46, 34, 9), disc(-24, 9, 12), disc(-62, 16, 5), disc(-58, -28, 6), disc(48, 8, 7),
+        disc(-30, -36, 4),
+      ],
+    },
+    [
+      trip(:plate, (3, -19), (44, -31)),
+      trip(:bowl, (17, 0), (30, -4)),
+      trip(:plate, (44, 33), (56, 29)),
+      trip(:glass, (-32, -20), (-16, -25)),
+      trip(:cup, (-7, 34), (5, 31)),
+    ],
+    Pull { bearing: 74, speed: 269 },
+  )
+}
+
+fn after_you() -> Level {
+  Level(
+    "After You",
+    "One plate isn't even on the cloth. Perhaps the other could give it a nudge.",
+    :cherry,
+    Cloth { outline: box(-78, -46, 30, 8) },
+    [
+      trip(:plate, (-6, 2), (21, -3)),
+      trip(:plate, (38, 8), (57, 15)),
+      trip(:bowl, (-14, -32), (11, -33)),
+      trip(:glass, (-41, -18), (-25, -19)),
+    ],
+    Pull { bearing: 88, speed: 222 },
+  )
+}
+
+fn grandmothers_doily() -> Level {
+  Level(
+    "Grandmother's Doily",
+    "Eighteen holes, like golf. Turn slowly, and watch the gold come and go.",
+    :cornflower,
+    Cloth {
+      outline: scalloped(76.0, 49.0, 16),
+      holes: ring_of_holes(54.0, 33.0, 12, 7) + ring_of_holes(25.0, 15.0, 6, 6),
+    },
+    [
+      trip(:teapot, (-10, -1), (-25, -12)),
+      trip(:cup, (-41, 11), (-60, -3)),
+      trip(:cup, (19, -22), (-2, -37)),
+      trip(:cup, (-19, 28), (-29, 21)),
+      trip(:cup, (36, -1), (23, -10)),
+    ],
+    Pull { bearing: 306, speed: 214 },
+  )
+}
+
+fn musical_bowls() -> Level {
+  Level(
+    "Musical Bowls",
+    "Any bowl will do for any place, and the nearest may not be the one.",
+    :olive,
+    Cloth {
+      outline: box(-78, -48, 78, 48),
+      holes: [box(-70, -40, -40, -24), box(-20, -42, 0, -30)],
+    },
+    [
+      trip(:bowl, (-29, 24), (-14, 33)),
+      trip(:bowl, (-12, 13), (19, 32)),
+      trip(:bowl, (20, 11), (53, 31)),
+      trip(:bowl, (-7, -12), (4, -5)),
+      trip(:bowl, (26, -12), (36, -6)),
+      trip(:bowl, (52, -23), (63, -16)),
+    ],
+    Pull { bearing: 121, speed: 230 },
+  )
+}
+
+fn valentine() -> Level {
+  Level(
+    "Valentine",
+    "Dinner by candlelight. Try not to break anything but the ice.",
+    :cherry,
+    Cloth { outline: heart(0.0, 0.0, 76.0), holes: [heart(-30.0, -24.0, 15.0)] },
+    [
+      trip(:plate, (-57, 3), (-47, 24)),
+      trip(:plate, (23, 1), (35, 26)),
+      trip(:glass, (-45, -18), (-38, -3)),
+      trip(:glass, (43, -20), (52, -1)),
+      trip(:candlestick, (-9, -2), (-1, 16)),
+    ],
+    Pull { bearing: 155, speed: 174 },
+  )
+}
+
+fn the_cannon() -> Level {
+  Level(
+    "The Cannon",
+    "A glancing knock sends both dishes off the line. The waiter used to play billiards.",
+    :olive,
+    Cloth { outline: polygon([(-16, -14), (78, -30), (78, 8), (-16, 24)]) },
+    [
+      trip(:plate, (4, -14), (-22, -3)),
+      trip(:bowl, (-32, -17), (-51, -23)),
+      trip(:cup, (20, 15), (2, 15)),
+      trip(:bowl, (-7, 24), (-25, 34)),
+      trip(:glass, (41, -18), (24, -15)),
+    ],
+    Pull { bearing: 261, speed: 220 },
+  )
+}
+
+fn the_third_star() -> Level {
+  Level(
+    "The Third Star",
+    "The inspector is in tonight, and has ordered everything that can fall over.",
+    :midnight,
+    Cloth { outline: star(78.0, 57.0, 6), holes: [disc(-4, -8, 9), disc(30, -32, 5)] },
+    [
+      trip(:stand, (5, 0), (-6, 6)),
+      trip(:glass, (-31, 2), (-46, 10)),
+      trip(:glass, (33, 21), (16, 30)),
+      trip(:candlestick, (-5, -26), (-16, -20)),
+      trip(:candlestick, (12, 17), (-5, 27)),
+    ],
+    Pull { bearing: 241, speed: 263 },
+  )
+}
+
+fn the_banquet() -> Level {
+  Level(
+    "The Banquet",
+    "Eight dishes, one yank. No pressure.",
+    :plum,
+    Cloth {
+      outline: box(-79, -49, 79, 49),
+      holes: [
+        polygon([(-72, 0), (-52, -12), (-32, 0), (-52, 12)]),
+        disc(-58, -32, 8),
+        disc(-58, 32, 8),
+      ],
+    },
+    [
+      trip(:plate, (-13, -33), (-1, -33)),
+      trip(:plate, (16, -32), (50, -33)),
+      trip(:plate, (-9, 31), (4, 31)),
+      trip(:plate, (21, 31), (61, 30)),
+      trip(:glass, (-38, -17), (-25, -17)),
+      trip(:glass, (-40, 21), (-28, 21)),
+      trip(:stand, (-5, 4), (9, 4)),
+      trip(:teapot, (21, -2), (57, -3)),
+    ],
+    Pull { bearing: 89, speed: 272 },
   )
 }

@@ -1,5 +1,8 @@
 import ./cloth { Shape }
+import ./dish { Dish }
 import ./physics { is_on_table }
+import ./pull { Pull, Yank }
+import ./scene { outcome }
 import ./vector { Vector }
 
 test "every table starts out wrong, and its solution sets it" {
@@ -10,14 +13,17 @@ test "every table starts out wrong, and its solution sets it" {
 }
 
 test "every table forgives being a degree and 0.02 m/s off" {
+  var unforgiven = List<(Text, Pull)>()
   for level in levels {
     for turn in -1..=1 {
       for faster in -2..=2 {
         pull = level.solution.adjusted(turn: turn, faster: faster)
-        expect (level.name, pull, level.is_set_by(pull)) == (level.name, pull, true)
+        if not level.is_set_by(pull) { unforgiven.push((level.name, pull)) }
       }
     }
   }
+
+  expect unforgiven == []
 }
 
 fn extremes(shape: Shape) -> List<Vector> {
@@ -33,4 +39,18 @@ fn extremes(shape: Shape) -> List<Vector> {
 // A pull ends when the cloth has gone the table's diagonal, which takes this for granted.
 test "every cloth lies within the table" {
   for level in levels { expect extremes(level.cloth.outline).all(is_on_table) }
+}
+
+// Stars are saved under a table's name.
+test "no two tables have the same name" {
+  expect Set.of(levels.map(level => level.name)).size == levels.size
+}
+
+fn stays_put(level: Level, dish: Dish) -> Bool {
+  outcome([dish], Yank(level.cloth, level.solution)) == [dish]
+}
+
+test "just the two tables that speak of a knock need one" {
+  needing = levels.filter(level => level.dishes.any(dish => stays_put(level, dish)))
+  expect needing.map(level => level.name) == ["After You", "The Cannon"]
 }

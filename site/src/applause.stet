@@ -1,0 +1,25 @@
+// What's shown over the table once it's set.
+import ./game
+import ./progress
+import ./rules/menu { levels }
+import ./tables { StarRow }
+
+const petal_count = 28
+
+pub view Applause() {
+  <div class="petals" aria-hidden="true">
+    for petal in 0..petal_count {
+      <i style.left="{petal * 37 % 100}%" style.animation-delay="{petal * 53 % 900}ms"></i>
+    }
+  </div>
+  <div class="applause">
+    <StarRow stars={game.stars}/>
+    <p>
+      <b>"Voilà!"</b>
+      " Set in {game.yanks.with_noun("yank")}."
+      if progress.first_unset() is none {
+        " Every table is set, with {progress.total} of {3 * levels.size} stars."
+      }
+    </p>
+  </div>
+}

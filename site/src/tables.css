@@ -1,0 +1,25 @@
+nav { display: flex; gap: 0.25rem; margin-left: auto }
+
+nav button {
+  display: grid;
+  place-items: center;
+  place-content: center;
+  flex: none;
+  width: 2.7rem;
+  height: 2.7rem;
+  border: 1px solid var(--line);
+  border-radius: 10px;
+  background: var(--panel);
+  font: 700 1.05rem/1.1 var(--font-heading);
+}
+
+nav button:hover { border-color: var(--faded) }
+nav button[aria-current="true"] { border-color: var(--gold); background: #47321a; color: var(--gold) }
+nav .stars { font-size: 0.62rem }
+
+.stars { color: #66504a; white-space: nowrap }
+.earned { color: var(--gold) }
+
+@media (max-width: 70rem) {
+  nav { order: 1; width: 100%; overflow-x: auto; margin: 0; padding-bottom: 0.25rem }
+}

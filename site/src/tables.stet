@@ -1,0 +1,29 @@
+// The row of tables to choose from.
+import ./game
+import ./progress
+import ./rules/menu { levels }
+import ./rules/score { Stars }
+
+pub view Tables() {
+  <nav aria-label="Tables">
+    for number, level in levels key number {
+      stars = progress.stars_at(level.name)
+      <button
+        class="plain"
+        aria-label="Table {number + 1}: {level.name}, {stars.with_noun("star")}"
+        aria-current={if game.number == number { "true" } else { "false" }}
+        data-tip={level.name}
+        on.click={game.sit_at(number)}
+      >
+        "{number + 1}"
+        <StarRow stars={stars}/>
+      </button>
+    }
+  </nav>
+}
+
+pub view StarRow(stars: Stars) {
+  <span class="stars" role="img" aria-label={stars.with_noun("star")}>
+    for star in 1..=3 { <span class.earned={star <= stars}>"★"</span> }
+  </span>
+}

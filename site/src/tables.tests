@@ -1,0 +1,86 @@
+import test_tabs { BrowserTab, css, open_blank_tab, wait }
+import ./helpers { open_game, set_pull, yank }
+
+with test_tabs
+
+fn table_name(tab: BrowserTab) -> Text { tab.texts(css("h2")).join("") }
+
+fn miss(tab: BrowserTab, times: Int) {
+  for _ in 0..times { yank(tab, 90, 450) }
+}
+
+test "setting a table earns stars, which outlast a reload, and leads to the next" {
+  tab = open_game()
+  expect tab.is_visible("Table 1: Table for One, 0 stars")
+  miss(tab, 2)
+  expect tab.count(css(".applause")) == 0
+  yank(tab, 90, 260)
+  expect tab.texts(css(".applause p")) == ["Voilà! Set in 3 yanks."]
+  expect tab.count(css(".applause .earned")) == 3
+  tab.click("Next table")
+  expect table_name(tab) == "Tea for Two" and tab.count(css(".tally")) == 0
+  tab.reload()
+  expect table_name(tab) == "Tea for Two" and tab.is_visible("Table 1: Table for One, 3 stars")
+}
+
+test "a fourth yank earns two stars, and a worse round doesn't replace a better one" {
+  tab = open_game()
+  yank(tab, 90, 260)
+  miss(tab, 2)
+  yank(tab, 90, 260)
+  expect tab.count(css(".applause .earned")) == 2
+  expect tab.is_visible("Table 1: Table for One, 3 stars")
+}
+
+test "choosing the table that's being played doesn't wipe its count of yanks" {
+  tab = open_game()
+  miss(tab, 1)
+  tab.click("Table 1: Table for One, 0 stars")
+  expect tab.has_text(css(".tally"), "Yank 1,")
+}
+
+test "leaving in the middle of a winning yank keeps its stars, and doesn't touch the next table" {
+  tab = open_game()
+  set_pull(tab, 90, 260)
+  tab.click("Yank!")
+  wait(500ms)
+  tab.click("Table 5: Moths!, 0 stars")
+  wait(5s)
+  expect table_name(tab) == "Moths!" and tab.is_visible("Yank!") and tab.count(css(".tally")) == 0
+  expect tab.is_visible("Table 1: Table for One, 3 stars")
+    and tab.is_visible("Table 5: Moths!, 0 stars")
+}
+
+test "two tabs that play at once keep each other's stars" {
+  (one, other) = (open_game(), open_game())
+  other.click("Table 2: Tea for Two, 0 stars")
+  set_pull(one, 90, 260)
+  one.click("Yank!")
+  yank(other, 257, 298)
+  wait(5s)
+  for tab in [one, other] {
+    expect tab.is_visible("Table 1: Table for One, 3 stars")
+    expect tab.is_visible("Table 2: Tea for Two, 3 stars")
+  }
+}
+
+test "saved stars that make no sense are ignored" {
+  tab = open_blank_tab()
+  tab.store(:local, "tablecloth-stars", `{"best": {"Table for One": 99}}`)
+  tab.visit("/")
+  expect tab.is_visible("Table 1: Table for One, 0 stars")
+}
+
+test "every table can be set in the browser, one after another" {
+  set_time_limit(120s)
+  tab = open_game()
+  tab.set_frame_rate(4)
+  for level in levels {
+    expect table_name(tab) == level.name
+    yank(tab, level.solution.bearing, level.solution.speed)
+    expect tab.count(css(".remarks li.served")) == level.places.size
+    if level != levels[11] { tab.click("Next table") }
+  }
+
+  expect tab.has_text(css(".applause"), "Every table is set, with 36 of 36 stars.")
+}
