@@ -3,6 +3,7 @@ import ./applause { Applause }
 import ./controls { Controls }
 import ./drag
 import ./game
+import ./hints { Hints }
 import ./report { Report }
 import ./stage { Stage }
 import ./tables { Tables }
@@ -24,6 +25,7 @@ view Page() {
           <p>{game.level.note}</p>
         </hgroup>
         <Controls/>
+        if not game.is_won { <Hints/> }
         <Report/>
       </aside>
     </main>

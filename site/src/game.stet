@@ -6,7 +6,7 @@ import ./rules/physics { ticks_per_second }
 import ./rules/pull { Bearing, Pull, Speed, Yank }
 import ./rules/review { Review }
 import ./rules/scene { Scene, film }
-import ./rules/score { stars_for }
+import ./rules/score { Hints, stars_for }
 
 // A real yank is over in half a second, so it's shown in slow motion while the dishes move.
 const slow_motion = 0.3
@@ -23,6 +23,7 @@ pub var aim = first_aim
 // How many yanks at this table have been judged, and what came of the latest.
 pub var yanks = 0
 pub var review: Review? = none
+pub var hints: Hints = 0
 
 // The latest yank's scenes, and the tick that's on show.
 var scenes = List<Scene>()
@@ -33,7 +34,7 @@ pub live scene = @scenes.get(@playhead.to_int_clamped(0, @scenes.size))
 
 pub live is_won = @phase == :judged and @review?.is_perfect() == true
 
-pub live stars = stars_for(@yanks)
+pub live stars = stars_for(@yanks, @hints)
 
 pub fn sit_at(number: Int) {
   if number == @number { return take_aim(@aim) }
@@ -45,6 +46,7 @@ pub fn sit_at(number: Int) {
   @aim = first_aim
   @yanks = 0
   @review = none
+  @hints = 0
 }
 
 pub fn move_on() {
@@ -60,6 +62,14 @@ pub fn take_aim(pull: Pull) {
 
 pub fn set_bearing(bearing: Bearing) { take_aim(Pull { ..@aim, bearing }) }
 pub fn set_speed(speed: Speed) { take_aim(Pull { ..@aim, speed }) }
+
+pub fn take_hint() {
+  if @phase == :pulling { return }
+  @hints = Hints.of(@hints + 1) else return
+  take_aim(
+    if @hints == 1 { Pull { ..@aim, bearing: @level.solution.bearing } } else { @level.solution }
+  )
+}
 
 pub fn lay_again() {
   @phase = :aiming

@@ -7,12 +7,17 @@ pub type Stars = Int where 0 <= it <= 3
 pub const three_star_yanks = 3
 pub const two_star_yanks = 6
 
-// What setting the table on this yank earns.
-pub fn stars_for(yanks: Int) -> Stars {
-  claim result >= 1
-  claim (result == 3) == (yanks <= 3) and (result >= 2) == (yanks <= 6)
+// The first hint gives the direction, and the second the speed.
+pub type Hints = Int where 0 <= it <= 2
 
-  if yanks <= three_star_yanks { 3 } else if yanks <= two_star_yanks { 2 } else { 1 }
+// What setting the table on this yank earns. Each hint costs a star, but never the last one.
+pub fn stars_for(yanks: Int, hints: Hints) -> Stars {
+  claim result >= 1
+  claim (result == 3) == (yanks <= 3 and hints == 0)
+  claim (result >= 2) == ((yanks <= 3 and hints <= 1) or (yanks <= 6 and hints == 0))
+
+  unaided = if yanks <= three_star_yanks { 3 } else if yanks <= two_star_yanks { 2 } else { 1 }
+  max(unaided - hints, 1)
 }
 
 pub data Progress { best: Map<Text, Stars> = Map() }
