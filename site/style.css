@@ -25,6 +25,7 @@ html, body, .game { background: var(--night); color: var(--cream) }
 
 .game > header { display: flex; flex-wrap: wrap; align-items: center; gap: 0.5rem 1.5rem; min-height: 3.5rem; margin-bottom: 0.75rem }
 h1 { color: var(--gold); font-size: 1.7rem; font-style: italic; white-space: nowrap }
+.tools { display: flex }
 
 main { display: grid; grid-template-columns: minmax(0, 1fr) 19.5rem; gap: 1rem; align-items: start }
 

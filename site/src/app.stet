@@ -1,18 +1,20 @@
 import widgets/tooltips
 import ./applause { Applause }
 import ./controls { Controls }
-import ./drag
 import ./game
+import ./help { Help }
 import ./hints { Hints }
+import ./keys
 import ./report { Report }
 import ./stage { Stage }
 import ./tables { Tables }
 
 view Page() {
-  <div class="dark game" on.keydown.escape={drag.cancel()}>
+  <div class="dark game" on.keydown={keys.press(event)}>
     <header>
       <h1>"The Tablecloth Trick"</h1>
       <Tables/>
+      <div class="tools"><Help/></div>
     </header>
     <main>
       <div class="stage">

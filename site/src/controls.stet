@@ -5,14 +5,6 @@ import ./game
 import ./rules/pull { fastest, slowest }
 import ./words { bearing_text, speed_text }
 
-fn go_on() {
-  match game.phase {
-    :aiming => game.yank()
-    :pulling => return
-    :judged => if game.is_won { game.move_on() } else { game.lay_again() }
-  }
-}
-
 table go_label(phase: Phase, is_won: Bool) -> Str {
   :aiming  | _     => "Yank!"
   :pulling | _     => "Whoosh…"
@@ -21,7 +13,11 @@ table go_label(phase: Phase, is_won: Bool) -> Str {
 }
 
 pub view Controls() {
-  <form class="controls" on.submit={go_on()}>
+  <form
+    class="controls"
+    on.submit={game.go_on()}
+    on.keydown.enter={if event.repeat { event.prevent_default() }}
+  >
     <fieldset disabled={game.phase == :pulling}>
       <Dial
         name="Direction"
@@ -72,7 +68,10 @@ view Dial(name: Str, reading: Str, less: Str, more: Str, on.nudge: Int, children
     <button type="button" class="icon small" aria-label={less} on.click={on.nudge(-1)}>
       <Icon name={icons.minus}/>
     </button>
-    children()
+    // A slider keeps the arrow keys for itself while it has the focus.
+    <span on.keydown={if event.key.starts_with("Arrow") { event.stop_propagation() }}>
+      children()
+    </span>
     <button type="button" class="icon small" aria-label={more} on.click={on.nudge(1)}>
       <Icon name={icons.plus}/>
     </button>

@@ -1,4 +1,5 @@
 // Dragging the cloth to aim, and letting go to yank it.
+import browser
 import ./draw/camera { Point, unproject }
 import ./game
 import ./gesture { pull_for }
@@ -35,7 +36,9 @@ pub fn release(event: PointerEvent) {
   if @drag?.pointer != event.id { return }
   if @grip is not none { game.yank() }
   @drag = none
-  Window.focus("go")
+
+  // Space then goes on from here. Scrolling to the button would take the table out of sight.
+  document.element("button#go").focus(prevent_scroll: true)
 }
 
 pub fn cancel() {

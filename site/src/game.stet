@@ -49,7 +49,7 @@ pub fn sit_at(number: Int) {
   @hints = 0
 }
 
-pub fn move_on() {
+fn move_on() {
   sit_at(progress.first_unset(start: @number + 1) else (@number + 1) % levels.size)
 }
 
@@ -71,7 +71,7 @@ pub fn take_hint() {
   )
 }
 
-pub fn lay_again() {
+fn lay_again() {
   @phase = :aiming
   @scenes = []
   @playhead = 0.0
@@ -81,6 +81,15 @@ pub fn yank() {
   if @phase != :aiming { return }
   @scenes = film(@level.dishes, Yank(@level.cloth, @aim))
   @phase = :pulling
+}
+
+// What the main button does.
+pub fn go_on() {
+  match @phase {
+    :aiming => yank()
+    :pulling => return
+    :judged => if @is_won { move_on() } else { lay_again() }
+  }
 }
 
 task play {

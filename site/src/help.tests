@@ -1,0 +1,27 @@
+import test_tabs { css, role }
+import ./helpers { open_game, readings }
+
+with test_tabs
+
+test "the help gives each dish's measurements, and says which can topple" {
+  tab = open_game()
+  tab.click("How to play")
+  expect tab.texts(css("tbody tr")) == [
+    "plate 25 120 26 steady",
+    "soup bowl 70 80 19 steady",
+    "teacup 70 80 31 steady",
+    "teapot 150 100 42 steady",
+    "wine glass 190 65 36 can topple",
+    "candlestick 280 72 30 can topple",
+    "fruit stand 300 90 34 can topple",
+  ]
+}
+
+test "keys don't reach the game while the help is open" {
+  tab = open_game()
+  tab.click("How to play")
+  expect tab.is_visible(role(:dialog))
+  for key in ["right", "y", "escape"] { tab.press(key) }
+  expect not tab.is_visible(role(:dialog))
+  expect readings(tab) == ["45°", "3.00 m/s"] and tab.is_visible("Yank!")
+}
