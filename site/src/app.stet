@@ -6,6 +6,7 @@ import ./help { Help }
 import ./hints { Hints }
 import ./keys
 import ./report { Report }
+import ./sound { SoundSwitch }
 import ./stage { Stage }
 import ./tables { Tables }
 
@@ -14,7 +15,7 @@ view Page() {
     <header>
       <h1>"The Tablecloth Trick"</h1>
       <Tables/>
-      <div class="tools"><Help/></div>
+      <div class="tools"><SoundSwitch/> <Help/></div>
     </header>
     <main>
       <div class="stage">

@@ -1,4 +1,5 @@
 // The state of the table that's being played.
+import ./cues { cues_in }
 import ./draw/picture { Phase }
 import ./progress
 import ./rules/menu { levels }
@@ -7,6 +8,7 @@ import ./rules/pull { Bearing, Pull, Speed, Yank }
 import ./rules/review { Review }
 import ./rules/scene { Scene, film }
 import ./rules/score { Hints, stars_for }
+import ./sound
 
 // A real yank is over in half a second, so it's shown in slow motion while the dishes move.
 const slow_motion = 0.3
@@ -81,6 +83,7 @@ pub fn yank() {
   if @phase != :aiming { return }
   @scenes = film(@level.dishes, Yank(@level.cloth, @aim))
   @phase = :pulling
+  sound.play(:whoosh)
 }
 
 // What the main button does.
@@ -105,10 +108,13 @@ task play {
     last_frame = now
     pace = if @scene.tick > 0 and @scene.is_calm() { 1.0 } else { slow_motion }
 
+    shown = @scene.tick
     @playhead = min(@playhead + seconds * pace * F64(ticks_per_second), end)
+    for cue in cues_in(@scenes[shown..=@scene.tick]) { sound.play(cue) }
   }
 
   judge()
+  sound.play(if @is_won { :fanfare } else { :sigh })
 }
 
 fn judge() {
