@@ -17,7 +17,7 @@ pub view Applause() {
     <p>
       <b>"Voilà!"</b>
       " Set in {game.yanks.with_noun("yank")}."
-      if progress.first_unset() is none {
+      if progress.is_menu_done and game.number < levels.size {
         " Every table is set, with {progress.total} of {3 * levels.size} stars."
       }
     </p>

@@ -2,7 +2,7 @@
 import ./cues { cues_in }
 import ./draw/picture { Phase }
 import ./progress
-import ./rules/menu { levels }
+import ./rules/menu { table_at }
 import ./rules/physics { ticks_per_second }
 import ./rules/pull { Bearing, Pull, Speed, Yank }
 import ./rules/review { Review }
@@ -16,8 +16,8 @@ const slow_motion = 0.3
 const first_aim = Pull { bearing: 45, speed: 300 }
 
 // The table's place in the menu.
-pub var number = progress.first_unset() else 0
-pub live level = levels[@number]
+pub var number = progress.first_unset()
+pub live level = table_at(@number)
 
 pub var phase = Phase.aiming
 pub var aim = first_aim
@@ -49,10 +49,6 @@ pub fn sit_at(number: Int) {
   @yanks = 0
   @review = none
   @hints = 0
-}
-
-fn move_on() {
-  sit_at(progress.first_unset(start: @number + 1) else (@number + 1) % levels.size)
 }
 
 // Taking aim lays the table again, if it has been pulled.
@@ -91,7 +87,7 @@ pub fn go_on() {
   match @phase {
     :aiming => yank()
     :pulling => return
-    :judged => if @is_won { move_on() } else { lay_again() }
+    :judged => if @is_won { sit_at(progress.first_unset(start: @number + 1)) } else { lay_again() }
   }
 }
 

@@ -1,4 +1,5 @@
 // The row of tables to choose from.
+import icons { Icon }
 import ./game
 import ./progress
 import ./rules/menu { levels }
@@ -19,6 +20,15 @@ pub view Tables() {
         <StarRow stars={stars}/>
       </button>
     }
+    <button
+      class="plain"
+      aria-label="Chef's Surprise"
+      aria-current={if game.number >= levels.size { "true" } else { "false" }}
+      data-tip="Endless tables, made up on the spot"
+      on.click={game.sit_at(progress.first_unset(start: levels.size))}
+    >
+      <Icon name={icons.chef_hat}/>
+    </button>
   </nav>
 }
 

@@ -1,4 +1,5 @@
 import test_tabs { BrowserTab, css, open_blank_tab, wait }
+import ./rules/surprise { surprise }
 import ./helpers { open_game, set_pull, yank }
 
 with test_tabs
@@ -83,4 +84,20 @@ test "every table can be set in the browser, one after another" {
   }
 
   expect tab.has_text(css(".applause"), "Every table is set, with 36 of 36 stars.")
+}
+
+test "the chef's surprises follow one another, and the browser makes the same ones as the rules" {
+  tab = open_game()
+  tab.click("Chef's Surprise")
+  for number in 1..=2 {
+    expect table_name(tab) == "Chef's Surprise No. {number}"
+    solution = surprise(number).solution
+    yank(tab, solution.bearing, solution.speed)
+    tab.click("Next table")
+  }
+
+  tab.reload()
+  expect table_name(tab) == "Table for One"
+  tab.click("Chef's Surprise")
+  expect table_name(tab) == "Chef's Surprise No. 3"
 }

@@ -4,12 +4,22 @@ import ./crockery { Kind }
 import ./level { Level, Trip }
 import ./patterns { heart, ring_of_holes, scalloped, star }
 import ./pull { Pull }
+import ./surprise { surprise, surprise_name }
 import ./vector { cm }
 
 pub const levels: List<Level> = [
   table_for_one(), tea_for_two(), the_centerpiece(), the_pennant(), moths(), after_you(),
   grandmothers_doily(), musical_bowls(), valentine(), the_cannon(), the_third_star(), the_banquet(),
 ]
+
+// Tables are numbered from 0, and after these come the chef's surprises, without end.
+pub fn table_at(number: Int) -> Level {
+  if number < levels.size { levels[number] } else { surprise(number - levels.size + 1) }
+}
+
+pub fn name_of(number: Int) -> Text {
+  if number < levels.size { levels[number].name } else { surprise_name(number - levels.size + 1) }
+}
 
 // Where a dish starts, and where it belongs.
 fn trip(kind: Kind, start: (Int, Int), end: (Int, Int)) -> Trip {

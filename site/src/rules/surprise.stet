@@ -1,0 +1,108 @@
+// The endless tables that come after the menu. Each is made from its number, so it's the same for
+// everyone. Dishes are put down at random, and wherever a secret pull leaves one becomes its place.
+import random { Rng }
+import ./cloth { Cloth, Shape, box, disc, polygon }
+import ./crockery { Kind }
+import ./dish { Dish }
+import ./level { Fabric, Level }
+import ./patterns { heart, scalloped, star }
+import ./physics { table_corner }
+import ./place { Place, Places, leeway }
+import ./pull { Pull, Yank }
+import ./scene { outcome }
+import ./vector { Vector, centimeter, cm }
+
+const fewest_dishes = 4
+const most_dishes = 6
+const tries_per_cloth = 160
+const shortest_trip = 14 * centimeter
+
+pub fn surprise_name(number: Int) -> Text { "Chef's Surprise No. {number}" }
+
+pub fn surprise(number: Int) -> Level {
+  claim result.is_mislaid() and result.is_set_by(result.solution)
+
+  var dice = random.new(number)
+  loop {
+    level = propose(number, edit dice) else continue
+    if level.is_mislaid() and level.is_set_by(level.solution) { return level }
+  }
+}
+
+fn propose(number: Int, edit dice: Rng) -> Level? {
+  cloth = random_cloth(edit dice)
+  solution = Pull { bearing: dice.below(360), speed: dice.between(190, 280) }
+  var dishes = List<Dish>(), places = List<Place>()
+  for _ in 0..tries_per_cloth {
+    dish =
+      Dish(Kind.all[dice.below(Kind.all.size)], cm(dice.between(-66, 66), dice.between(-38, 38)))
+    if not cloth.covers(dish.position) or not is_clear(dish.kind, dish.position, dishes, places) {
+      continue
+    }
+
+    place = place_for(dish, cloth, solution) else continue
+    if not is_clear(dish.kind, place.position, dishes, places) { continue }
+    dishes.push(dish)
+    places.push(place)
+    if dishes.size == most_dishes { break }
+  }
+
+  if dishes.size < fewest_dishes { return none }
+  note = "The kitchen makes these up as it goes along, but there's always a pull that works."
+  fabric = Fabric.all[dice.below(Fabric.all.size)]
+  level = Level {
+    name: surprise_name(number),
+    note,
+    fabric,
+    cloth,
+    places: try Places.of(places),
+    dishes,
+    solution,
+  }
+
+  if is_forgiving(level) { level } else { none }
+}
+
+const outlines: List<Shape> = [
+  box(-76, -46, 76, 46),
+  scalloped(78.0, 49.0, 14),
+  star(78.0, 57.0, 6),
+  heart(0.0, 0.0, 76.0),
+  polygon([(-78, -46), (50, -46), (78, 46), (-50, 46)]),
+  polygon([(-76, -47), (0, -24), (76, -47), (76, 47), (0, 24), (-76, 47)]),
+]
+
+fn random_cloth(edit dice: Rng) -> Cloth {
+  var holes = List<Shape>()
+  for _ in 0..dice.between(2, 5) {
+    holes.push(disc(dice.between(-60, 60), dice.between(-34, 34), dice.between(6, 13)))
+  }
+
+  Cloth { outline: outlines[dice.below(outlines.size)], holes }
+}
+
+// Whether a dish or its ring would have room here.
+fn is_clear(kind: Kind, spot: Vector, dishes: [Dish], places: [Place]) -> Bool {
+  reach = kind.radius() + leeway
+  spot.x.abs() + reach <= table_corner.x
+    and spot.y.abs() + reach <= table_corner.y
+    and not dishes.any(dish => spot.is_within(reach + dish.kind.radius(), dish.position))
+    and not places.any(
+      place => spot.is_within(reach + place.kind.radius() + leeway, place.position)
+    )
+}
+
+fn place_for(dish: Dish, cloth: Cloth, pull: Pull) -> Place? {
+  stopped = outcome([dish], Yank(cloth, pull))[0]
+  if not stopped.is_upright() or stopped.position.is_within(shortest_trip, dish.position) {
+    return none
+  }
+
+  Place { kind: dish.kind, position: stopped.position }
+}
+
+fn is_forgiving(level: Level) -> Bool {
+  [(-1, -3), (-1, 3), (1, -3), (1, 3)].all(
+    ((turn, faster)) => level.is_set_by(level.solution.adjusted(turn: turn, faster: faster))
+  )
+}

@@ -1,0 +1,13 @@
+test "each of the first surprises has a fair number of dishes, and a pull that sets it" {
+  set_time_limit(120s)
+  for number in 1..=40 {
+    level = surprise(number)
+    expect 4 <= level.dishes.size <= 6 and level.is_mislaid()
+    expect level.is_set_by(level.solution)
+      and level.is_set_by(level.solution.adjusted(turn: 1, faster: 3))
+  }
+}
+
+test "a surprise depends on its number alone" {
+  expect surprise(7) == surprise(7) and surprise(7).dishes != surprise(8).dishes
+}
