@@ -70,3 +70,16 @@ test "a place's tag moves off the near edge of its ring when a dish would hide i
   expect is_tag(color_on_table(tab, -23.0, 43.0))
   expect is_tag(color_on_table(tab, -23.0, -37.0))
 }
+
+fn is_linen(color: TestColor) -> Bool { color == TestColor { r: 236, g: 220, b: 184, a: 255 } }
+
+test "the mats come out only when the whole table is set" {
+  tab = open_game()
+
+  // This leaves just the candlestick in its place, at about (-20, -30).
+  yank(tab, 90, 290)
+  expect not is_linen(color_on_table(tab, -25.3, -30.0))
+    and not is_linen(color_on_table(tab, 14.0, 39.5))
+  yank(tab, 90, 260)
+  expect is_linen(color_on_table(tab, 21.0, 39.5))
+}

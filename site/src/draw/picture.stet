@@ -7,6 +7,7 @@ import ../rules/scene { Scene, cloth_travel }
 import ../words { remark_text }
 import ./arrow { Arrow, paint_arrow }
 import ./camera { Pen, Point, copy_layer, in_cm, make_layer, point, project, start_picture }
+import ./cutlery { paint_cover }
 import ./dishes { paint_dishes }
 import ./guides { paint_guides }
 import ./linen { paint_cloth }
@@ -64,7 +65,12 @@ fn paint_attempt(pen: Pen, layers: Layers, picture: Picture) {
 
 fn paint_aftermath(pen: Pen, picture: Picture, review: Review) {
   places = picture.level.places
-  for i, remark in review.remarks { paint_place(pen, places[i], remark) }
+  if review.is_perfect() {
+    for dish in review.dishes { paint_cover(pen, dish) }
+  } else {
+    for i, remark in review.remarks { paint_place(pen, places[i], remark) }
+  }
+
   paint_dishes(pen, picture.scene.dishes, picture.scene.tick)
   for i, remark in review.remarks {
     if remark != :served {
