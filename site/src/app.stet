@@ -5,6 +5,7 @@ import ./game
 import ./help { Help }
 import ./hints { Hints }
 import ./keys
+import ./replay { Replay }
 import ./report { Report }
 import ./sound { SoundSwitch }
 import ./stage { Stage }
@@ -18,9 +19,12 @@ view Page() {
       <div class="tools"><SoundSwitch/> <Help/></div>
     </header>
     <main>
-      <div class="stage">
-        <Stage/>
-        if game.is_won { <Applause/> }
+      <div>
+        <div class="stage">
+          <Stage/>
+          if game.is_won { <Applause/> }
+        </div>
+        <Replay/>
       </div>
       <aside>
         <hgroup>

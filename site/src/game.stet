@@ -34,6 +34,8 @@ var playhead = 0.0
 pub live scene = @scenes.get(@playhead.to_int_clamped(0, @scenes.size))
   else Scene { dishes: @level.dishes }
 
+pub live last_tick = max(@scenes.size - 1, 0)
+pub live is_rewound = @phase == :judged and @scene.tick < @last_tick
 pub live is_won = @phase == :judged and @review?.is_perfect() == true
 
 pub live stars = stars_for(@yanks, @hints)
@@ -69,6 +71,10 @@ pub fn take_hint() {
   )
 }
 
+pub fn rewind_to(tick: Int) {
+  if @phase == :judged { @playhead = F64(tick.clamp(0, @last_tick)) }
+}
+
 fn lay_again() {
   @phase = :aiming
   @scenes = []
@@ -94,7 +100,7 @@ pub fn go_on() {
 task play {
   run while @phase == :pulling
 
-  end = F64(@scenes.size - 1)
+  end = F64(@last_tick)
   var last_frame = await Window.next_frame()
   while @playhead < end {
     now = await Window.next_frame()

@@ -1,4 +1,4 @@
-import test_tabs { TestColor }
+import test_tabs { TestColor, css }
 import ./helpers { color_on_table, open_game, set_pull, yank }
 
 with test_tabs
@@ -82,4 +82,18 @@ test "the mats come out only when the whole table is set" {
     and not is_linen(color_on_table(tab, 14.0, 39.5))
   yank(tab, 90, 260)
   expect is_linen(color_on_table(tab, 21.0, 39.5))
+}
+
+test "the replay shows any moment of the latest yank, and doesn't count as another" {
+  tab = open_game()
+  slider = css("input[aria-label=Replay]")
+  expect not tab.is_visible(slider)
+  yank(tab, 90, 260)
+
+  // After 0.2 s the cloth's left edge has gone 52 cm, to -20, and the plate 5 cm, to -1.
+  tab.type(slider, "100")
+  expect tab.texts(css(".moment")) == ["0.20 s"]
+  expect is_wood(color_on_table(tab, -22.0, 40.0)) and is_cherry(color_on_table(tab, -17.0, 40.0))
+  expect is_china(color_on_table(tab, 3.0, 25.0)) and is_cherry(color_on_table(tab, -13.5, 25.0))
+  expect tab.has_text(css(".tally"), "Yank 1,") and tab.is_visible("Next table")
 }

@@ -1,4 +1,5 @@
 // How figures and results are put into words.
+import ./rules/physics { ticks_per_second }
 import ./rules/pull { Bearing, Pull, Speed }
 import ./rules/review { Advice, Remark }
 
@@ -7,6 +8,8 @@ pub fn bearing_text(bearing: Bearing) -> Text { "{bearing}°" }
 pub fn speed_text(speed: Speed) -> Text { "{speed / 100}.{(speed % 100).zero_pad(2)} m/s" }
 
 pub fn pull_text(pull: Pull) -> Text { "{bearing_text(pull.bearing)} at {speed_text(pull.speed)}" }
+
+pub fn seconds_text(tick: Int) -> Text { "{(F64(tick) / F64(ticks_per_second)).to_fixed(2)} s" }
 
 expect speed_text(205) == "2.05 m/s"
 
