@@ -18,19 +18,30 @@ html, body, .game { background: var(--night); color: var(--cream) }
 
 /* The picture is 3 by 2, so this width lets the whole game fit the window's height. */
 .game {
-  max-width: max(60rem, (100dvh - 7rem) * 1.5 + 23rem);
+  max-width: max(60rem, (100dvh - 9rem) * 1.5 + 23rem);
+  min-height: 100dvh;
   margin: auto;
-  padding: 0.75rem 1.25rem 1.25rem;
+  padding: clamp(0.5rem, 3vh, 2rem) 1.25rem 1rem;
 }
 
-.game > header { display: flex; flex-wrap: wrap; align-items: center; gap: 0.5rem 1.5rem; min-height: 3.5rem; margin-bottom: 0.75rem }
-h1 { color: var(--gold); font-size: 1.7rem; font-style: italic; white-space: nowrap }
+.game > header { display: flex; flex-wrap: wrap; align-items: center; gap: 0.4rem 1rem; margin-bottom: 0.75rem }
+h1 { flex: 1; margin: 0; color: var(--gold); font-size: 1.7rem; font-style: italic; white-space: nowrap }
 .tools { display: flex }
 
 main { display: grid; grid-template-columns: minmax(0, 1fr) 19.5rem; gap: 1rem; align-items: start }
 
 .stage { position: relative }
-canvas#stage { display: block; width: 100%; aspect-ratio: 3 / 2; border-radius: 14px; cursor: grab; touch-action: none; user-select: none }
+
+canvas#stage {
+  display: block;
+  width: 100%;
+  aspect-ratio: 3 / 2;
+  border-radius: 14px;
+  cursor: grab;
+  touch-action: none;
+  user-select: none;
+}
+
 canvas#stage.held { cursor: grabbing }
 
 aside {
@@ -48,8 +59,9 @@ h2, h3 { font-family: var(--font-heading) }
 aside h2 { font-size: 1.6rem }
 aside hgroup p { color: var(--faded) }
 
-@media (max-width: 56rem) {
+@media (max-width: 38rem), (max-width: 60rem) and (orientation: portrait) {
   .game { padding: 0.5rem }
   main { grid-template-columns: minmax(0, 1fr); gap: 0.5rem }
   h1 { font-size: 1.35rem }
+  aside { gap: 0.6rem; padding: 0.8rem }
 }

@@ -54,3 +54,19 @@ test "the report gives each dish's miss, and counts the yanks" {
   expect tab.texts(css(".tally")) == ["Yank 2, 90° at 2.90 m/s: 1 of 4 in place"]
   expect tab.texts(css(".remarks li.served")) == ["candlestick in place"]
 }
+
+test "the table and the button both fit the screen of a phone or a laptop" {
+  (width, height) = each((360, 740), (1366, 700))
+  tab = open_game()
+  tab.resize(width, height)
+  expect not tab.overflows_horizontally(css("html"))
+  for target in [css("#stage"), "Yank!", "Chef's Surprise"] {
+    box = tab.bounding_box(target)
+    expect box.x + box.width <= F64(width) and box.y + box.height <= F64(height)
+  }
+}
+
+test "random use breaks nothing" {
+  set_time_limit(120s)
+  open_game().run_random_steps(40)
+}

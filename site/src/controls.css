@@ -1,9 +1,9 @@
-.controls, fieldset { display: grid; gap: 0.7rem }
+.controls, fieldset { display: grid; gap: 0.8rem }
 fieldset { margin: 0; padding: 0; border: 0 }
 
 .dial { display: grid; grid-template-columns: auto minmax(0, 1fr) auto; align-items: center; gap: 0.15rem 0.5rem }
-.dial p { display: flex; grid-column: 1 / -1; justify-content: space-between }
+.dial p { display: flex; margin: 0; grid-column: 1 / -1; justify-content: space-between }
 .dial input { display: block; width: 100%; accent-color: var(--gold) }
 .reading { color: var(--gold); font-variant-numeric: tabular-nums }
 
-#go { width: 100%; min-height: 2.9rem; font: 700 1.25rem var(--font-heading) }
+#go { width: 100%; margin-top: 0.3rem; min-height: 2.9rem; font: 700 1.25rem var(--font-heading) }

@@ -10,5 +10,6 @@
   font-size: 0.85rem;
 }
 
+p { margin: 0 }
 .whisper { width: 100% }
 .whisper b { color: var(--gold) }

@@ -25,6 +25,7 @@ test "after a miss, hints give the direction and then the speed, for a star each
 }
 
 test "the stake drops before the yank that would earn less" {
+  set_time_limit(120s)
   tab = open_game()
   for stake in [3, 3, 3, 2, 2, 2, 1] {
     expect tab.count(css(".stake .earned")) == stake

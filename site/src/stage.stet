@@ -56,7 +56,7 @@ pub view Stage() {
     width={@pixels_wide}
     height={pixels_high(@pixels_wide)}
     role="img"
-    aria-label="The table"
+    aria-label="A table with {game.level.dishes.map(dish => "a {dish.kind.noun}").join(", ")}"
     class.held={drag.grip is not none}
     on.pointerdown={drag.press(event)}
     on.pointermove={drag.move(event)}

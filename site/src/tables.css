@@ -1,10 +1,10 @@
-nav { display: flex; gap: 0.25rem; margin-left: auto }
+nav { display: flex; gap: 0.25rem }
 
 nav button {
   display: grid;
   place-items: center;
   place-content: center;
-  flex: none;
+  gap: 0.1rem;
   width: 2.7rem;
   height: 2.7rem;
   border: 1px solid var(--line);
@@ -21,5 +21,11 @@ nav .stars { font-size: 0.62rem }
 .earned { color: var(--gold) }
 
 @media (max-width: 70rem) {
-  nav { order: 1; width: 100%; overflow-x: auto; margin: 0; padding-bottom: 0.25rem }
+  nav { display: grid; grid-template-columns: repeat(13, 1fr); order: 1; width: 100% }
+  nav button { width: auto; height: 2.4rem }
+}
+
+@media (max-width: 38rem) {
+  nav { grid-template-columns: repeat(7, 1fr) }
+  nav button:last-child { grid-column: span 2 }
 }

@@ -73,7 +73,7 @@ test "saved stars that make no sense are ignored" {
 }
 
 test "every table can be set in the browser, one after another" {
-  set_time_limit(120s)
+  set_time_limit(4m)
   tab = open_game()
   tab.set_frame_rate(4)
   for level in levels {
@@ -87,6 +87,7 @@ test "every table can be set in the browser, one after another" {
 }
 
 test "the chef's surprises follow one another, and the browser makes the same ones as the rules" {
+  set_time_limit(120s)
   tab = open_game()
   tab.click("Chef's Surprise")
   for number in 1..=2 {

@@ -1,6 +1,6 @@
 // The arrow that follows a drag.
 import browser
-import ./camera { Pen, Point, lying_flat, project, view_height, view_left, view_top, view_width }
+import ./camera { Pen, Point, lying_flat }
 import ./marks { paint_label }
 
 const gold = "#ffd257"
@@ -25,13 +25,6 @@ pub fn paint_arrow(pen: Pen, arrow: Arrow) {
     }
   })
 
-  // The words go above the tip, where a finger won't hide them.
-  paint_label(pen, words, kept_in_view(project(to, height: 16.0)), size: 3.6, color: gold)
-}
-
-fn kept_in_view(spot: Point) -> Point {
-  Point {
-    x: spot.x.clamp(view_left + 20.0, view_left + view_width - 20.0),
-    y: spot.y.clamp(view_top + 5.0, view_top + view_height - 5.0),
-  }
+  // The words go below the table, where they hide nothing and a finger won't hide them.
+  paint_label(pen, words, Point { y: 50.0 }, 5.0, color: gold)
 }

@@ -38,7 +38,7 @@ pub fn paint_pieces(pen: Pen, pieces: [Piece], pose: Pose) {
   pen.restore()
 }
 
-// An upright dish's bodies, all in one flat color.
+// An upright dish's shape, all in one flat color.
 pub fn paint_silhouette(pen: Pen, pieces: [Piece], pose: Pose, color: Str) {
   pen.save()
   pen.translate(pose.foot.x, pose.foot.y)
@@ -49,6 +49,14 @@ pub fn paint_silhouette(pen: Pen, pieces: [Piece], pose: Pose, color: Str) {
 
   pen.fill_style = color
   pen.fill()
+  pen.stroke_style = color
+  for piece in pieces {
+    :handle(_, thickness, curve) = piece else continue
+    trace_handle(pen, curve, pose)
+    pen.line_width = thickness
+    pen.stroke()
+  }
+
   pen.restore()
 }
 
@@ -99,7 +107,7 @@ fn trace_band(pen: Pen, lower: (F64, F64), upper: (F64, F64), pose: Pose) {
   ((low_radius, low), (high_radius, high)) = (lower, upper)
   squash = pose.squash()
   gap = max((high - low) * pose.stretch / squash, 0.001)
-  slant = ((low_radius - high_radius) / gap).clamp(-0.9999, 0.9999).asin()
+  slant = ((low_radius - high_radius) / gap).clamp(-1.0, 1.0).asin()
   (low_y, high_y) = (-low * pose.stretch, -high * pose.stretch)
   pen.move_to(low_radius * slant.cos(), low_y - low_radius * squash * slant.sin())
   pen.ellipse(0, low_y, low_radius, low_radius * squash, 0, -slant, pi + slant)
@@ -107,11 +115,15 @@ fn trace_band(pen: Pen, lower: (F64, F64), upper: (F64, F64), pose: Pose) {
   pen.close_path()
 }
 
-fn paint_handle(pen: Pen, glaze: Glaze, thickness: F64, curve: [(F64, F64); 4], pose: Pose) {
+fn trace_handle(pen: Pen, curve: [(F64, F64); 4], pose: Pose) {
   [start, first, second, end] = curve.map(spot => pose.locate(spot)) else return
   pen.begin_path()
   pen.move_to(start.x, start.y)
   pen.bezier_curve_to(first.x, first.y, second.x, second.y, end.x, end.y)
+}
+
+fn paint_handle(pen: Pen, glaze: Glaze, thickness: F64, curve: [(F64, F64); 4], pose: Pose) {
+  trace_handle(pen, curve, pose)
   for (color, share) in [(glaze.dark, 1.0), (glaze.middle, 0.7)] {
     pen.stroke_style = color
     pen.line_width = thickness * share

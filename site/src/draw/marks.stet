@@ -28,7 +28,8 @@ pub fn paint_place(pen: Pen, place: Place, remark: Remark?) {
 
 // Some words on a place's ring: at its near edge, unless one of the dishes is in the way there.
 pub fn paint_tag(pen: Pen, place: Place, words: Str, dishes: [Dish], color: Str = cream) {
-  half_width = 0.7 * F64(words.size) + 1.0
+  size = if pen.canvas.client_width < 600 { 3.6 } else { 2.4 }
+  half_width = 0.29 * size * F64(words.size) + 1.0
   sides = [
     Point { y: 1.0 },
     Point { x: 0.7, y: 0.8 },
@@ -39,7 +40,7 @@ pub fn paint_tag(pen: Pen, place: Place, words: Str, dishes: [Dish], color: Str 
   ]
   spots = sides.map(side => project(point(place.position) + side * ring_radius(place)))
   clear = spots.first_where(spot => not dishes.any(dish => is_in_the_way(dish, spot, half_width)))
-  paint_label(pen, words, clear else spots[0], color: color)
+  paint_label(pen, words, clear else spots[0], size, color: color)
 }
 
 fn is_in_the_way(dish: Dish, spot: Point, half_width: F64) -> Bool {
@@ -81,7 +82,7 @@ fn paint_ring(pen: Pen, place: Place, remark: Remark?) {
 }
 
 // Some words on a dark tag, centered on a point of the picture.
-pub fn paint_label(pen: Pen, words: Str, center: Point, size: F64 = 2.4, color: Str = cream) {
+pub fn paint_label(pen: Pen, words: Str, center: Point, size: F64, color: Str = cream) {
   pen.save()
   pen.translate(center.x, center.y)
 

@@ -58,8 +58,8 @@ fn paint_attempt(pen: Pen, layers: Layers, picture: Picture) {
   if phase == :aiming { paint_guides(pen, scene.dishes, level.cloth, pull) }
   for place in level.places { paint_place(pen, place, none) }
   for place in level.places { paint_tag(pen, place, place.kind.noun, level.dishes) }
-  if phase == :aiming and review is some(latest) { paint_crosses(pen, latest.dishes) }
   paint_dishes(pen, scene.dishes, scene.tick)
+  if phase == :aiming and review is some(latest) { paint_crosses(pen, latest.dishes) }
   if arrow is some(dragged) { paint_arrow(pen, dragged) }
 }
 
