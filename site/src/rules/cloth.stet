@@ -36,10 +36,7 @@ pub data Cloth { outline: Shape, holes: List<Shape> = [] }
 
 // Whether there's cloth at this point before the pull begins.
 pub fn Cloth.covers(self, point: Vector) -> Bool {
-  claim if result { @outline.contains(point) }
-  claim every hole in @holes {
-    if hole.contains(point) { not result }
-  }
+  claim result == (@outline.contains(point) and every hole in @holes { not hole.contains(point) })
 
   @outline.contains(point) and not @holes.any(hole => hole.contains(point))
 }

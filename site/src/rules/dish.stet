@@ -17,9 +17,9 @@ pub type Dish {
   pub readonly fell_at: Int? = none,
 }
   // A dish has toppled exactly when it has leaned too far for its height and base.
-  claim (@toppled_at is not none) == @tilt.is_past_saving(@kind.build())
+  claim (@toppled_at is not none) == (@tilt.angle.abs() * @kind.height >= @kind.base * 1_000_000)
   // Nothing can so much as rock a dish whose base is wide enough for its height and grip.
-  claim if not @kind.build().can_rock() { @tilt == level and @toppled_at is none }
+  claim if @kind.grip * @kind.height <= 100 * @kind.base { @tilt == level and @toppled_at is none }
 
 pub fn Dish.new(kind: Kind, position: Vector) -> Dish { Dish { kind, position } }
 
@@ -48,6 +48,16 @@ pub fn Dish.advanced(self, yank: Yank, tick: Int) -> Dish {
   claim if @stands_on(yank, tick) {
     is_closer(result.velocity, @velocity, yank.velocity)
       and (result.velocity != @velocity or @velocity == yank.velocity)
+  }
+
+  // Its tilt follows from its height and base, and from friction that's no more than its grip.
+  claim if @is_upright() {
+    any braking in -@kind.grip..=@kind.grip { result.tilt == @tilt.rocked(@kind.build(), braking) }
+  }
+
+  // So a dish that's left standing quietly on the wood never falls over.
+  claim if not @stands_on(yank, tick) and @velocity == zero and @tilt == level {
+    result.tilt == level
   }
 
   // It stays the same kind of dish, and never gets back up.
