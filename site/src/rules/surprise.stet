@@ -14,6 +14,7 @@ import ./vector { Vector, centimeter, cm }
 
 const fewest_dishes = 4
 const most_dishes = 6
+const most_of_a_kind = 2
 const tries_per_cloth = 160
 const shortest_trip = 14 * centimeter
 
@@ -32,28 +33,12 @@ pub fn surprise(number: Int) -> Level {
 fn propose(number: Int, edit dice: Rng) -> Level? {
   cloth = random_cloth(edit dice)
   solution = Pull { bearing: dice.below(360), speed: dice.between(190, 280) }
-  var dishes = List<Dish>(), places = List<Place>()
-  for _ in 0..tries_per_cloth {
-    dish =
-      Dish(Kind.all[dice.below(Kind.all.size)], cm(dice.between(-66, 66), dice.between(-38, 38)))
-    if not cloth.covers(dish.position) or not is_clear(dish.kind, dish.position, dishes, places) {
-      continue
-    }
-
-    place = place_for(dish, cloth, solution) else continue
-    if not is_clear(dish.kind, place.position, dishes, places) { continue }
-    dishes.push(dish)
-    places.push(place)
-    if dishes.size == most_dishes { break }
-  }
-
+  (dishes, places) = scatter(cloth, solution, edit dice)
   if dishes.size < fewest_dishes { return none }
-  note = "The kitchen makes these up as it goes along, but there's always a pull that works."
-  fabric = Fabric.all[dice.below(Fabric.all.size)]
   level = Level {
     name: surprise_name(number),
-    note,
-    fabric,
+    note: "The kitchen makes these up as it goes along, but there's always a pull that works.",
+    fabric: Fabric.all[dice.below(Fabric.all.size)],
     cloth,
     places: try Places.of(places),
     dishes,
@@ -61,6 +46,25 @@ fn propose(number: Int, edit dice: Rng) -> Level? {
   }
 
   if is_forgiving(level) { level } else { none }
+}
+
+fn scatter(cloth: Cloth, pull: Pull, edit dice: Rng) -> (List<Dish>, List<Place>) {
+  var dishes = List<Dish>(), places = List<Place>()
+  for _ in 0..tries_per_cloth {
+    kind = Kind.all[dice.below(Kind.all.size)]
+    start = cm(dice.between(-66, 66), dice.between(-38, 38))
+
+    // Narrow dishes fit most easily, and would otherwise fill the table.
+    if dishes.count(dish => dish.kind == kind) == most_of_a_kind { continue }
+    if not cloth.covers(start) or not is_clear(kind, start, dishes, places) { continue }
+    place = place_for(Dish(kind, start), cloth, pull) else continue
+    if not is_clear(kind, place.position, dishes, places) { continue }
+    dishes.push(Dish(kind, start))
+    places.push(place)
+    if dishes.size == most_dishes { break }
+  }
+
+  (dishes, places)
 }
 
 const outlines: List<Shape> = [
