@@ -97,3 +97,46 @@ test "the replay shows any moment of the latest yank, and doesn't count as anoth
   expect is_china(color_on_table(tab, 3.0, 25.0)) and is_cherry(color_on_table(tab, -13.5, 25.0))
   expect tab.has_text(css(".tally"), "Yank 1,") and tab.is_visible("Next table")
 }
+
+test "a hole shows the wood, and breaks the gold strip that crosses it" {
+  tab = open_game()
+  tab.click("Table 5: Moths!, 0 stars")
+  set_pull(tab, 74, 300)
+
+  // The strip behind the bowl at (17, 0) passes through the hole around (-24, 9).
+  (on_cloth, in_hole) = (color_on_table(tab, -3.0, 5.7), color_on_table(tab, -24.0, 11.8))
+  expect on_cloth.r > 120 and on_cloth.g > 145
+  expect is_wood(in_hole) and in_hole.g < 135
+}
+
+test "a dish's dotted line runs the way of the pull" {
+  tab = open_game()
+  set_pull(tab, 270, 300)
+  expect is_china(color_on_table(tab, -18.4, 26.0))
+  set_pull(tab, 90, 300)
+  expect not is_china(color_on_table(tab, -18.4, 26.0))
+}
+
+fn is_green(color: TestColor) -> Bool { color.g > 200 and color.r < 170 }
+
+test "a ring turns green only when its dish is in it" {
+  tab = open_game()
+
+  // This is the right edge of the candlestick's ring.
+  yank(tab, 90, 320)
+  expect not is_green(color_on_table(tab, -7.4, -30.0))
+  yank(tab, 90, 290)
+  expect is_green(color_on_table(tab, -7.4, -30.0))
+}
+
+fn is_silver(color: TestColor) -> Bool { color.b >= color.r and color.r > 90 }
+
+test "a fruit stand that topples as it skids is drawn lying forward" {
+  tab = open_game()
+  tab.click("Table 3: The Centerpiece, 0 stars")
+  yank(tab, 90, 255)
+  expect tab.texts(css(".remarks li"))[0] == "fruit stand toppled"
+
+  // Its foot stops at (25, -1), and its dish is 25 cm up its stem.
+  expect is_silver(color_on_table(tab, 50.0, -3.0)) and is_wood(color_on_table(tab, 0.0, -3.0))
+}
