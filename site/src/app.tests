@@ -55,6 +55,18 @@ test "the report gives each dish's miss, and counts the yanks" {
   expect tab.texts(css(".remarks li.served")) == ["candlestick in place"]
 }
 
+test "a miss to one side is told from a miss along the pull" {
+  tab = open_game()
+  yank(tab, 270, 450)
+  expect tab.texts(css(".remarks li"))[0] == "plate went the wrong way"
+
+  // The plate has 66 cm of cloth behind it, so it goes 7.2 cm at right angles to the 28 that it
+  // needs.
+  yank(tab, 180, 450)
+  expect tab.texts(css(".remarks li"))[0] == "plate 29 cm astray"
+  expect tab.texts(css(".advice")) == ["Off the line. Try another direction."]
+}
+
 test "the table and the button both fit the screen of a phone or a laptop" {
   (width, height) = each((360, 740), (1366, 700))
   tab = open_game()

@@ -22,7 +22,7 @@ pub fn remark_text(remark: Remark) -> Text {
     :on_floor => "on the floor"
     :unmoved => "never moved"
     :wrong_way => "went the wrong way"
-    :wide(distance) => "{distance} cm wide"
+    :wide(distance) => "{distance} cm astray"
     :short(distance) => "{distance} cm short"
     :too_far(distance) => "{distance} cm too far"
   }
