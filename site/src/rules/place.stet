@@ -16,7 +16,7 @@ pub type Verdict = served | empty | crowded | wrong_kind(Kind) | toppled
 
 pub fn Place.verdict(self, dishes: [Dish]) -> Verdict {
   // A place accepts exactly one upright dish of the right kind.
-  spec is_just_one = dishes.count(dish => @holds(dish)) == 1
+  spec is_just_one = dishes.count(dish => is_in(self, dish)) == 1
   claim (result == :served) == (is_just_one and any dish in dishes { is_served_by(self, dish) })
 
   match dishes.filter(dish => @holds(dish)) {
@@ -27,16 +27,17 @@ pub fn Place.verdict(self, dishes: [Dish]) -> Verdict {
   }
 }
 
-// This spells the rule out again, so that it doesn't rest on the code's own helpers.
+// These two spell the rule out again, so that it doesn't rest on the code's own helpers.
 spec fn is_served_by(place: Place, dish: Dish) -> Bool {
+  is_in(place, dish) and dish.kind == place.kind and dish.toppled_at is none
+}
+
+spec fn is_in(place: Place, dish: Dish) -> Bool {
   claim if result { (dish.position.x - place.position.x).abs() <= leeway }
   claim if result { (dish.position.y - place.position.y).abs() <= leeway }
 
   (across, down) = (dish.position.x - place.position.x, dish.position.y - place.position.y)
-  dish.kind == place.kind
-    and dish.toppled_at is none
-    and dish.fell_at is none
-    and across * across + down * down <= 50_000 * 50_000
+  dish.fell_at is none and across * across + down * down <= 50_000 * 50_000
 }
 
 pub fn are_apart(one: Place, other: Place) -> Bool {
