@@ -10,7 +10,7 @@ pub view Report() {
         <p class="tally">
           "Yank {game.yanks}, {pull_text(review.pull)}: {review.served_count()} of {review.remarks.size} in place"
         </p>
-        <p class="advice">{advice_text(review.advice())}</p>
+        <p class="advice">{advice_text(review.advice)}</p>
       } else {
         <p class="advice">
           "Drag the cloth the way you want to pull, and let go. A longer drag is a faster yank."

@@ -21,7 +21,7 @@ pub type Remark =
   | too_far(Int)
 
 // There's a remark for each of the level's places, in the same order.
-pub data Review { pull: Pull, dishes: List<Dish>, remarks: List<Remark> }
+pub data Review { pull: Pull, dishes: List<Dish>, remarks: List<Remark>, advice: Advice }
 
 pub fn Review.new(level: Level, pull: Pull, dishes: [Dish]) -> Review {
   claim result.remarks.size == level.places.size
@@ -42,12 +42,14 @@ pub fn Review.new(level: Level, pull: Pull, dishes: [Dish]) -> Review {
     })
   }
 
-  Review { pull, dishes, remarks }
+  Review { pull, dishes, remarks, advice: advise(remarks) }
 }
 
 pub fn Review.served_count(self) -> Int { @remarks.count(remark => remark == :served) }
 
-pub fn Review.is_perfect(self) -> Bool { @remarks.all(remark => remark == :served) }
+pub fn Review.is_perfect(self) -> Bool { are_all_served(@remarks) }
+
+fn are_all_served(remarks: [Remark]) -> Bool { remarks.all(remark => remark == :served) }
 
 // Gives each place a dish of its kind to be compared with, taking the closest pairs first.
 fn pair_up(places: [Place], dishes: [Dish]) -> Map<Int, Int> {
@@ -93,12 +95,16 @@ fn in_whole_cm(gap: Vector) -> Int { (gap.length() + 1).ceil_div(centimeter) }
 
 pub type Advice = perfect | turn | slower | faster | nearly
 
+fn advise(remarks: [Remark]) -> Advice {
+  if are_all_served(remarks) { return :perfect }
+  guess(remarks)
+}
+
 // Goes by the commonest kind of miss.
-pub fn Review.advice(self) -> Advice {
-  if @is_perfect() { return :perfect }
-  astray = @remarks.count(remark => remark is :wide(_) | :wrong_way | :unmoved)
-  short = @remarks.count(remark => remark is :short(_))
-  long = @remarks.count(remark => remark is :too_far(_) | :toppled | :on_floor)
+fn guess(remarks: [Remark]) -> Advice {
+  astray = remarks.count(remark => remark is :wide(_) | :wrong_way | :unmoved)
+  short = remarks.count(remark => remark is :short(_))
+  long = remarks.count(remark => remark is :too_far(_) | :toppled | :on_floor)
   if astray > 0 and astray >= max(short, long) { return :turn }
   if short > long { :slower } else if long > short { :faster } else { :nearly }
 }

@@ -38,11 +38,11 @@ test "a dish that's in one place isn't held against another" {
 }
 
 test "the advice follows most of the misses" {
-  expect ending(cm(0, -30), cm(0, 30)).advice() == :perfect
-  expect ending(cm(-9, -30), cm(0, 30)).advice() == :slower
-  expect ending(cm(9, -30), cm(0, 30)).advice() == :faster
-  expect ending(cm(9, -30), cm(0, 40)).advice() == :turn
-  expect ending(cm(9, -30), cm(-9, 30)).advice() == :nearly
+  expect ending(cm(0, -30), cm(0, 30)).advice == :perfect
+  expect ending(cm(-9, -30), cm(0, 30)).advice == :slower
+  expect ending(cm(9, -30), cm(0, 30)).advice == :faster
+  expect ending(cm(9, -30), cm(0, 40)).advice == :turn
+  expect ending(cm(9, -30), cm(-9, 30)).advice == :nearly
 }
 
 fn reviewed(level: Level, pull: Pull) -> Review {
