@@ -24,6 +24,19 @@ test "after a miss, hints give the direction and then the speed, for a star each
   expect tab.count(css(".whisper")) == 0 and tab.count(css(".stake .earned")) == 3
 }
 
+test "the advice agrees with the hinted direction, even when a knock sends dishes astray" {
+  tab = open_game()
+  tab.click("Table 10: The Cannon, 0 stars")
+  yank(tab, 45, 300)
+  tab.click("Hint: direction")
+  tab.click("Yank!")
+  watch_to_the_end(tab)
+  expect tab.texts(css(".whisper")) == ["The head waiter would pull 261°."]
+  expect tab.texts(css(".tally")) == ["Yank 2, 261° at 3.00 m/s: 1 of 5 in place"]
+  expect tab.texts(css(".remarks li"))[0] == "plate 10 cm astray"
+  expect tab.texts(css(".advice")) == ["Too brisk. A slower pull drags them further."]
+}
+
 test "the stake drops before the yank that would earn less" {
   set_time_limit(120s)
   tab = open_game()

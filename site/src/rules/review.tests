@@ -1,7 +1,8 @@
 import ./cloth { Cloth, box }
 import ./menu { levels }
-import ./pull { Yank }
+import ./pull { Bearing, Speed, Yank }
 import ./scene { outcome }
+import ./surprise { surprise }
 import ./vector { cm }
 
 const rightward = Pull { bearing: 90, speed: 250 }
@@ -58,4 +59,25 @@ test "a review is perfect just when the table is set" (pull: Pull, pick: u8) {
   level = levels[Int(pick) % levels.size]
   expect reviewed(level, pull).is_perfect() == level.is_set_by(pull)
   expect reviewed(level, level.solution).is_perfect()
+}
+
+fn named(name: Str) -> Level {
+  levels.first_where(level => level.name == name) else panic("there's no such table")
+}
+
+fn advice_at(level: Level, bearing: Bearing, speed: Speed) -> Advice {
+  reviewed(level, Pull { bearing, speed }).advice
+}
+
+test "a direction that works at the head waiter's speed is told which way that speed lies" {
+  cannon = named("The Cannon")
+  expect advice_at(cannon, 261, 300) == :slower and advice_at(cannon, 261, 450) == :slower
+  expect advice_at(cannon, 259, 300) == :slower and advice_at(cannon, 262, 300) == :slower
+  expect advice_at(named("After You"), 88, 255) == :slower
+  expect advice_at(named("Musical Bowls"), 121, 198) == :faster
+  expect advice_at(surprise(5), 83, 420) == :slower
+}
+
+test "a direction that's close to his, but fails at his speed, gets a guess from the misses" {
+  expect advice_at(named("The Cannon"), 264, 220) == :turn
 }
