@@ -4,7 +4,7 @@ import ./crockery { Kind }
 import ./dish { Dish }
 import ./level { Level }
 import ./place { Place, leeway }
-import ./pull { Pull }
+import ./pull { Pull, Speed }
 import ./vector { Vector, centimeter }
 
 // Distances are in centimeters, from a dish's middle to its place's middle.
@@ -27,6 +27,20 @@ pub fn Review.new(level: Level, pull: Pull, dishes: [Dish]) -> Review {
   claim result.remarks.size == level.places.size
   claim every i, place in level.places {
     (result.remarks[i] == :served) == (place.verdict(dishes) == :served)
+  }
+
+  claim (result.advice == :perfect) == every remark in result.remarks { remark == :served }
+
+  // A miss whose direction would do at the head waiter's speed is sent toward that speed.
+  spec his = level.solution
+  claim if result.advice != :perfect and level.is_set_by(Pull { ..pull, speed: his.speed }) {
+    (pull.speed <= his.speed or result.advice == :slower)
+      and (pull.speed >= his.speed or result.advice == :faster)
+  }
+
+  // Whoever keeps the hinted direction is never told to turn, nor sent the wrong way in speed.
+  claim if level.is_set_by(his) and pull.bearing == his.bearing and pull != his {
+    result.advice == :perfect or leads_to_a_good_speed(result.advice, level, pull)
   }
 
   partners = pair_up(level.places, dishes)
@@ -94,6 +108,14 @@ fn part_along(pull: Pull, vector: Vector) -> Int { vector.dot(pull.along(centime
 fn in_whole_cm(gap: Vector) -> Int { (gap.length() + 1).ceil_div(centimeter) }
 
 pub type Advice = perfect | turn | slower | faster | nearly
+
+// Whether the advice is to change speed, and a change that way can set the table by itself.
+spec fn leads_to_a_good_speed(advice: Advice, level: Level, pull: Pull) -> Bool {
+  any speed: Speed {
+    ((advice == :slower and speed < pull.speed) or (advice == :faster and speed > pull.speed))
+      and level.is_set_by(Pull { ..pull, speed })
+  }
+}
 
 fn advise(remarks: [Remark]) -> Advice {
   if are_all_served(remarks) { return :perfect }
