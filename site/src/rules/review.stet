@@ -56,7 +56,7 @@ pub fn Review.new(level: Level, pull: Pull, dishes: [Dish]) -> Review {
     })
   }
 
-  Review { pull, dishes, remarks, advice: advise(remarks) }
+  Review { pull, dishes, remarks, advice: advise(level, pull, remarks) }
 }
 
 pub fn Review.served_count(self) -> Int { @remarks.count(remark => remark == :served) }
@@ -117,8 +117,15 @@ spec fn leads_to_a_good_speed(advice: Advice, level: Level, pull: Pull) -> Bool 
   }
 }
 
-fn advise(remarks: [Remark]) -> Advice {
+fn advise(level: Level, pull: Pull, remarks: [Remark]) -> Advice {
   if are_all_served(remarks) { return :perfect }
+
+  // A knock can make a wrong speed look like a wrong direction, so the direction is tried out.
+  his = level.solution
+  if pull.speed != his.speed and level.is_set_by(Pull { ..pull, speed: his.speed }) {
+    return if pull.speed > his.speed { :slower } else { :faster }
+  }
+
   guess(remarks)
 }
 
