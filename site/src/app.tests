@@ -67,6 +67,13 @@ test "a miss to one side is told from a miss along the pull" {
   expect tab.texts(css(".advice")) == ["Off the line. Try another direction."]
 }
 
+test "a pull that's exactly backward is told to turn, even when it sweeps dishes to the floor" {
+  tab = open_game()
+  tab.click("Table 3: The Centerpiece, 0 stars")
+  yank(tab, 279, 300)
+  expect tab.texts(css(".advice")) == ["Off the line. Try another direction."]
+}
+
 test "the table and the button both fit the screen of a phone or a laptop" {
   (width, height) = each((360, 740), (1366, 700))
   tab = open_game()

@@ -1,4 +1,4 @@
-import ./cloth { Cloth, box }
+import ./cloth { Cloth, box, disc }
 import ./menu { levels }
 import ./pull { Bearing, Speed, Yank }
 import ./scene { outcome }
@@ -80,4 +80,28 @@ test "a direction that works at the head waiter's speed is told which way that s
 
 test "a direction that's close to his, but fails at his speed, gets a guess from the misses" {
   expect advice_at(named("The Cannon"), 264, 220) == :turn
+}
+
+test "a direction that's more than 30° from his is off the line, however the dishes miss" {
+  centerpiece = named("The Centerpiece")
+  expect advice_at(centerpiece, 279, 300) == :turn
+  expect advice_at(centerpiece, 130, 200) == :turn and advice_at(centerpiece, 129, 200) == :faster
+
+  // His direction here is 16°, so the shorter way round passes 0°.
+  fourth = surprise(4)
+  expect advice_at(fourth, 345, 150) == :turn and advice_at(fourth, 346, 150) == :faster
+}
+
+test "a direction that works at his speed isn't off the line, even if it's far from his" {
+  // The plate has so little way to go that it gets there from 35° off.
+  short_trip = Level {
+    ..two_plates,
+    cloth: Cloth { outline: disc(0, 0, 35) },
+    places: [Place { kind: :plate, position: cm(7, 0) }],
+    dishes: [Dish(:plate, cm(0, 0))],
+  }
+
+  expect advice_at(short_trip, 125, 250) == :perfect
+  expect advice_at(short_trip, 125, 450) == :slower and advice_at(short_trip, 125, 170) == :faster
+  expect advice_at(short_trip, 150, 170) == :turn
 }
