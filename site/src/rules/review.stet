@@ -33,14 +33,26 @@ pub fn Review.new(level: Level, pull: Pull, dishes: [Dish]) -> Review {
 
   // A miss whose direction would do at the head waiter's speed is sent toward that speed.
   spec his = level.solution
-  claim if result.advice != :perfect and level.is_set_by(Pull { ..pull, speed: his.speed }) {
+  spec is_good_direction = level.is_set_by(Pull { ..pull, speed: his.speed })
+  claim if result.advice != :perfect and is_good_direction {
     (pull.speed <= his.speed or result.advice == :slower)
       and (pull.speed >= his.speed or result.advice == :faster)
+  }
+
+  // Any other miss is off the line if it's more than 30° from his, and otherwise gets a guess.
+  spec is_far_off = 30 < (pull.bearing - his.bearing).abs() < 330
+  claim if result.advice != :perfect and not is_good_direction {
+    result.advice == if is_far_off { :turn } else { guess(result.remarks) }
   }
 
   // Whoever keeps the hinted direction is never told to turn, nor sent the wrong way in speed.
   claim if level.is_set_by(his) and pull.bearing == his.bearing and pull != his {
     result.advice == :perfect or leads_to_a_good_speed(result.advice, level, pull)
+  }
+
+  // Whoever is far off is never told to change speed, unless that alone can set the table.
+  claim if is_far_off and result.advice is :slower | :faster {
+    leads_to_a_good_speed(result.advice, level, pull)
   }
 
   partners = pair_up(level.places, dishes)
