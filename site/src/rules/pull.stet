@@ -32,6 +32,12 @@ pub fn Pull.adjusted(self, turn: Int = 0, faster: Int = 0) -> Pull {
   }
 }
 
+// The angle between two pulls, the shorter way round.
+pub fn Pull.degrees_from(self, other: Pull) -> Int {
+  apart = (@bearing - other.bearing).abs()
+  min(apart, 360 - apart)
+}
+
 // A cloth that's being pulled. It moves at a steady velocity from the first tick.
 pub data Yank { cloth: Cloth, velocity: Vector }
 

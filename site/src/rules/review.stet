@@ -121,6 +121,9 @@ fn in_whole_cm(gap: Vector) -> Int { (gap.length() + 1).ceil_div(centimeter) }
 
 pub type Advice = perfect | turn | slower | faster | nearly
 
+// More degrees than this from the head waiter's direction, the misses say nothing about speed.
+const widest_guess = 30
+
 // Whether the advice is to change speed, and a change that way can set the table by itself.
 spec fn leads_to_a_good_speed(advice: Advice, level: Level, pull: Pull) -> Bool {
   any speed: Speed {
@@ -138,7 +141,7 @@ fn advise(level: Level, pull: Pull, remarks: [Remark]) -> Advice {
     return if pull.speed > his.speed { :slower } else { :faster }
   }
 
-  guess(remarks)
+  if pull.degrees_from(his) > widest_guess { :turn } else { guess(remarks) }
 }
 
 // Goes by the commonest kind of miss.
