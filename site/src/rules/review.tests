@@ -1,6 +1,6 @@
 import ./cloth { Cloth, box, disc }
-import ./menu { levels }
-import ./pull { Bearing, Speed, Yank }
+import ./menu { levels, table_at }
+import ./pull { Bearing, Speed, Yank, fastest, slowest }
 import ./scene { outcome }
 import ./surprise { surprise }
 import ./vector { cm }
@@ -104,4 +104,15 @@ test "a direction that works at his speed isn't off the line, even if it's far f
   expect advice_at(short_trip, 125, 250) == :perfect
   expect advice_at(short_trip, 125, 450) == :slower and advice_at(short_trip, 125, 170) == :faster
   expect advice_at(short_trip, 150, 170) == :turn
+}
+
+test "the hinted direction is sent toward his speed from every speed that misses" {
+  level = table_at(each(0..levels.size + 5))
+  his = level.solution
+  for speed in slowest..=fastest {
+    pull = Pull { ..his, speed }
+    toward_his = if speed > his.speed { Advice.slower } else { :faster }
+    expected = if level.is_set_by(pull) { :perfect } else { toward_his }
+    expect (pull, reviewed(level, pull).advice) == (pull, expected)
+  }
 }
