@@ -25,7 +25,15 @@ The rules are in site/src/rules, and move the dishes 500 times a second, in whol
 
 **Each place setting accepts exactly one upright dish of the right kind.**
 - Proved: a place is served exactly when one dish is within 5 cm of it, and that dish is upright and of its kind. No dish can serve two places. The review of a yank marks a place as served exactly when it is.
-- Only tested: that the page applauds just when the review marks them all, and the review's distances and advice.
+- Only tested: that the page applauds just when the review marks them all, and the review's distances.
+
+**After a miss, the first of these that fits gives the head waiter's advice.** His pull is the one that the two hints give, whether or not you've taken them.
+1. If your direction would set the table at his speed, it's "Too brisk" for a yank that's faster than his, and "Too leisurely" for a slower one.
+2. If your direction is more than 30° from his, the shorter way round, it's "Off the line".
+3. Otherwise it's only a guess from the commonest kind of miss, and can be wrong.
+
+- Proved: the advice follows these rules. If you keep his direction and miss at another speed, you're never told to turn, and "slower" or "faster" points toward a speed that sets the table, given that his own pull sets it (see below). If you're more than 30° off, you're never told to change speed unless that alone can set the table.
+- Only tested: what the guess is, that the hints give his pull, and that the page reviews the yank that you made and shows the right sentence.
 
 **Every table can be set.**
 - Checked on every call: a made-up table is only offered once a pull has been found to set it. That the search ends is only tested, on the first 40.
