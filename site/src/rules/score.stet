@@ -23,13 +23,22 @@ pub fn stars_for(yanks: Int, hints: Hints) -> Stars {
 pub data Progress { best: Map<Text, Stars> = Map() }
 pub Progress is Json
 
-pub fn Progress.stars_at(self, table_name: Str) -> Stars { @best.get(table_name) else 0 }
+pub fn Progress.stars_at(self, table_name: Str) -> Stars {
+  claim if @best.has(table_name) { @best.get(table_name) == result } else { result == 0 }
+
+  @best.get(table_name) else 0
+}
 
 pub fn Progress.record(edit self, table_name: Str, stars: Stars) {
   claim @stars_at(table_name) == max(stars, old @stars_at(table_name))
 
   // Playing again never costs a star, here or at any other table.
   claim every name, earned in old @best { @stars_at(name) >= earned }
+
+  // Nor does it earn one at any other table, whether or not that has been played.
+  claim every name: Text {
+    name == table_name or @best.get(name) == (old @best).get(name)
+  }
 
   @best[table_name] = max(stars, @stars_at(table_name))
 }
