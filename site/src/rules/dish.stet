@@ -1,9 +1,11 @@
 // One dish on its way across the table.
-import ./crockery { Kind }
+import ./crockery { Build, Kind }
 import ./physics { is_between, is_on_table, rubbed, ticks_per_second }
 import ./pull { Yank }
-import ./tilt { Tilt, level }
+import ./tilt { Tilt, after_drag, level }
 import ./vector { Vector, zero }
+
+part proofs/dish
 
 pub type Dish {
   pub readonly kind: Kind,
@@ -50,15 +52,36 @@ pub fn Dish.advanced(self, yank: Yank, tick: Int) -> Dish {
       and (result.velocity != @velocity or @velocity == yank.velocity)
   }
 
-  // Its tilt follows from its height and base, and from friction that's no more than its grip.
-  claim if @is_upright() {
-    any braking in -@kind.grip..=@kind.grip { result.tilt == @tilt.rocked(@kind.build(), braking) }
+  // It rubs on cloth with all of its grip, and on wood with three quarters.
+  spec friction = if @stands_on(yank, tick) { @kind.grip } else { @kind.grip * 3 / 4 }
+  spec surface = if @stands_on(yank, tick) { yank.velocity } else { zero }
+  claim if @fell_at is none { result.velocity == rubbed(@velocity, surface, friction) }
+
+  // It goes only where that velocity takes it, and falls just when its middle leaves the table.
+  claim if @fell_at is none {
+    result.position.x == @position.x + result.velocity.x / 500
+      and result.position.y == @position.y + result.velocity.y / 500
+      and (result.fell_at is none)
+        == (result.position.x.abs() <= 800_000 and result.position.y.abs() <= 500_000)
+  } else {
+    result == self
   }
 
-  // So a dish that's left standing quietly on the wood never falls over.
-  claim if not @stands_on(yank, tick) and @velocity == zero and @tilt == level {
-    result.tilt == level
+  // Its tilt follows from its height and base, and from all of that friction.
+  spec build = Build { height: @kind.height, base: @kind.base, grip: @kind.grip }
+  claim if @is_upright() {
+    result.tilt == @tilt.rocked(build, braking_between(self, result, friction))
+  } else {
+    result.tilt == @tilt
   }
+
+  // So the cloth throws it backward with its whole grip, for as long as it's being picked up.
+  claim if @stands_on(yank, tick) and is_catching_up(self, yank) {
+    result.tilt == @tilt.rocked(build, -@kind.grip)
+  }
+
+  // Only the cloth can start it rocking, however fast it skids on the wood.
+  claim if not @stands_on(yank, tick) and @tilt == level { result.tilt == level }
 
   // It stays the same kind of dish, and never gets back up.
   claim result.kind == @kind and (@is_upright() or not result.is_upright())
@@ -68,6 +91,45 @@ pub fn Dish.advanced(self, yank: Yank, tick: Int) -> Dish {
 
 spec fn is_closer(velocity: Vector, before: Vector, surface: Vector) -> Bool {
   is_between(velocity.x, before.x, surface.x) and is_between(velocity.y, before.y, surface.y)
+}
+
+// Friction brakes a dish if it slows it along the way that it's heading, and otherwise drives it.
+spec fn braking_between(before: Dish, after: Dish, friction: Int) -> Int {
+  way = if after.velocity == zero { before.heading } else { after.velocity }
+  (lost_x, lost_y) = (before.velocity.x - after.velocity.x, before.velocity.y - after.velocity.y)
+  slowing = lost_x * way.x + lost_y * way.y
+  if slowing > 0 { friction } else if slowing < 0 { -friction } else { 0 }
+}
+
+// Whether it's somewhere between a standstill and the cloth's velocity, and not there yet.
+spec fn is_catching_up(dish: Dish, yank: Yank) -> Bool {
+  is_closer(dish.velocity, zero, yank.velocity) and dish.velocity != yank.velocity
+}
+
+// A dish whose grip is more than its base can bear is down within half a second, if it starts from
+// rest and cloth slides under it for that long. `path` has the dish at each tick from `start` on.
+pub proof fn a_long_drag_topples(path: [Dish], yank: Yank, start: Size) {
+  require path.size == 251 and path[0].is_upright() and path[0].is_still()
+  require path[0].kind.grip * path[0].kind.height > 100 * path[0].kind.base
+  require is_dragged(path, yank, start, 250)
+  claim not path[250].is_upright()
+
+  leans_back(path, yank, start, 250)
+  prove path[0].kind is :glass | :candlestick | :stand
+  prove after_drag(Kind.glass.build(), 250).is_past_saving(Kind.glass.build())
+  prove after_drag(Kind.candlestick.build(), 250).is_past_saving(Kind.candlestick.build())
+  prove after_drag(Kind.stand.build(), 250).is_past_saving(Kind.stand.build())
+}
+
+spec fn is_dragged(path: [Dish], yank: Yank, start: Size, ticks: Size) -> Bool {
+  require ticks < path.size
+
+  every i in 0..ticks {
+    path[i].advanced(yank, start + i) returns _
+      and path[i + 1] == path[i].advanced(yank, start + i)
+      and (not path[i].is_upright() or yank.covers(path[i].position, start + i))
+      and path[i].velocity != yank.velocity
+  }
 }
 
 // Polished wood has three quarters of the cloth's grip.

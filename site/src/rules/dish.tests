@@ -65,3 +65,18 @@ test "a slow pull topples a fruit stand, and a quick one only rocks it" {
   spared = after_pull(:stand, cm(-20, 0), runner, 300)
   expect spared.is_upright() and spared.is_still()
 }
+
+// This meets the conditions of a_long_drag_topples, on a cloth that's too long to run out.
+test "half a second of dragging topples the three tall dishes, and a quarter topples none" {
+  kind = each(Kind.all)
+  yank = Yank(Cloth { outline: box(-400, -20, 0, 20) }, Pull { bearing: 90, speed: 450 })
+  var dish = Dish(kind, cm(-70, 0))
+  for tick in 0..250 {
+    expect yank.covers(dish.position, tick) and dish.velocity != yank.velocity
+    if tick == 125 { expect dish.is_upright() }
+    dish = dish.advanced(yank, tick)
+  }
+
+  expect dish.fell_at is none
+  expect (dish.toppled_at is not none) == (kind is :glass | :candlestick | :stand)
+}

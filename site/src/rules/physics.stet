@@ -1,6 +1,8 @@
 // What the moving parts of the rules have in common.
 import ./vector { Vector, cm }
 
+part proofs/physics
+
 pub const ticks_per_second = 500
 
 // In millimeters a second, each second.
@@ -22,10 +24,21 @@ pub fn rubbed(velocity: Vector, surface: Vector, friction: Int) -> Vector {
   claim is_between(result.x, velocity.x, surface.x) and is_between(result.y, velocity.y, surface.y)
   claim if velocity != surface { result != velocity }
 
+  // Each 1% of the weight is worth 196 micrometers a second in a tick. The change is at least that
+  // until the slipping stops, and no more than that along either side of the table.
+  spec across = result.x - velocity.x
+  spec down = result.y - velocity.y
+  claim across.abs() <= 196 * friction and down.abs() <= 196 * friction
+  claim result == surface or across * across + down * down >= 196 * friction * 196 * friction
+
   slip = velocity.minus(surface)
   slip_speed = slip.length()
   slowing = friction * (gravity * 10 / ticks_per_second)
   if slip_speed <= slowing { return surface }
+  proof loses_its_share(slip.x, slip_speed, slowing)
+  proof loses_its_share(slip.y, slip_speed, slowing)
+  spec left = slip.scaled(slip_speed - slowing, slip_speed)
+  proof shares_add_up(slip.x, slip.y, slip.x - left.x, slip.y - left.y, slip_speed, slowing)
   surface.plus(slip.scaled(slip_speed - slowing, slip_speed))
 }
 

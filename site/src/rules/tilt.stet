@@ -31,6 +31,12 @@ pub fn Tilt.rocked(self, build: Build, braking: Int) -> Tilt {
 
   claim if self == level and braking == 0 { result == level }
 
+  // Any other dish that's thrown backward by all of its grip goes over faster and faster.
+  spec is_top_heavy = build.grip * build.height > 100 * build.base
+  claim if is_top_heavy and braking == -build.grip and @angle <= 0 and @spin <= 0 {
+    result.spin < @spin and result.angle <= @angle
+  }
+
   if self == level and braking.abs() * build.height <= 100 * build.base { return level }
 
   // The dish pivots on one edge of its base, and its weight pulls it back from that side.
@@ -50,4 +56,9 @@ pub fn Tilt.rocked(self, build: Build, braking: Int) -> Tilt {
 
 fn landed(spin: Int) -> Tilt {
   if spin.abs() < least_spin { level } else { Tilt { spin: spin * bounce / 100 } }
+}
+
+// The tilt of a dish that starts out level, and is thrown backward by all of its grip at each tick.
+pub spec fn after_drag(build: Build, ticks: Int) -> Tilt {
+  if ticks <= 0 { level } else { after_drag(build, ticks - 1).rocked(build, -build.grip) }
 }

@@ -45,3 +45,16 @@ test "after a short drag it leans back, rocks both ways and settles" {
 
   expect has_leaned_forward and tilt == level
 }
+
+test "a dish goes over forward just as it does backward" (build: Build, shoves: List<(i8, u8)>) {
+  var tilt = level, mirrored = level
+  for (braking, ticks) in shoves {
+    for _ in 0..ticks {
+      if tilt.is_past_saving(build) { return }
+      tilt = tilt.rocked(build, braking)
+      mirrored = mirrored.rocked(build, -Int(braking))
+      expect mirrored == Tilt { angle: -tilt.angle, spin: -tilt.spin }
+      expect mirrored.is_past_saving(build) == tilt.is_past_saving(build)
+    }
+  }
+}
