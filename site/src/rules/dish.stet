@@ -152,7 +152,23 @@ fn Dish.slid(self, surface: Vector, friction: Int, tick: Int) -> Dish {
   Dish { kind: @kind, position, velocity, heading, tilt, toppled_at, fell_at }
 }
 
+// The square of the distance between two dishes' middles.
+pub spec fn squared_gap(one: Dish, other: Dish) -> Int {
+  (across, down) = (one.position.x - other.position.x, one.position.y - other.position.y)
+  across * across + down * down
+}
+
+// Two dishes on the table touch when their middles are no further apart than half their widths.
+pub spec fn are_touching(one: Dish, other: Dish) -> Bool {
+  claim if result { 1 <= squared_gap(one, other) <= 500_000 * 500_000 }
+
+  reach = (one.kind.width + other.kind.width) * 1000 / 2
+  one.fell_at is none and other.fell_at is none and 0 < squared_gap(one, other) <= reach * reach
+}
+
 pub fn Dish.touches(self, other: Dish) -> Bool {
+  claim result == are_touching(self, other)
+
   @fell_at is none
     and other.fell_at is none
     and @position != other.position

@@ -1,8 +1,10 @@
 // A whole table of dishes, from the start of a pull until everything has stopped.
-import ./dish { Dish }
+import ./dish { Dish, are_touching, squared_gap }
 import ./physics { ticks_per_second }
 import ./pull { Yank }
 import ./vector { Vector, centimeter, zero }
+
+part proofs/scene
 
 // This is longer than the table's diagonal, so a cloth that has gone this far is clear of it.
 pub const cloth_travel = 200 * centimeter
@@ -30,6 +32,24 @@ pub fn Scene.advanced(self, yank: Yank) -> Scene {
       and result.dishes[i].position == dish.position
       and result.dishes[i].tilt == dish.tilt
       and result.dishes[i].is_upright() == dish.is_upright()
+      and result.dishes[i].heading == dish.heading
+      and result.dishes[i].toppled_at == dish.toppled_at
+      and result.dishes[i].fell_at == dish.fell_at
+  }
+
+  // That change is the knocks that it takes, and nothing else.
+  claim every i, dish in alone {
+    result.dishes[i].velocity.x == dish.velocity.x + alone.sum(other => shove(dish, other).x)
+      and result.dishes[i].velocity.y == dish.velocity.y + alone.sum(other => shove(dish, other).y)
+  }
+
+  // So a dish that's at rest off the cloth stays at rest, until another one runs into it.
+  claim every i, dish in @dishes {
+    if not dish.stands_on(yank, @tick)
+        and dish.velocity == zero
+        and not alone.any(other => is_run_into(alone[i], other)) {
+      result.dishes[i].position == dish.position and result.dishes[i].velocity == zero
+    }
   }
 
   moved = @dishes.map(dish => dish.advanced(yank, @tick))
@@ -39,9 +59,15 @@ pub fn Scene.advanced(self, yank: Yank) -> Scene {
 // The change in a dish's velocity from all that run into it. They count as equally heavy.
 pub fn knocks_on(dish: Dish, dishes: [Dish]) -> Vector {
   claim if not dishes.any(other => dish.touches(other)) { result == zero }
+  claim if not dishes.any(other => is_run_into(dish, other)) { result == zero }
+  claim result.x == dishes.sum(other => shove(dish, other).x)
+  claim result.y == dishes.sum(other => shove(dish, other).y)
 
   var total = zero
-  for other in dishes {
+  for at, other in dishes {
+    invariant total.x == dishes[..at].sum(earlier => shove(dish, earlier).x)
+    invariant total.y == dishes[..at].sum(earlier => shove(dish, earlier).y)
+
     if dish.touches(other) { total = total.plus(knock(dish, other)) }
   }
 
@@ -49,10 +75,62 @@ pub fn knocks_on(dish: Dish, dishes: [Dish]) -> Vector {
 }
 
 fn knock(dish: Dish, other: Dish) -> Vector {
+  proved require are_touching(dish, other)
+  claim result.x == shove(dish, other).x and result.y == shove(dish, other).y
+
   away = dish.position.minus(other.position)
   distance = away.length()
   closing_speed = other.velocity.minus(dish.velocity).dot(away) / distance
   if closing_speed > 0 { away.scaled(closing_speed * knock_percent / 100, distance) } else { zero }
+}
+
+// The rule for a knock is spelled out again, so that it doesn't rest on the code's own helpers.
+spec data Shove { x: Int, y: Int }
+
+// A dish is sent straight away from one that runs into it, at 85% of the speed at which they
+// closed.
+spec fn shove(dish: Dish, other: Dish) -> Shove {
+  if not is_run_into(dish, other) { return Shove { x: 0, y: 0 } }
+  distance = squared_gap(dish, other).isqrt()
+  speed = closing(dish, other) / distance * 85 / 100
+  Shove {
+    x: (dish.position.x - other.position.x) * speed / distance,
+    y: (dish.position.y - other.position.y) * speed / distance,
+  }
+}
+
+// Dishes that are at rest, parting or keeping pace don't run into each other, even if they touch.
+spec fn is_run_into(dish: Dish, other: Dish) -> Bool {
+  are_touching(dish, other) and closing(dish, other) > 0
+}
+
+// The speed at which two dishes are closing, times the distance between them.
+spec fn closing(dish: Dish, other: Dish) -> Int {
+  (other.velocity.x - dish.velocity.x) * (dish.position.x - other.position.x)
+    + (other.velocity.y - dish.velocity.y) * (dish.position.y - other.position.y)
+}
+
+// A knock only passes on motion that the two dishes already have.
+pub proof fn a_knock_adds_nothing(dish: Dish, other: Dish) {
+  require is_run_into(dish, other)
+
+  spec push = shove(dish, other)
+
+  // What one dish gains, the other loses.
+  claim push.x == -shove(other, dish).x and push.y == -shove(other, dish).y
+
+  // A dish is never drawn toward the other, nor sent along or across the table faster than they
+  // closed.
+  claim push.x * (dish.position.x - other.position.x) >= 0
+  claim push.y * (dish.position.y - other.position.y) >= 0
+  claim max(push.x.abs(), push.y.abs()) * squared_gap(dish, other).isqrt() <= closing(dish, other)
+
+  prove closing(dish, other) == closing(other, dish)
+  prove squared_gap(dish, other) == squared_gap(other, dish)
+  distance = squared_gap(dish, other).isqrt()
+  prove squared_gap(dish, other) < (distance + 1) * (distance + 1)
+  is_no_faster(dish.position.x - other.position.x, distance, closing(dish, other))
+  is_no_faster(dish.position.y - other.position.y, distance, closing(dish, other))
 }
 
 // Whether every dish has stopped, and any that has toppled or fallen has had time to land.

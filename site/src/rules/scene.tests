@@ -24,6 +24,22 @@ test "a knock is equal and opposite, and dishes that are parting feel none" {
   expect knocks_on(dish, [Dish(:cup, cm(-12, 0))]) == zero
 }
 
+test "a glancing knock acts along the line between the middles, and two knocks add up" {
+  // Each striker closes at 3/5 of 1 m/s, and 85% of that is 51 cm/s along a 3-4-5 slope.
+  dish = Dish(:cup, zero)
+  (near, far) = (Dish(:cup, cm(-6, 8)), Dish(:cup, cm(-6, -8)))
+  expect knocks_on(dish, [near.knocked(cm(100, 0))]) == Vector { x: 306_000, y: -408_000 }
+  expect knocks_on(dish, [near.knocked(cm(100, 0)), far.knocked(cm(100, 0))])
+    == Vector { x: 612_000 }
+}
+
+test "a dish on bare wood isn't moved by one that it touches, while the cloth takes that away" {
+  (dragged, bystander) = (Dish(:plate, cm(-20, 0)), Dish(:plate, cm(-32, 16)))
+  expect dragged.touches(bystander)
+  expect outcome([dragged, bystander], to_the_right)
+    == outcome([dragged], to_the_right) + [bystander]
+}
+
 // Six dishes in two rows, on a cloth that covers the table.
 fn crowd(kinds: [Kind; 6]) -> List<Dish> {
   List.filled_by(6, i => Dish(kinds[i], cm(i % 3 * 22 - 22, i / 3 * 22 - 11)))
