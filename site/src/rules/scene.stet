@@ -143,17 +143,55 @@ pub fn Scene.is_calm(self) -> Bool {
 }
 
 fn Scene.is_over(self, yank: Yank) -> Bool {
+  claim result == (@tick >= 3000 or has_settled(self, yank))
+
   is_cloth_gone = not yank.offset(@tick).is_within(cloth_travel, zero)
   @tick >= last_tick or (is_cloth_gone and @is_calm())
 }
 
+// The end of a pull is spelled out again too: the cloth has gone, and every dish is at rest.
+pub spec fn has_settled(scene: Scene, yank: Yank) -> Bool {
+  has_gone(yank, scene.tick)
+    and every dish in scene.dishes { is_at_rest(dish) and has_landed(dish, scene.tick) }
+}
+
+// Whether the cloth has gone more than two meters.
+spec fn has_gone(yank: Yank, tick: Int) -> Bool {
+  (across, down) = (yank.velocity.x * tick / 500, yank.velocity.y * tick / 500)
+  across * across + down * down > 2_000_000 * 2_000_000
+}
+
+// A dish that's on the floor is at rest, and one that has toppled needn't be level.
+spec fn is_at_rest(dish: Dish) -> Bool {
+  is_level = dish.tilt.angle == 0 and dish.tilt.spin == 0
+  dish.fell_at is not none or (dish.velocity == zero and (is_level or dish.toppled_at is not none))
+}
+
+// Landing takes half a second.
+spec fn has_landed(dish: Dish, tick: Int) -> Bool {
+  (dish.toppled_at is none and dish.fell_at is none)
+    or ((dish.toppled_at else 0) + 250 < tick and (dish.fell_at else 0) + 250 < tick)
+}
+
 // Every scene of a pull, in order. A scene's place in the list is its tick.
 pub fn film(dishes: [Dish], yank: Yank) -> List<Scene> {
+  claim terminates
   claim result.size >= 1 and result[0] == Scene { dishes }
   claim every tick in 1..result.size { result[tick] == result[tick - 1].advanced(yank) }
+  claim every tick, scene in result { scene.tick == tick and scene.dishes.size == dishes.size }
+  claim every scene in result {
+    every i, dish in scene.dishes { dish.kind == dishes[i].kind }
+  }
+
+  // It ends as soon as the cloth has gone and the dishes are at rest, or else after six seconds.
+  claim result.size <= 3001
+  claim result.size == 3001 or has_settled(result[result.size - 1], yank)
+  claim every tick in 0..result.size - 1 { not has_settled(result[tick], yank) }
 
   var scenes: List<Scene> = [Scene { dishes }]
   loop {
+    decreases last_tick + 1 - scenes.size
+
     latest = scenes[scenes.size - 1]
     if latest.is_over(yank) { return scenes }
     scenes.push(latest.advanced(yank))
@@ -162,6 +200,15 @@ pub fn film(dishes: [Dish], yank: Yank) -> List<Scene> {
 
 // The dishes as a pull leaves them.
 pub fn outcome(dishes: [Dish], yank: Yank) -> List<Dish> {
+  // They're the ones in the last scene of the film that the player sees.
+  spec shown = film(dishes, yank)
+  claim result == shown[shown.size - 1].dishes
+
+  // No dish is added, lost or swapped for another kind, and none is judged while it's moving.
+  claim result.size == dishes.size
+  claim every i, dish in result { dish.kind == dishes[i].kind }
+  claim shown.size == 3001 or every dish in result { is_at_rest(dish) }
+
   scenes = film(dishes, yank)
   scenes[scenes.size - 1].dishes
 }

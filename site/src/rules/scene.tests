@@ -70,3 +70,12 @@ test "a pull goes on until a dish that drops off the table has had time to land"
   fell_at = scenes[scenes.size - 1].dishes[0].fell_at else panic("the teapot should fall")
   expect scenes.size > fell_at + ticks_per_second / 2
 }
+
+test "with no dishes, a pull ends at the first tick that the cloth is over two meters away" {
+  // At 2 m/s it has gone just two meters at tick 500.
+  expect film([], Yank(runner, Pull { bearing: 90, speed: 200 })).size == 502
+}
+
+test "a pull ends after six seconds, even if the cloth never leaves" {
+  expect film([Dish(:plate, cm(-20, 0))], Yank { cloth: runner, velocity: zero }).size == 3001
+}
