@@ -20,3 +20,9 @@ test "a cloth covers what's inside its outline and outside all of its holes" {
   expect not cloth.covers(cm(14, 0)) and not cloth.covers(cm(-15, 0))
   expect not cloth.covers(cm(30, 30))
 }
+
+test "a shape fits the table if it reaches the edge, and not if it passes it" {
+  expect box(-80, -50, 80, 50).fits_the_table() and disc(-70, 40, 10).fits_the_table()
+  expect not box(-80, -50, 81, 50).fits_the_table() and not box(-80, -51, 80, 50).fits_the_table()
+  expect not disc(-71, 40, 10).fits_the_table() and not disc(-70, 41, 10).fits_the_table()
+}

@@ -1,6 +1,6 @@
 // One dish on its way across the table.
 import ./crockery { Build, Kind }
-import ./physics { is_between, is_on_table, rubbed, ticks_per_second }
+import ./physics { is_between, is_on_table, is_over_table, rubbed, ticks_per_second }
 import ./pull { Yank }
 import ./tilt { Tilt, after_drag, level }
 import ./vector { Vector, zero }
@@ -61,8 +61,7 @@ pub fn Dish.advanced(self, yank: Yank, tick: Int) -> Dish {
   claim if @fell_at is none {
     result.position.x == @position.x + result.velocity.x / 500
       and result.position.y == @position.y + result.velocity.y / 500
-      and (result.fell_at is none)
-        == (result.position.x.abs() <= 800_000 and result.position.y.abs() <= 500_000)
+      and (result.fell_at is none) == is_over_table(result.position)
   } else {
     result == self
   }

@@ -10,6 +10,8 @@ import ./vector { Vector, centimeter }
 
 pub type Fabric = cherry | cornflower | olive | plum | teal | midnight
 
+// A pull ends once the cloth has gone the table's diagonal, so the cloth has to lie within the
+// table.
 pub data Level {
   name: Text,
   note: Text,
@@ -19,7 +21,7 @@ pub data Level {
   dishes: List<Dish>,
   // One pull that sets the table. Others close to it do too.
   solution: Pull,
-}
+} where cloth.outline.fits_the_table()
 
 pub data Trip { kind: Kind, start: Vector, end: Vector }
 

@@ -38,7 +38,9 @@ fn extremes(shape: Shape) -> List<Vector> {
 
 // A pull ends when the cloth has gone the table's diagonal, which takes this for granted.
 test "every cloth lies within the table" {
-  for level in levels { expect extremes(level.cloth.outline).all(is_on_table) }
+  for number in 0..levels.size + 20 {
+    expect extremes(table_at(number).cloth.outline).all(is_on_table)
+  }
 }
 
 // Stars are saved under a table's name.

@@ -11,7 +11,13 @@ pub const gravity = 9810
 // The table's top reaches this far from its middle.
 pub const table_corner = cm(80, 50)
 
+pub spec fn is_over_table(point: Vector) -> Bool {
+  -800_000 <= point.x <= 800_000 and -500_000 <= point.y <= 500_000
+}
+
 pub fn is_on_table(point: Vector) -> Bool {
+  claim result == is_over_table(point)
+
   point.x.abs() <= table_corner.x and point.y.abs() <= table_corner.y
 }
 

@@ -48,5 +48,13 @@ pub fn Yank.new(cloth: Cloth, pull: Pull) -> Yank {
 pub fn Yank.offset(self, tick: Int) -> Vector { @velocity.scaled(tick, ticks_per_second) }
 
 pub fn Yank.covers(self, point: Vector, tick: Int) -> Bool {
+  // The cloth, holes and all, has moved by its velocity times the time.
+  claim every laid: Vector {
+    if point.x == laid.x + @velocity.x * tick / 500
+        and point.y == laid.y + @velocity.y * tick / 500 {
+      result == @cloth.covers(laid)
+    }
+  }
+
   @cloth.covers(point.minus(@offset(tick)))
 }

@@ -1,6 +1,7 @@
 // A whole table of dishes, from the start of a pull until everything has stopped.
+import ./cloth { a_shape_that_fits_stays_on_the_table }
 import ./dish { Dish, are_touching, squared_gap }
-import ./physics { ticks_per_second }
+import ./physics { is_over_table, ticks_per_second }
 import ./pull { Yank }
 import ./vector { Vector, centimeter, zero }
 
@@ -188,6 +189,8 @@ pub fn film(dishes: [Dish], yank: Yank) -> List<Scene> {
   claim result.size == 3001 or has_settled(result[result.size - 1], yank)
   claim every tick in 0..result.size - 1 { not has_settled(result[tick], yank) }
 
+  claim every tick in 1..result.size { result[tick].dishes.all(is_on_table_or_floor) }
+
   var scenes: List<Scene> = [Scene { dishes }]
   loop {
     decreases last_tick + 1 - scenes.size
@@ -211,4 +214,27 @@ pub fn outcome(dishes: [Dish], yank: Yank) -> List<Dish> {
 
   scenes = film(dishes, yank)
   scenes[scenes.size - 1].dishes
+}
+
+spec fn is_on_table_or_floor(dish: Dish) -> Bool {
+  dish.fell_at is not none or is_over_table(dish.position)
+}
+
+// A pull isn't cut short. If a cloth began within the table, then once the scene has settled, the
+// next one has the same dishes and is settled too, and so on for ever.
+pub proof fn nothing_moves_afterward(scene: Scene, yank: Yank) {
+  require yank.cloth.outline.fits_the_table() and scene.tick >= 0
+  require has_settled(scene, yank) and scene.dishes.all(is_on_table_or_floor)
+  claim if scene.advanced(yank) returns next {
+    next.dishes == scene.dishes and has_settled(next, yank)
+  }
+
+  stays_gone(yank, scene.tick)
+  if scene.advanced(yank) returns next {
+    prove every dish in scene.dishes { dish.advanced(yank, scene.tick) == dish } by {
+      stays_at_rest(dish, yank, scene.tick)
+    }
+
+    prove every i, dish in scene.dishes { next.dishes[i] == dish }
+  }
 }

@@ -76,7 +76,13 @@ const outlines: List<Shape> = [
   polygon([(-76, -47), (0, -24), (76, -47), (76, 47), (0, 24), (-76, 47)]),
 ]
 
+// The build works this out, so that a proof can rely on it.
+const do_outlines_fit: Bool = outlines.all(outline => outline.fits_the_table())
+
 fn random_cloth(edit dice: Rng) -> Cloth {
+  claim result.outline.fits_the_table()
+
+  prove do_outlines_fit
   var holes = List<Shape>()
   for _ in 0..dice.between(2, 5) {
     holes.push(disc(dice.between(-60, 60), dice.between(-34, 34), dice.between(6, 13)))

@@ -4,6 +4,7 @@ part of physics
 // When a vector is shortened by `cut`, each part loses its share of that, rounded up.
 proof fn loses_its_share(part: Int, length: Int, cut: Int) {
   require 0 < cut < length and part * part < (length + 1) * (length + 1)
+
   spec lost = part - part * (length - cut) / length
   claim lost.abs() <= cut and lost.abs() * length >= part.abs() * cut
 

@@ -14,3 +14,40 @@ proof fn is_no_faster(side: Int, distance: Int, closed: Int) {
     prove distance * speed <= closed
   }
 }
+
+proof fn stays_gone(yank: Yank, tick: Int) {
+  require tick >= 0 and has_gone(yank, tick)
+  claim has_gone(yank, tick + 1)
+
+  goes_further(yank.velocity.x, tick)
+  goes_further(yank.velocity.y, tick)
+}
+
+proof fn goes_further(speed: Int, tick: Int) {
+  require tick >= 0
+
+  spec now = speed * tick / 500
+  spec next = speed * (tick + 1) / 500
+  claim now * now <= next * next
+
+  prove now.abs() <= next.abs()
+}
+
+proof fn leaves_the_table_bare(yank: Yank, point: Vector, tick: Int) {
+  require yank.cloth.outline.fits_the_table() and has_gone(yank, tick) and is_over_table(point)
+  claim if yank.covers(point, tick) returns is_covered { not is_covered }
+
+  if yank.covers(point, tick) returns true {
+    offset = yank.offset(tick)
+    a_shape_that_fits_stays_on_the_table(yank.cloth.outline, point.minus(offset))
+    prove offset.x.abs() <= 1_600_000 and offset.y.abs() <= 1_000_000
+  }
+}
+
+proof fn stays_at_rest(dish: Dish, yank: Yank, tick: Int) {
+  require yank.cloth.outline.fits_the_table() and has_gone(yank, tick)
+  require is_at_rest(dish) and is_on_table_or_floor(dish)
+  claim if dish.advanced(yank, tick) returns next { next == dish }
+
+  if dish.fell_at is none { leaves_the_table_bare(yank, dish.position, tick) }
+}
