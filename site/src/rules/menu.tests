@@ -1,8 +1,8 @@
 import ./cloth { Shape }
 import ./dish { Dish }
-import ./physics { is_on_table }
+import ./physics { is_on_table, ticks_per_second }
 import ./pull { Pull, Yank }
-import ./scene { outcome }
+import ./scene { film, outcome }
 import ./vector { Vector }
 
 test "every table starts out wrong, and its solution sets it" {
@@ -46,6 +46,17 @@ test "every cloth lies within the table" {
 // Stars are saved under a table's name.
 test "no two tables have the same name" {
   expect Set.of(levels.map(level => level.name)).size == levels.size
+}
+
+test "stars are looked up by the name that they're saved under, which no surprise shares" {
+  names = List.filled_by(levels.size + 5, number => name_of(number))
+  expect names == List.filled_by(names.size, number => table_at(number).name)
+  expect Set.of(names).size == names.size
+}
+
+test "at any table on the menu, a pull comes to rest with seconds to spare" (pull: Pull, pick: u8) {
+  level = levels[Int(pick) % levels.size]
+  expect film(level.dishes, Yank(level.cloth, pull)).size < 4 * ticks_per_second
 }
 
 fn stays_put(level: Level, dish: Dish) -> Bool {

@@ -1,3 +1,6 @@
+import ./physics { ticks_per_second }
+import ./scene { film }
+
 test "each of the first surprises has a fair number of dishes, and a pull that sets it" {
   set_time_limit(120s)
   for number in 1..=40 {
@@ -11,4 +14,14 @@ test "each of the first surprises has a fair number of dishes, and a pull that s
 
 test "a surprise depends on its number alone" {
   expect surprise(7) == surprise(7) and surprise(7).dishes != surprise(8).dishes
+}
+
+test "at a surprise, pulls from all round come to rest with seconds to spare" {
+  level = surprise(each(1..=5))
+  for bearing in 0..360 by 15 {
+    for speed in [150, 220, 450] {
+      scenes = film(level.dishes, Yank(level.cloth, Pull { bearing, speed }))
+      expect scenes.size < 4 * ticks_per_second
+    }
+  }
 }
