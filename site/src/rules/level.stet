@@ -3,7 +3,7 @@ import ./cloth { Cloth }
 import ./crockery { Kind }
 import ./dish { Dish }
 import ./physics { is_on_table }
-import ./place { Place, Places, is_properly_set, leeway }
+import ./place { Place, Places, are_all_filled, is_properly_set, leeway }
 import ./pull { Pull, Yank }
 import ./scene { outcome }
 import ./vector { Vector, centimeter }
@@ -40,6 +40,8 @@ pub fn Level.new(
 }
 
 pub fn Level.is_set_by(self, pull: Pull) -> Bool {
+  claim result == are_all_filled(@places, outcome(@dishes, Yank(@cloth, pull)))
+
   is_properly_set(@places, outcome(@dishes, Yank(@cloth, pull)))
 }
 

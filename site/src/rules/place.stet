@@ -54,7 +54,16 @@ pub fn are_all_apart(places: [Place]) -> Bool {
   )
 }
 
+// What it is for a table to be properly set, for the claims of anything that judges one.
+pub spec fn are_all_filled(places: [Place], dishes: [Dish]) -> Bool {
+  every place in places {
+    dishes.count(dish => is_in(place, dish)) == 1
+      and any dish in dishes { is_served_by(place, dish) }
+  }
+}
+
 pub fn is_properly_set(places: Places, dishes: [Dish]) -> Bool {
+  claim result == are_all_filled(places, dishes)
   claim result == every place in places { place.verdict(dishes) == :served }
 
   // Nobody at a table that passes goes without their dish.

@@ -3,7 +3,7 @@
 import ./crockery { Kind }
 import ./dish { Dish }
 import ./level { Level }
-import ./place { Place, leeway }
+import ./place { Place, are_all_filled, leeway }
 import ./pull { Pull, Speed }
 import ./vector { Vector, centimeter }
 
@@ -21,9 +21,18 @@ pub type Remark =
   | too_far(Int)
 
 // There's a remark for each of the level's places, in the same order.
-pub data Review { pull: Pull, dishes: List<Dish>, remarks: List<Remark>, advice: Advice }
+pub type Review {
+  pub readonly pull: Pull,
+  pub readonly dishes: List<Dish>,
+  pub readonly remarks: List<Remark>,
+  pub readonly advice: Advice,
+}
 
 pub fn Review.new(level: Level, pull: Pull, dishes: [Dish]) -> Review {
+  claim result.pull == pull and result.dishes == dishes
+
+  // The page wins by this, so it has to be the rule for a table that's properly set.
+  claim result.is_perfect() == are_all_filled(level.places, dishes)
   claim result.remarks.size == level.places.size
   claim every i, place in level.places {
     (result.remarks[i] == :served) == (place.verdict(dishes) == :served)
@@ -68,12 +77,20 @@ pub fn Review.new(level: Level, pull: Pull, dishes: [Dish]) -> Review {
     })
   }
 
+  prove every i, place in level.places {
+    (remarks[i] == :served) == (place.verdict(dishes) == :served)
+  }
+
   Review { pull, dishes, remarks, advice: advise(level, pull, remarks) }
 }
 
 pub fn Review.served_count(self) -> Int { @remarks.count(remark => remark == :served) }
 
-pub fn Review.is_perfect(self) -> Bool { are_all_served(@remarks) }
+pub fn Review.is_perfect(self) -> Bool {
+  claim result == every remark in @remarks { remark == :served }
+
+  are_all_served(@remarks)
+}
 
 fn are_all_served(remarks: [Remark]) -> Bool { remarks.all(remark => remark == :served) }
 

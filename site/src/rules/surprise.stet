@@ -22,6 +22,7 @@ pub fn surprise_name(number: Int) -> Text { "Chef's Surprise No. {number}" }
 
 pub fn surprise(number: Int) -> Level {
   claim result.is_mislaid() and result.is_set_by(result.solution)
+  claim result.name == surprise_name(number)
 
   var dice = random.new(number)
   loop {
