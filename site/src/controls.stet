@@ -1,8 +1,8 @@
 // The sliders that set the pull, and the button that makes it.
 import icons { Icon }
-import ./draw/picture { Phase }
 import ./game
 import ./rules/pull { fastest, slowest }
+import ./rules/sitting { Phase }
 import ./words { bearing_text, speed_text }
 
 table go_label(phase: Phase, is_won: Bool) -> Str {

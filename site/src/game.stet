@@ -1,90 +1,68 @@
 // The state of the table that's being played.
 import ./cues { cues_in }
-import ./draw/picture { Phase }
 import ./progress
-import ./rules/menu { table_at }
+import ./rules/menu { name_of, table_at }
 import ./rules/physics { ticks_per_second }
-import ./rules/pull { Bearing, Pull, Speed, Yank }
-import ./rules/review { Review }
-import ./rules/scene { Scene, film }
-import ./rules/score { Hints, stars_for }
+import ./rules/pull { Bearing, Pull, Speed }
+import ./rules/scene { Scene }
+import ./rules/score { stars_for }
+import ./rules/sitting { Sitting }
 import ./sound
 
 // A real yank is over in half a second, so it's shown in slow motion while the dishes move.
 const slow_motion = 0.3
 
-const first_aim = Pull { bearing: 45, speed: 300 }
-
 // The table's place in the menu.
 pub var number = progress.first_unset()
-pub live level = table_at(@number)
 
-pub var phase = Phase.aiming
-pub var aim = first_aim
+var sitting = Sitting(table_at(@number))
 
-// How many yanks at this table have been judged, and what came of the latest.
-pub var yanks = 0
-pub var review: Review? = none
-pub var hints: Hints = 0
+pub live level = @sitting.level
+pub live phase = @sitting.phase
+pub live aim = @sitting.aim
+pub live yanks = @sitting.yanks
+pub live review = @sitting.review
+pub live hints = @sitting.hints
+pub live is_won = @sitting.is_won()
+pub live stars = stars_for(@yanks, @hints)
 
-// The latest yank's scenes, and the tick that's on show.
-var scenes = List<Scene>()
+// The tick of the latest yank that's on show.
 var playhead = 0.0
 
-pub live scene = @scenes.get(@playhead.to_int_clamped(0, @scenes.size))
+pub live scene = @sitting.scenes.get(@playhead.to_int_clamped(0, @sitting.scenes.size))
   else Scene { dishes: @level.dishes }
 
-pub live last_tick = max(@scenes.size - 1, 0)
+pub live last_tick = max(@sitting.scenes.size - 1, 0)
 pub live is_rewound = @phase == :judged and @scene.tick < @last_tick
-pub live is_won = @phase == :judged and @review?.is_perfect() == true
 
-pub live stars = stars_for(@yanks, @hints)
+tested claim @level.name == name_of(@number)
+
+// Unless the player has gone back through a yank, the dishes on show are the ones that were judged.
+tested claim @phase != :judged or @is_rewound or @review?.dishes == @scene.dishes
 
 pub fn sit_at(number: Int) {
   if number == @number { return take_aim(@aim) }
 
   // A yank that's still being shown has happened all the same.
   if @phase == :pulling { judge() }
-  lay_again()
   @number = number
-  @aim = first_aim
-  @yanks = 0
-  @review = none
-  @hints = 0
+  @sitting = Sitting(table_at(number))
 }
 
-// Taking aim lays the table again, if it has been pulled.
-pub fn take_aim(pull: Pull) {
-  if @phase == :pulling { return }
-  lay_again()
-  @aim = pull
-}
-
+pub fn take_aim(pull: Pull) { @sitting.take_aim(pull) }
 pub fn set_bearing(bearing: Bearing) { take_aim(Pull { ..@aim, bearing }) }
 pub fn set_speed(speed: Speed) { take_aim(Pull { ..@aim, speed }) }
 
-pub fn take_hint() {
-  if @phase == :pulling { return }
-  @hints = Hints.of(@hints + 1) else return
-  take_aim(
-    if @hints == 1 { Pull { ..@aim, bearing: @level.solution.bearing } } else { @level.solution }
-  )
-}
+pub fn take_hint() { @sitting.take_hint() }
 
 pub fn rewind_to(tick: Int) {
   if @phase == :judged { @playhead = F64(tick.clamp(0, @last_tick)) }
 }
 
-fn lay_again() {
-  @phase = :aiming
-  @scenes = []
-  @playhead = 0.0
-}
-
 pub fn yank() {
   if @phase != :aiming { return }
-  @scenes = film(@level.dishes, Yank(@level.cloth, @aim))
-  @phase = :pulling
+  @sitting.yank()
+  @playhead = 0.0
   sound.play(:whoosh)
 }
 
@@ -93,7 +71,11 @@ pub fn go_on() {
   match @phase {
     :aiming => yank()
     :pulling => return
-    :judged => if @is_won { sit_at(progress.first_unset(start: @number + 1)) } else { lay_again() }
+    :judged => if @is_won {
+      sit_at(progress.first_unset(start: @number + 1))
+    } else {
+      take_aim(@aim)
+    }
   }
 }
 
@@ -112,7 +94,7 @@ task play {
 
     shown = @scene.tick
     @playhead = min(@playhead + seconds * pace * F64(ticks_per_second), end)
-    for cue in cues_in(@scenes[shown..=@scene.tick]) { sound.play(cue) }
+    for cue in cues_in(@sitting.scenes[shown..=@scene.tick]) { sound.play(cue) }
   }
 
   judge()
@@ -120,9 +102,6 @@ task play {
 }
 
 fn judge() {
-  ending = @scenes.last() else return
-  @review = Review(@level, @aim, ending.dishes)
-  @yanks += 1
-  @phase = :judged
-  if @is_won { progress.record(@level.name, @stars) }
+  @sitting.judge()
+  if @sitting.is_won() { progress.record(@level.name, @stars) }
 }

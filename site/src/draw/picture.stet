@@ -4,6 +4,7 @@ import ../rules/level { Level }
 import ../rules/pull { Pull, Yank }
 import ../rules/review { Review }
 import ../rules/scene { Scene, cloth_travel }
+import ../rules/sitting { Phase }
 import ../words { remark_text }
 import ./arrow { Arrow, paint_arrow }
 import ./camera { Pen, Point, copy_layer, in_cm, make_layer, point, project, start_picture }
@@ -27,8 +28,6 @@ pub fn Layers.new(level: Level, pixels_wide: Int) -> Layers {
     cloth: make_layer(pixels_wide, pen => paint_cloth(pen, level.cloth, level.fabric)),
   }
 }
-
-pub type Phase = aiming | pulling | judged
 
 // All that a frame shows.
 pub data Picture {
