@@ -103,5 +103,5 @@ task play {
 
 fn judge() {
   @sitting.judge()
-  if @sitting.is_won() { progress.record(@level.name, @stars) }
+  if @sitting.is_won() { progress.record(@sitting) }
 }

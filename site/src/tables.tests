@@ -52,6 +52,26 @@ test "leaving in the middle of a winning yank keeps its stars, and doesn't touch
     and tab.is_visible("Table 5: Moths!, 0 stars")
 }
 
+test "a yank that misses earns nothing, even if three of the four dishes are in place" {
+  tab = open_game()
+  yank(tab, 90, 276)
+  expect tab.has_text(css(".tally"), "3 of 4 in place") and tab.count(css(".applause")) == 0
+  tab.reload()
+  expect tab.is_visible("Table 1: Table for One, 0 stars")
+}
+
+test "leaving in the middle of a yank that misses earns nothing, even for the table that it would set" {
+  tab = open_game()
+  set_pull(tab, 257, 298)
+  tab.click("Yank!")
+  wait(500ms)
+  tab.click("Table 2: Tea for Two, 0 stars")
+  wait(5s)
+  expect tab.is_visible("Table 1: Table for One, 0 stars")
+    and tab.is_visible("Table 2: Tea for Two, 0 stars")
+  expect tab.count(css(".tally")) == 0
+}
+
 test "two tabs that play at once keep each other's stars" {
   (one, other) = (open_game(), open_game())
   other.click("Table 2: Tea for Two, 0 stars")

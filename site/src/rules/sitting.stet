@@ -4,7 +4,7 @@ import ./place { are_all_filled }
 import ./pull { Pull, Yank }
 import ./review { Review }
 import ./scene { Scene, film, outcome }
-import ./score { Hints }
+import ./score { Hints, Progress, stars_for }
 
 pub type Phase = aiming | pulling | judged
 
@@ -119,4 +119,16 @@ pub fn Sitting.judge(edit self) {
   @review = Review(@level, @aim, @scenes[@scenes.size - 1].dishes)
   @yanks += 1
   @phase = :judged
+}
+
+// Records the stars that a win has earned, under its own table's name.
+pub fn Sitting.reward(self, edit progress: Progress) {
+  proved require has_set_the_table(self)
+  claim progress.stars_at(@level.name)
+    == max(stars_for(@yanks, @hints), old progress.stars_at(@level.name))
+  claim every name: Text {
+    name == @level.name or progress.best.get(name) == (old progress.best).get(name)
+  }
+
+  progress.record(@level.name, stars_for(@yanks, @hints))
 }

@@ -43,3 +43,18 @@ test "a sitting agrees with a plain tally, whatever order things are done in" (s
     expect sitting.is_won() == (phase == :judged and aim == winning)
   }
 }
+
+test "a win on the fourth yank, after a hint, earns its own table one star" {
+  var sitting = Sitting(levels[0])
+  sitting.take_hint()
+  for pull in [too_fast, too_fast, too_fast, winning] {
+    sitting.take_aim(pull)
+    sitting.yank()
+    sitting.judge()
+  }
+
+  var progress = Progress {}
+  expect sitting.is_won()
+  sitting.reward(edit progress)
+  expect progress.best.size == 1 and progress.stars_at("Table for One") == 1
+}
