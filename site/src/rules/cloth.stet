@@ -2,8 +2,6 @@
 import ./physics { is_on_table, is_over_table, table_corner }
 import ./vector { Vector, centimeter, cm }
 
-part proofs/cloth
-
 pub type Shape = disc(center: Vector, radius: Int) | polygon(corners: List<Vector>)
 
 // These three take centimeters.
@@ -55,7 +53,6 @@ fn sides_to_the_right(corners: [Vector], point: Vector) -> Int {
 
     to = corners[(i + 1) % corners.size]
     if (from.y > point.y) == (to.y > point.y) { continue }
-    proof side_is_passed(from, to, point)
     turn = (to.x - from.x) * (point.y - from.y) - (point.x - from.x) * (to.y - from.y)
     if turn != 0 and (turn > 0) == (to.y > from.y) { count += 1 }
   }

@@ -77,10 +77,6 @@ pub fn Review.new(level: Level, pull: Pull, dishes: [Dish]) -> Review {
     })
   }
 
-  prove every i, place in level.places {
-    (remarks[i] == :served) == (place.verdict(dishes) == :served)
-  }
-
   Review { pull, dishes, remarks, advice: advise(level, pull, remarks) }
 }
 

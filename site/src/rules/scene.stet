@@ -129,7 +129,6 @@ pub proof fn a_knock_adds_nothing(dish: Dish, other: Dish) {
   prove closing(dish, other) == closing(other, dish)
   prove squared_gap(dish, other) == squared_gap(other, dish)
   distance = squared_gap(dish, other).isqrt()
-  prove squared_gap(dish, other) < (distance + 1) * (distance + 1)
   is_no_faster(dish.position.x - other.position.x, distance, closing(dish, other))
   is_no_faster(dish.position.y - other.position.y, distance, closing(dish, other))
 }

@@ -1,6 +1,7 @@
 // The steps behind the claims in dish.stet.
 part of dish
 
+// While it's upright it's still catching up, so every tick throws it back with its whole grip.
 proof fn leans_back(path: [Dish], yank: Yank, start: Size, ticks: Size) {
   require ticks < path.size and path[0].velocity == zero and path[0].tilt == level
   require is_dragged(path, yank, start, ticks)

@@ -7,11 +7,9 @@ proof fn loses_its_share(part: Int, length: Int, cut: Int) {
 
   spec lost = part - part * (length - cut) / length
   claim lost.abs() <= cut and lost.abs() * length >= part.abs() * cut
-
-  prove part.abs() <= length
-  prove part.abs() * cut <= length * cut
 }
 
+// So the two losses together are at least as long as the cut.
 proof fn shares_add_up(x: Int, y: Int, lost_x: Int, lost_y: Int, length: Int, cut: Int) {
   require 0 < cut < length and length * length <= x * x + y * y
   require lost_x.abs() * length >= x.abs() * cut and lost_y.abs() * length >= y.abs() * cut

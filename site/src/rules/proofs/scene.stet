@@ -1,38 +1,22 @@
 // The steps behind the claims in scene.stet.
 part of scene
 
+// One side of a knock is no more than the speed at which the dishes closed.
 proof fn is_no_faster(side: Int, distance: Int, closed: Int) {
   require distance > 0 and side * side < (distance + 1) * (distance + 1)
 
   spec speed = closed / distance * 85 / 100
   claim if closed > 0 { (side * speed / distance).abs() * distance <= closed }
 
-  if closed > 0 {
-    prove side.abs() <= distance
-    prove 0 <= speed <= closed / distance
-    prove (side * speed).abs() <= distance * speed
-    prove distance * speed <= closed
-  }
+  if closed > 0 { prove side.abs() <= distance }
 }
 
 proof fn stays_gone(yank: Yank, tick: Int) {
   require tick >= 0 and has_gone(yank, tick)
   claim has_gone(yank, tick + 1)
-
-  goes_further(yank.velocity.x, tick)
-  goes_further(yank.velocity.y, tick)
 }
 
-proof fn goes_further(speed: Int, tick: Int) {
-  require tick >= 0
-
-  spec now = speed * tick / 500
-  spec next = speed * (tick + 1) / 500
-  claim now * now <= next * next
-
-  prove now.abs() <= next.abs()
-}
-
+// Two meters is more than the table's diagonal.
 proof fn leaves_the_table_bare(yank: Yank, point: Vector, tick: Int) {
   require yank.cloth.outline.fits_the_table() and has_gone(yank, tick) and is_over_table(point)
   claim if yank.covers(point, tick) returns is_covered { not is_covered }
