@@ -74,7 +74,12 @@ pub fn Dish.advanced(self, yank: Yank, tick: Int) -> Dish {
     result.tilt == @tilt
   }
 
-  // So the cloth throws it backward with its whole grip, for as long as it's being picked up.
+  // It leans along the way that it's moving, or last moved.
+  claim if @is_upright() {
+    result.heading == if result.velocity == zero { @heading } else { result.velocity }
+  }
+
+  // The cloth throws it backward with its whole grip, for as long as it's being picked up.
   claim if @stands_on(yank, tick) and is_catching_up(self, yank) {
     result.tilt == @tilt.rocked(build, -@kind.grip)
   }

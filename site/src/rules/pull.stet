@@ -42,6 +42,8 @@ pub fn Pull.degrees_from(self, other: Pull) -> Int {
 pub data Yank { cloth: Cloth, velocity: Vector }
 
 pub fn Yank.new(cloth: Cloth, pull: Pull) -> Yank {
+  claim result.cloth == cloth
+
   Yank { cloth, velocity: pull.along(pull.speed * centimeter) }
 }
 

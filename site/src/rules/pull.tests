@@ -20,3 +20,13 @@ test "a cloth takes its holes with it" {
   expect yank.covers(cm(0, 0), 50) and not yank.covers(cm(20, 0), 50)
   expect yank.covers(cm(69, 0), 50) and not yank.covers(cm(-31, 0), 50)
 }
+
+test "at every bearing, the cloth goes that way at the pull's speed" {
+  speed = each(slowest, 301, fastest)
+  for bearing in 0..360 {
+    velocity = Yank(Cloth { outline: disc(0, 0, 5) }, Pull { bearing, speed }).velocity
+    expect (velocity.length() - speed * centimeter).abs() <= 1
+    degrees = F64(velocity.x).atan2(F64(-velocity.y)).to_degrees()
+    expect degrees.is_near(F64(if bearing > 180 { bearing - 360 } else { bearing }), 0.001)
+  }
+}
