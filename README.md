@@ -13,33 +13,44 @@ It's written in Stet, whose pages are experimental. It has only been tried in Ch
 
 ## The rules, and what's proved
 
-The rules are in site/src/rules, and move the dishes 500 times a second, in whole micrometers. The proofs are about calls that return. They don't rule out a panic, such as from a number that's too large.
+The rules are in site/src/rules, and move the dishes 500 times a second, in whole micrometers. The proofs are about calls that return. They don't rule out a panic, such as from a number that's too large. Those about the page's handlers also rest on Stet's experimental model of a page.
 
 **A dish feels the cloth's pull only while it's standing on cloth.** That means that it's upright and its middle is over cloth.
-- Proved: at any other tick it moves just as it would with no cloth, gains no speed from what's under it, and stays put if it has stopped. On cloth, its velocity moves toward the cloth's and never past it. The only other thing that acts on it is a dish that it touches, which changes just its velocity.
-- Only tested: which points a shape contains, where the cloth has got to, how strong friction is (against school mechanics), and when dishes touch and how hard they knock.
+- Proved: at any other tick it moves just as it would with no cloth, gains no speed from what's under it, and stays put if it has stopped. On cloth, its velocity moves toward the cloth's and never past it. Friction is its whole grip on cloth, and three quarters of that on wood, and changes its velocity by at least that much until it stops slipping, and by no more along or across the table. The cloth and its holes move together, at a steady velocity.
+- Proved: the only other thing that acts on a dish is a knock, which changes just its velocity. That takes two dishes that touch and are closing, so a dish at rest off the cloth stays at rest until another runs into it. A knock sends it straight away from the other, at 85% of the speed at which they closed, and the other gets the opposite.
+- Only tested: which points a shape contains, that a bearing and a speed give the cloth the right velocity, and that whole trips agree with school mechanics.
 
 **Toppling is decided by a dish's height, base and grip.**
-- Proved: an upright dish's tilt is worked out from just its last tilt, its height and base, and friction that's no more than its grip. It has toppled exactly when it leans past base ÷ height. If its grip is no more than base ÷ height, it never even rocks. A knock doesn't change its tilt, and a dish that's down never gets up.
-- Only tested: that a long drag does topple every other dish, and how soon.
+- Proved: an upright dish's tilt is worked out from just its last tilt, its height and base, and the whole of the friction on it. It has toppled exactly when it leans past base ÷ height. If its grip is no more than base ÷ height, it never even rocks. Any other dish is down, on the table or off it, if cloth slides under it for half a second from rest and nothing knocks it. Only the cloth can start a dish rocking. A knock doesn't change its tilt, and a dish that's down never gets up.
+- Only tested: how much sooner it topples, that it goes over forward as it does backward, and how it rocks and settles after a short drag.
 
 **Each place setting accepts exactly one upright dish of the right kind.**
-- Proved: a place is served exactly when one dish is within 5 cm of it, and that dish is upright and of its kind. No dish can serve two places. The review of a yank marks a place as served exactly when it is.
-- Only tested: that the page applauds just when the review marks them all, and the review's distances.
+- Proved: a place is served exactly when one dish is within 5 cm of it, and that dish is upright and of its kind. No dish can serve two places. The review of a yank marks a place as served exactly when it is, and is perfect exactly when they all are.
+- Only tested: the review's distances.
+
+**A yank is judged when it's over.**
+- Proved: a yank ends as soon as the cloth has gone two meters and every dish is at rest, with half a second for one that's down to land, or else after six seconds. The dishes that are judged are those of its last scene, with none added, lost or changed in kind. If it ends before the six seconds, and its cloth began within the table, nothing would have moved afterward.
+- Every cloth lies within the table. The build checks that for the twelve tables, it's proved for every surprise, and any other table would be checked as it's made.
+- Only tested: that a yank at a real table never needs the six seconds.
+
+**You win, and earn stars, only by setting the table.**
+- Proved: the yank that's played and reviewed is the one that you aimed, at the table that you're at, and it's won exactly when it has been judged and left every place served. Each yank and hint is counted once, and the count never falls while you stay at a table.
+- Proved: the page records stars only for a yank that's won, and no handler can save them another way. The stars for a count of yanks and hints are as above, and at least one. Recording them raises that table's stars to that number, never lowers them, and leaves every other table's alone.
+- Only tested: that the page does record a win, the one line in progress.stet that hands it to the browser's storage, that the controls set the aim and choose the table, and that the applause and the dishes on show follow the result.
 
 **After a miss, the first of these that fits gives the head waiter's advice.** His pull is the one that the two hints give, whether or not you've taken them.
 1. If your direction would set the table at his speed, it's "Too brisk" for a yank that's faster than his, and "Too leisurely" for a slower one.
 2. If your direction is more than 30° from his, the shorter way round, it's "Off the line".
 3. Otherwise it's only a guess from the commonest kind of miss, and can be wrong.
 
-- Proved: the advice follows these rules. If you keep his direction and miss at another speed, you're never told to turn, and "slower" or "faster" points toward a speed that sets the table, given that his own pull sets it (see below). If you're more than 30° off, you're never told to change speed unless that alone can set the table.
-- Only tested: what the guess is, that the hints give his pull, and that the page reviews the yank that you made and shows the right sentence.
+- Proved: the hints give his direction and then his whole pull, and the advice follows these rules. If you keep his direction and miss at another speed, you're never told to turn, and "slower" or "faster" points toward a speed that sets the table, given that his own pull sets it (see below). If you're more than 30° off, you're never told to change speed unless that alone can set the table.
+- Only tested: what the guess is, and that the page shows the right hint and the right sentence.
 
 **Every table can be set.**
 - Checked on every call: a made-up table is only offered once a pull has been found to set it. That the search ends is only tested, on the first 40.
 - Only tested: the twelve tables, both in the rules and by playing each in the browser.
 
-It's also proved that the stars for a count of yanks and hints are as above, and at least one, and that recording a result never lowers a table's stars. Counting the yanks, saving, the controls and the drawing are only tested. Tests say which sounds a pull makes, but nobody has listened to them.
+The drawing is only tested. Tests say which sounds a pull makes, but nobody has listened to them.
 
 ## What the brief left open
 
@@ -50,6 +61,6 @@ It's also proved that the stars for a count of yanks and hints are as above, and
 
 ## The code
 
-In site/src, rules/ has no vars or views, draw/ paints the canvas, game.stet has the state, and the other files are the page's parts.
+In site/src, rules/ has no vars or views, rules/proofs/ has the lemmas behind its claims, draw/ paints the canvas, game.stet keeps the `Sitting` (rules/sitting.stet) that's being played, and the other files are the page's parts.
 
 It uses Stet's look, icons, dialog, tooltips, shortcuts and data table. It leaves out extra/gestures, which is for panning and zooming where this needs one finger's start and end, and toasts, since a yank's result should stay until the next one.
