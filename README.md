@@ -16,7 +16,7 @@ It's written in Stet, whose pages are experimental. It has only been tried in Ch
 The rules are in site/src/rules, and move the dishes 500 times a second, in whole micrometers. The proofs are about calls that return. They don't rule out a panic, such as from a number that's too large. Those about the page's handlers also rest on Stet's experimental model of a page.
 
 **A dish feels the cloth's pull only while it's standing on cloth.** That means that it's upright and its middle is over cloth.
-- Proved: at any other tick it moves just as it would with no cloth, gains no speed from what's under it, and stays put if it has stopped. On cloth, its velocity moves toward the cloth's and never past it. Friction is its whole grip on cloth, and three quarters of that on wood, and changes its velocity by at least that much until it stops slipping, and by no more along or across the table. The cloth and its holes move together, at a steady velocity.
+- Proved: at any other tick it moves just as it would with no cloth, gains no speed from what's under it, and stays put if it has stopped. On cloth, its velocity moves toward the cloth's and never past it. Friction is its whole grip on cloth, and three quarters of that on wood. While it slips, its velocity changes by at least what that friction is worth, and by no more than that along or across the table. The cloth and its holes move together, at a steady velocity.
 - Proved: the only other thing that acts on a dish is a knock, which changes just its velocity. That takes two dishes that touch and are closing, so a dish at rest off the cloth stays at rest until another runs into it. A knock sends it straight away from the other, at 85% of the speed at which they closed, and the other gets the opposite.
 - Only tested: which points a shape contains, that a bearing and a speed give the cloth the right velocity, and that whole trips agree with school mechanics.
 
@@ -34,9 +34,9 @@ The rules are in site/src/rules, and move the dishes 500 times a second, in whol
 - Only tested: that a yank at a real table never needs the six seconds.
 
 **You win, and earn stars, only by setting the table.**
-- Proved: the yank that's played and reviewed is the one that you aimed, at the table that you're at, and it's won exactly when it has been judged and left every place served. Each yank and hint is counted once, and the count never falls while you stay at a table.
-- Proved: the page records stars only for a yank that's won, and no handler can save them another way. The stars for a count of yanks and hints are as above, and at least one. Recording them raises that table's stars to that number, never lowers them, and leaves every other table's alone.
-- Only tested: that the page does record a win, the one line in progress.stet that hands it to the browser's storage, that the controls set the aim and choose the table, and that the applause and the dishes on show follow the result.
+- Proved: in a sitting at a table, the yank that's played and reviewed is the one that was aimed, on that table's dishes and cloth. It's won exactly when it has been judged and left every place served. Each yank and hint is counted once, and is never taken back.
+- Proved: the page records stars only for a yank that's won, and nothing else but the mute button writes to the browser's storage. The stars for a count of yanks and hints are as above, and at least one. Recording them raises that table's stars to that number, never lowers them, and leaves every other table's alone.
+- Only tested: that the page does record a win, the one line in progress.stet that hands it to the browser's storage, that the controls set the aim, that a new sitting starts only when you change tables, and that the applause and the dishes on show follow the result.
 
 **After a miss, the first of these that fits gives the head waiter's advice.** His pull is the one that the two hints give, whether or not you've taken them.
 1. If your direction would set the table at his speed, it's "Too brisk" for a yank that's faster than his, and "Too leisurely" for a slower one.
