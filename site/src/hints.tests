@@ -24,6 +24,14 @@ test "after a miss, hints give the direction and then the speed, for a star each
   expect tab.count(css(".whisper")) == 0 and tab.count(css(".stake .earned")) == 3
 }
 
+test "a double click buys one hint" {
+  tab = open_game()
+  yank(tab, 10, 400)
+  tab.double_click("Hint: direction")
+  expect tab.texts(css(".whisper")) == ["The head waiter would pull 90°."]
+  expect tab.count(css(".stake .earned")) == 2
+}
+
 test "the advice agrees with the hinted direction, even when a knock sends dishes astray" {
   tab = open_game()
   tab.click("Table 10: The Cannon, 0 stars")
