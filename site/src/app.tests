@@ -1,4 +1,4 @@
-import test_tabs { css, wait }
+import test_tabs { BrowserTab, css, wait }
 import ./helpers { open_game, readings, set_pull, watch_to_the_end, yank }
 
 with test_tabs
@@ -82,6 +82,35 @@ test "the table and the button both fit the screen of a phone or a laptop" {
   for target in [css("#stage"), "Yank!", "Chef's Surprise"] {
     box = tab.bounding_box(target)
     expect box.x + box.width <= F64(width) and box.y + box.height <= F64(height)
+  }
+}
+
+type Situation = fresh | missed | hinted | won
+
+fn start_over(tab: BrowserTab, situation: Situation) {
+  tab.click(css("nav button:nth-child(2)"))
+  tab.click(css("nav button:nth-child(1)"))
+  if situation != :fresh {
+    yank(tab, 90, if situation == :won { 260 } else { 450 })
+  }
+
+  if situation == :hinted { tab.click("Hint: direction") }
+}
+
+// The buttons on the dials are left out, since each of their clicks is meant to count.
+test "a double click on any button beside the table does just what a single click does" {
+  set_time_limit(3m)
+  tab = open_game()
+  for situation in Situation.all {
+    start_over(tab, situation)
+    for label in tab.texts(css("aside button:not(.dial button)")) {
+      tab.click(label)
+      after_one = tab.texts(css("aside"))
+      start_over(tab, situation)
+      tab.double_click(label)
+      expect (label, tab.texts(css("aside"))) == (label, after_one)
+      start_over(tab, situation)
+    }
   }
 }
 
