@@ -54,8 +54,14 @@ pub view Controls() {
         />
       </Dial>
     </fieldset>
-    // This is never disabled, since it would then lose the focus.
-    <button id="go" class="primary" aria-disabled={game.phase == :pulling}>
+    // This is never disabled, since it would then lose the focus. One click turns it into "Yank!",
+    // so the rest of a double click is dropped.
+    <button
+      id="go"
+      class="primary"
+      aria-disabled={game.phase == :pulling}
+      on.click={if event.click_count > 1 { event.prevent_default() }}
+    >
       {go_label(game.phase, game.is_won)}
     </button>
   </form>

@@ -5,8 +5,9 @@ import ./rules/score { stars_for }
 import ./tables { StarRow }
 import ./words { bearing_text, pull_text }
 
-fn ask() {
-  game.take_hint()
+fn ask(click: PointerEvent) {
+  // The rest of a double click would buy the next hint too.
+  if click.click_count <= 1 { game.take_hint() }
 
   // The button goes with the last hint, and the next thing to do is to yank.
   Window.focus("go")
@@ -20,7 +21,7 @@ pub view Hints() {
         class="small"
         disabled={game.phase == :pulling}
         data-tip="A hint costs a star"
-        on.click={ask()}
+        on.click={ask(event)}
       >
         <Icon name={icons.concierge_bell}/>
         if game.hints == 0 { "Hint: direction" } else { "Hint: speed" }
