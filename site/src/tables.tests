@@ -52,6 +52,18 @@ test "leaving in the middle of a winning yank keeps its stars, and doesn't touch
     and tab.is_visible("Table 5: Moths!, 0 stars")
 }
 
+test "a reload just before the applause keeps a winning yank's stars" {
+  tab = open_game()
+  set_pull(tab, 90, 260)
+  tab.click("Yank!")
+
+  // By now every dish is in its ring.
+  wait(2500ms)
+  expect tab.is_visible("Whoosh…")
+  tab.reload()
+  expect tab.is_visible("Table 1: Table for One, 3 stars")
+}
+
 test "a yank that misses earns nothing, even if three of the four dishes are in place" {
   tab = open_game()
   yank(tab, 90, 276)
