@@ -64,6 +64,32 @@ test "a reload just before the applause keeps a winning yank's stars" {
   expect tab.is_visible("Table 1: Table for One, 3 stars")
 }
 
+type Exit = other_table | surprise | reload | other_address | close | hide
+
+test "however a player leaves during a yank, it earns what it would if they had stayed" {
+  set_time_limit(3m)
+  exit = each(Exit.all)
+  (speed, delay, stars) = each((260, 0ms, 3), (276, 1s, 0))
+  tab = open_game()
+  set_pull(tab, 90, speed)
+  tab.click("Yank!")
+  wait(delay)
+  expect tab.is_visible("Whoosh…")
+  match exit {
+    :other_table => tab.click("Table 5: Moths!, 0 stars")
+    :surprise => tab.click("Chef's Surprise")
+    :reload => tab.reload()
+    :other_address => tab.visit("/?again")
+    :close => tab.close()
+    // A phone may discard a hidden tab without a word, so the stars have to be saved by then.
+    :hide => tab.hide()
+  }
+
+  later = open_game()
+  expect later.is_visible("Table 1: Table for One, {stars} stars")
+  expect later.count(css("nav .earned")) == stars
+}
+
 test "a yank that misses earns nothing, even if three of the four dishes are in place" {
   tab = open_game()
   yank(tab, 90, 276)
