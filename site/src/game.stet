@@ -101,6 +101,15 @@ task play {
   sound.play(if @is_won { :fanfare } else { :sigh })
 }
 
+// A page that's hidden gets no frames and may never come back, so its yank is judged at once.
+task judge_on_leaving {
+  run while @phase == :pulling
+
+  await Window.wait_for(["visibilitychange", "pagehide"])
+  @playhead = F64(@last_tick)
+  judge()
+}
+
 fn judge() {
   @sitting.judge()
   if @sitting.is_won() { progress.record(@sitting) }

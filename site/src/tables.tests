@@ -90,6 +90,18 @@ test "however a player leaves during a yank, it earns what it would if they had 
   expect later.count(css("nav .earned")) == stars
 }
 
+test "a player who comes back to a hidden tab finds the yank over, and counted once" {
+  tab = open_game()
+  set_pull(tab, 90, 320)
+  tab.click("Yank!")
+  tab.hide()
+  tab.show()
+  wait(5s)
+  expect tab.texts(css(".tally")) == ["Yank 1, 90° at 3.20 m/s: 0 of 4 in place"]
+  replay = css("input[aria-label=Replay]")
+  expect tab.attribute(replay, "max") == tab.value(replay)
+}
+
 test "a yank that misses earns nothing, even if three of the four dishes are in place" {
   tab = open_game()
   yank(tab, 90, 276)
