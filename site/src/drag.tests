@@ -72,6 +72,14 @@ test "a second finger is ignored, and an interrupted touch doesn't yank" {
   expect readings(tab) == first_aim and tab.is_visible("Yank!")
 }
 
+test "a stray touch that's interrupted doesn't call off another pointer's drag" {
+  tab = open_game()
+  start_winning_drag(tab)
+  tab.finger_down(stage, 600.0, 300.0)
+  tab.cancel_touch()
+  expect readings(tab) == ["90°", "2.60 m/s"]
+}
+
 test "a drag that's still held after a yank from the keyboard doesn't yank again" {
   tab = open_game()
   start_winning_drag(tab)
