@@ -80,6 +80,26 @@ test "a stray touch that's interrupted doesn't call off another pointer's drag" 
   expect readings(tab) == ["90°", "2.60 m/s"]
 }
 
+type Ending = lifted | interrupted | still_down
+
+test "whatever another pointer does, a drag makes the yank that it aimed" {
+  set_time_limit(120s)
+  (does_move, ending) = (each(false, true), each(Ending.all))
+  tab = open_game()
+  start_winning_drag(tab)
+  tab.finger_down(stage, 600.0, 300.0)
+  if does_move { tab.finger_move(stage, 600.0, 500.0) }
+  match ending {
+    :lifted => tab.finger_up()
+    :interrupted => tab.cancel_touch()
+    :still_down => wait(100ms)
+  }
+
+  expect tab.is_visible("Yank!")
+  tab.pointer_up()
+  expect tab.is_visible("Whoosh…") and readings(tab) == ["90°", "2.60 m/s"]
+}
+
 test "a drag that's still held after a yank from the keyboard doesn't yank again" {
   tab = open_game()
   start_winning_drag(tab)
