@@ -41,6 +41,10 @@ pub fn release(event: PointerEvent) {
   document.element("button#go").focus(prevent_scroll: true)
 }
 
+pub fn interrupt(event: PointerEvent) {
+  if @drag?.pointer == event.id { cancel() }
+}
+
 pub fn cancel() {
   if @drag is some(drag) and drag.is_taut { game.take_aim(drag.earlier_aim) }
   @drag = none

@@ -61,7 +61,7 @@ pub view Stage() {
     on.pointerdown={drag.press(event)}
     on.pointermove={drag.move(event)}
     on.pointerup={drag.release(event)}
-    on.pointercancel={drag.cancel()}
+    on.pointercancel={drag.interrupt(event)}
     on.mount={follow_size(element)}
   ></canvas>
 }
