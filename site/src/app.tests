@@ -97,9 +97,21 @@ fn start_over(tab: BrowserTab, situation: Situation) {
   if situation == :hinted { tab.click("Hint: direction") }
 }
 
+// The second tap lands on the same spot, whatever is there by then.
+fn double_tap(tab: BrowserTab, label: Str) {
+  (button, panel) = (tab.bounding_box(label), tab.bounding_box(css("aside")))
+  x = button.x + button.width / 2.0 - panel.x
+  y = button.y + button.height / 2.0 - panel.y
+  for _ in 0..2 {
+    tab.finger_down(css("aside"), x, y)
+    tab.finger_up()
+  }
+}
+
 // The buttons on the dials are left out, since each of their clicks is meant to count.
-test "a double click on any button beside the table does just what a single click does" {
+test "a double click or tap on any button beside the table does just what a single one does" {
   set_time_limit(3m)
+  is_touch = each(false, true)
   tab = open_game()
   for situation in Situation.all {
     start_over(tab, situation)
@@ -107,7 +119,7 @@ test "a double click on any button beside the table does just what a single clic
       tab.click(label)
       after_one = tab.texts(css("aside"))
       start_over(tab, situation)
-      tab.double_click(label)
+      if is_touch { double_tap(tab, label) } else { tab.double_click(label) }
       expect (label, tab.texts(css("aside"))) == (label, after_one)
       start_over(tab, situation)
     }
