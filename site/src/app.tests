@@ -95,6 +95,9 @@ fn start_over(tab: BrowserTab, situation: Situation) {
   }
 
   if situation == :hinted { tab.click("Hint: direction") }
+
+  // A tap that came any sooner would be the second half of that click.
+  wait(600ms)
 }
 
 // The second tap lands on the same spot, whatever is there by then.

@@ -13,9 +13,22 @@ table go_label(phase: Phase, is_won: Bool) -> Str {
 }
 
 pub view Controls() {
+  var times_laid = 0
+
+  // A press that lays a table puts a new "Yank!" in the button's place. The page then drops the
+  // rest of a double click or tap, which would otherwise spend a yank.
+  fn go_on() {
+    if game.phase == :judged {
+      @times_laid += 1
+      Window.focus("go")
+    }
+
+    game.go_on()
+  }
+
   <form
     class="controls"
-    on.submit={game.go_on()}
+    on.submit={go_on()}
     on.keydown.enter={if event.repeat { event.prevent_default() }}
   >
     <fieldset disabled={game.phase == :pulling}>
@@ -54,14 +67,8 @@ pub view Controls() {
         />
       </Dial>
     </fieldset>
-    // This is never disabled, since it would then lose the focus. One click turns it into "Yank!",
-    // so the rest of a double click is dropped.
-    <button
-      id="go"
-      class="primary"
-      aria-disabled={game.phase == :pulling}
-      on.click={if event.click_count > 1 { event.prevent_default() }}
-    >
+    // This is never disabled, since it would then lose the focus.
+    <button id="go" key={@times_laid} class="primary" aria-disabled={game.phase == :pulling}>
       {go_label(game.phase, game.is_won)}
     </button>
   </form>

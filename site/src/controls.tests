@@ -1,5 +1,5 @@
 import test_tabs { css }
-import ./helpers { open_game, yank }
+import ./helpers { open_game, watch_to_the_end, yank }
 
 with test_tabs
 
@@ -10,4 +10,15 @@ test "a double click on Next table, or on Lay it again, doesn't spend a yank" {
   yank(tab, 90, speed)
   tab.double_click(button)
   expect tab.texts(css("#go")) == ["Yank!"] and tab.texts(css("h2")) == [table_name]
+}
+
+test "the main button keeps the focus, so one key goes from yank to yank" {
+  key = each("enter", "space")
+  tab = open_game()
+  yank(tab, 90, 400)
+  tab.press(key)
+  expect tab.is_focused("Yank!")
+  tab.press(key)
+  watch_to_the_end(tab)
+  expect tab.is_focused("Lay it again") and tab.has_text(css(".tally"), "Yank 2,")
 }

@@ -5,9 +5,8 @@ import ./rules/score { stars_for }
 import ./tables { StarRow }
 import ./words { bearing_text, pull_text }
 
-fn ask(click: PointerEvent) {
-  // The rest of a double click would buy the next hint too.
-  if click.click_count <= 1 { game.take_hint() }
+fn ask() {
+  game.take_hint()
 
   // The button goes with the last hint, and the next thing to do is to yank.
   Window.focus("go")
@@ -17,11 +16,15 @@ pub view Hints() {
   <div class="hints">
     <p class="stake">"Playing for " <StarRow stars={stars_for(game.yanks + 1, game.hints)}/></p>
     if game.yanks > 0 and game.hints < 2 {
+      // Each hint has a button of its own, so the page drops the rest of a double click or tap. The
+      // mouse doesn't give it the focus, or Enter would then buy the next hint.
       <button
+        key={game.hints}
         class="small"
         disabled={game.phase == :pulling}
         data-tip="A hint costs a star"
-        on.click={ask(event)}
+        on.mousedown={event.prevent_default()}
+        on.click={ask()}
       >
         <Icon name={icons.concierge_bell}/>
         if game.hints == 0 { "Hint: direction" } else { "Hint: speed" }

@@ -29,7 +29,7 @@ test "a double click buys one hint" {
   yank(tab, 10, 400)
   tab.double_click("Hint: direction")
   expect tab.texts(css(".whisper")) == ["The head waiter would pull 90°."]
-  expect tab.count(css(".stake .earned")) == 2
+  expect tab.count(css(".stake .earned")) == 2 and tab.is_focused("Yank!")
 }
 
 test "the advice agrees with the hinted direction, even when a knock sends dishes astray" {
