@@ -2,7 +2,7 @@
 
 The waiter has laid every dish in the wrong place. You get one yank of the cloth to drag them all to their rings. There are twelve tables, with holes, odd cloths, things that topple and dishes that have to be knocked into place, and then an endless run of tables that are made up on the spot.
 
-**Drag the cloth and let go.** The drag's direction is the pull's, and a longer drag is a faster pull, which moves the dishes *less*. Or use the sliders, or the arrow keys and Y. While you aim, gold strips show the cloth that will pass under each dish. Afterward you're told how each one missed, and can scrub back through the yank. Three yanks or fewer earn three stars, six earn two, and a hint costs one. Stars are kept in the browser, but the count of yanks starts again when you leave a table or reload.
+**Drag the cloth and let go.** The drag's direction is the pull's, and a longer drag is a faster pull, which moves the dishes *less*. Or use the sliders, or the arrow keys and Y. While you aim, gold strips show the cloth that will pass under each dish. Afterward you're told how each one missed, and can scrub back through the yank. Three yanks or fewer earn three stars, six earn two, and a hint costs one. A double click or tap never spends an extra yank or hint. If you leave the table or the page during a yank, or hide the page, the yank is judged at once. Stars are kept in the browser, but the counts of yanks and hints start again when you leave a table or reload.
 
     stet run --watch    # serves it at http://127.0.0.1:8080
     stet test           # most page tests need Chromium
@@ -10,6 +10,13 @@ The waiter has laid every dish in the wrong place. You get one yank of the cloth
     stet release        # writes the site to site/dist
 
 It's written in Stet, whose pages are experimental. It has only been tried in Chromium.
+
+## Questions for the owner
+
+1. **Should a hint still cost its star after you leave the table?** Today you can take both hints, go to another table and back, and earn three stars with the head waiter's pull. Saving the hints would stop that, but a hinted table could then never earn three.
+2. **May the remarks change where a table has two dishes of a kind?** Each ring is compared with a dish of its kind, closest pairs first, which can swap them. On Chef's Surprise No. 5, 83° at 4.20 m/s leaves both glasses short, but they're called "47 cm astray" and "went the wrong way", though 83° is his direction. Pairing them by the least total of squared distances is one way out. It would change some remarks, and the advice that's guessed from them.
+3. **Should the advice be more than a guess within 30° of his direction?** On The Banquet, 85° at 2.99 m/s is "Too leisurely", though only slower pulls set it from there. On After You, 85° at 2.39 m/s is "Off the line", though 2.19 m/s sets it. Most often, a guess says to change speed when no speed would do. Trying the direction at other speeds would settle it, at the cost of a pause.
+4. **Should a leaning dish keep its lean when it's knocked aside?** It leans along the way that it's moving, so its top swings round at once, by about 5 cm on The Cannon at 253° and 1.69 m/s. A lean with a direction of its own could change which pulls topple it.
 
 ## The rules, and what's proved
 
@@ -21,12 +28,12 @@ The rules are in site/src/rules, and move the dishes 500 times a second, in whol
 - Only tested: which points a shape contains, that a bearing and a speed give the cloth the right velocity, and that whole trips agree with school mechanics.
 
 **Toppling is decided by a dish's height, base and grip.**
-- Proved: an upright dish's tilt is worked out from just its last tilt, its height and base, and the whole of the friction on it. It has toppled exactly when it leans past base ÷ height. If its grip is no more than base ÷ height, it never even rocks. Any other dish is down, on the table or off it, if cloth slides under it for half a second from rest and nothing knocks it. Only the cloth can start a dish rocking. A knock doesn't change its tilt, and a dish that's down never gets up.
+- Proved: an upright dish's tilt is worked out from just its last tilt, its height and base, and the whole of the friction on it. It has toppled exactly when it leans past base ÷ height. If its grip is no more than base ÷ height, it never even rocks. Any other dish is down, on the table or off it, if cloth slides under it for half a second from rest and nothing knocks it. Only the cloth can start a dish rocking. A knock doesn't change how far it leans, and a dish that's down never gets up.
 - Only tested: how much sooner it topples, that it goes over forward as it does backward, and how it rocks and settles after a short drag.
 
 **Each place setting accepts exactly one upright dish of the right kind.**
 - Proved: a place is served exactly when one dish is within 5 cm of it, and that dish is upright and of its kind. No dish can serve two places. The review of a yank marks a place as served exactly when it is, and is perfect exactly when they all are.
-- Only tested: the review's distances.
+- Only tested: what the review says of a place that isn't served, and its count of those that are.
 
 **A yank is judged when it's over.**
 - Proved: a yank ends as soon as the cloth has gone two meters and every dish is at rest, with half a second for one that's down to land, or else after six seconds. The dishes that are judged are those of its last scene, with none added, lost or changed in kind. If it ends before the six seconds, and its cloth began within the table, nothing would have moved afterward.
@@ -34,9 +41,9 @@ The rules are in site/src/rules, and move the dishes 500 times a second, in whol
 - Only tested: that a yank at a real table never needs the six seconds.
 
 **You win, and earn stars, only by setting the table.**
-- Proved: in a sitting at a table, the yank that's played and reviewed is the one that was aimed, on that table's dishes and cloth. It's won exactly when it has been judged and left every place served. Each yank and hint is counted once, and is never taken back.
+- Proved: in a sitting at a table, the yank that's played and reviewed is the one that was aimed, on that table's dishes and cloth. It's won exactly when it has been judged and left every place served. Each yank and hint is counted once, and isn't taken back during that sitting.
 - Proved: the page records stars only for a yank that's won, and nothing else but the mute button writes to the browser's storage. The stars for a count of yanks and hints are as above, and at least one. Recording them raises that table's stars to that number, never lowers them, and leaves every other table's alone.
-- Only tested: that the page does record a win, the one line in progress.stet that hands it to the browser's storage, that the controls set the aim, that a new sitting starts only when you change tables, and that the applause and the dishes on show follow the result.
+- Only tested: that the page does record a win, even if you leave during it, the one line in progress.stet that hands it to the browser's storage, that the controls set the aim and spend one yank or hint at a time, that a sitting is at the table that you chose and lasts until you leave it, and that the applause and the dishes on show follow the result.
 
 **After a miss, the first of these that fits gives the head waiter's advice.** His pull is the one that the two hints give, whether or not you've taken them.
 1. If your direction would set the table at his speed, it's "Too brisk" for a yank that's faster than his, and "Too leisurely" for a slower one.
@@ -56,7 +63,7 @@ The drawing is only tested. Tests say which sounds a pull makes, but nobody has 
 
 - The cloth moves at a steady speed, and slides under any dish in its way. Wood has three quarters of its grip.
 - Dishes knock into each other, as if they were all equally heavy. A dish whose middle passes the table's edge falls off.
-- A toppled dish isn't standing, so the cloth slips out from under it. It's still in the way only where its foot is, and spilled fruit isn't in the way at all.
+- A toppled dish isn't standing, so the cloth slips out from under it. It's still in the way as if it stood where its foot is, at its full width. Its fallen top and any spilled fruit aren't in the way.
 - A second dish within 5 cm of a place spoils it, whatever its kind.
 
 ## The code
