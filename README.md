@@ -15,7 +15,7 @@ It's written in Stet, whose pages are experimental. It has only been tried in Ch
 
 1. **Should a hint still cost its star after you leave the table?** Today you can take both hints, go to another table and back, and earn three stars with the head waiter's pull. Saving the hints would stop that, but a hinted table could then never earn three.
 2. **May the remarks change where a table has two dishes of a kind?** Each ring is compared with a dish of its kind, closest pairs first, which can swap them. On Chef's Surprise No. 5, 83° at 4.20 m/s leaves both glasses short, but they're called "47 cm astray" and "went the wrong way", though 83° is his direction. Pairing them by the least total of squared distances is one way out. It would change some remarks, and the advice that's guessed from them.
-3. **Should the advice be more than a guess within 30° of his direction?** On The Banquet, 85° at 2.99 m/s is "Too leisurely", though only slower pulls set it from there. On After You, 85° at 2.39 m/s is "Off the line", though 2.19 m/s sets it. Most often, a guess says to change speed when no speed would do. Trying the direction at other speeds would settle it, at the cost of a pause.
+3. **Should the advice be more than a guess within 30° of his direction?** On The Banquet, 85° at 2.99 m/s is "Too leisurely", though only slower pulls set it from there. On After You, 85° at 2.39 m/s is "Off the line", though 2.19 m/s sets it. On the twelve tables, about a third of the misses within 30° are told to change speed when no speed alone would do. Trying the direction at other speeds would settle it, at the cost of a pause.
 4. **Should a leaning dish keep its lean when it's knocked aside?** It leans along the way that it's moving, so its top swings round at once, by about 5 cm on The Cannon at 253° and 1.69 m/s. A lean with a direction of its own could change which pulls topple it.
 
 ## The rules, and what's proved
