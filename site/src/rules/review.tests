@@ -65,6 +65,10 @@ fn named(name: Str) -> Level {
   levels.first_where(level => level.name == name) else panic("there's no such table")
 }
 
+fn remarks_at(level: Level, bearing: Bearing, speed: Speed) -> List<Remark> {
+  reviewed(level, Pull { bearing, speed }).remarks
+}
+
 fn advice_at(level: Level, bearing: Bearing, speed: Speed) -> Advice {
   reviewed(level, Pull { bearing, speed }).advice
 }
@@ -115,4 +119,29 @@ test "the hinted direction is sent toward his speed from every speed that misses
     expected = if level.is_set_by(pull) { :perfect } else { toward_his }
     expect (pull, reviewed(level, pull).advice) == (pull, expected)
   }
+}
+
+test "each bowl's miss is measured from its own ring, even if another is nearer" {
+  bowls = named("Musical Bowls")
+  expect remarks_at(bowls, 121, 450) == [14, 30, 31, 11, 10, 11].map(gap => Remark.short(gap))
+  expect advice_at(bowls, 121, 450) == :slower
+  expect remarks_at(bowls, 121, 170)
+    == [:too_far(27), :on_floor, :on_floor, :too_far(16), :too_far(12), :too_far(15)]
+}
+
+test "a surprise's two glasses aren't mixed up" {
+  fifth = surprise(5)
+  expect fifth.places.map(place => place.kind) == [:bowl, :glass, :candlestick, :glass]
+  expect remarks_at(fifth, 83, 420) == [:short(18), :short(19), :short(16), :short(19)]
+}
+
+test "the guess goes by the remarks on each ring's own dish" {
+  after_you = named("After You")
+  expect remarks_at(after_you, 82, 300) == [:short(21), :unmoved, :short(14), :short(9)]
+  expect advice_at(after_you, 82, 300) == :slower
+}
+
+test "a ring whose own dish is in place in another speaks of that ring's own dish" {
+  expect remarks_at(named("The Banquet"), 89, 150)[..4]
+    == [:on_floor, :served, :on_floor, :on_floor]
 }
