@@ -18,6 +18,7 @@ pub fn Place.verdict(self, dishes: [Dish]) -> Verdict {
   // A place accepts exactly one upright dish of the right kind.
   spec is_just_one = dishes.count(dish => is_in(self, dish)) == 1
   claim (result == :served) == (is_just_one and any dish in dishes { is_served_by(self, dish) })
+  claim (result == :empty) == is_bare(self, dishes)
 
   match dishes.filter(dish => @holds(dish)) {
     [] => :empty
@@ -27,7 +28,7 @@ pub fn Place.verdict(self, dishes: [Dish]) -> Verdict {
   }
 }
 
-// These two spell the rule out again, so that it doesn't rest on the code's own helpers.
+// These spell the rule out again, so that it doesn't rest on the code's own helpers.
 spec fn is_served_by(place: Place, dish: Dish) -> Bool {
   is_in(place, dish) and dish.kind == place.kind and dish.toppled_at is none
 }
@@ -38,6 +39,16 @@ spec fn is_in(place: Place, dish: Dish) -> Bool {
 
   (across, down) = (dish.position.x - place.position.x, dish.position.y - place.position.y)
   dish.fell_at is none and across * across + down * down <= 50_000 * 50_000
+}
+
+pub spec fn is_bare(place: Place, dishes: [Dish]) -> Bool {
+  not dishes.any(dish => is_in(place, dish))
+}
+
+pub spec fn is_in_place(place: Place, dishes: [Dish], number: Int) -> Bool {
+  0 <= number < dishes.size
+    and is_served_by(place, dishes[number])
+    and every i, dish in dishes { i == number or not is_in(place, dish) }
 }
 
 pub fn are_apart(one: Place, other: Place) -> Bool {

@@ -3,9 +3,11 @@
 import ./crockery { Kind }
 import ./dish { Dish }
 import ./level { Level }
-import ./place { Place, are_all_filled, leeway }
+import ./place { Place, are_all_filled, is_bare, is_in_place, leeway }
 import ./pull { Pull, Speed }
 import ./vector { Vector, centimeter }
+
+part proofs/review
 
 // Distances are in centimeters, from a dish's middle to its place's middle.
 pub type Remark =
@@ -36,6 +38,14 @@ pub fn Review.new(level: Level, pull: Pull, dishes: [Dish]) -> Review {
   claim result.remarks.size == level.places.size
   claim every i, place in level.places {
     (result.remarks[i] == :served) == (place.verdict(dishes) == :served)
+  }
+
+  // An empty ring's remark is about the dish that it speaks of, and where that one started.
+  claim every i, place in level.places {
+    not is_bare(place, dishes) or any subject, laid in level.dishes {
+      speaks_of(level.places, dishes, i, subject)
+        and result.remarks[i] == miss(place, laid.position, dishes[subject], pull)
+    }
   }
 
   claim (result.advice == :perfect) == every remark in result.remarks { remark == :served }
@@ -89,6 +99,41 @@ pub fn Review.is_perfect(self) -> Bool {
 }
 
 fn are_all_served(remarks: [Remark]) -> Bool { remarks.all(remark => remark == :served) }
+
+// A ring speaks of its own dish, which has the same number. If that's in place in another ring, it
+// speaks of that ring's own dish instead, and so on, until it reaches one that isn't in place.
+spec fn speaks_of(places: [Place], dishes: [Dish], ring: Int, subject: Int) -> Bool {
+  0 <= subject < dishes.size
+    and not places.any(place => is_in_place(place, dishes, subject))
+    and any steps: Int { reaches(places, dishes, ring, subject, steps) }
+}
+
+spec fn reaches(places: [Place], dishes: [Dish], ring: Int, subject: Int, steps: Int) -> Bool {
+  if steps <= 0 { return subject == ring }
+  0 <= subject < places.size and any earlier in 0..dishes.size {
+    is_in_place(places[subject], dishes, earlier)
+      and reaches(places, dishes, ring, earlier, steps - 1)
+  }
+}
+
+pub proof fn no_two_empty_rings_speak_of_one_dish(
+  places: [Place],
+  dishes: [Dish],
+  one: Int,
+  other: Int,
+  subject: Int,
+) {
+  require 0 <= one < other < places.size
+  require is_bare(places[one], dishes) and is_bare(places[other], dishes)
+  claim not (speaks_of(places, dishes, one, subject) and speaks_of(places, dishes, other, subject))
+
+  prove every steps: Int, other_steps: Int {
+    not (reaches(places, dishes, one, subject, steps)
+      and reaches(places, dishes, other, subject, other_steps))
+  } by {
+    trails_never_meet(places, dishes, one, other, subject, steps, other_steps)
+  }
+}
 
 // Gives each place a dish of its kind to be compared with, taking the closest pairs first.
 fn pair_up(places: [Place], dishes: [Dish]) -> Map<Int, Int> {

@@ -1,3 +1,4 @@
+import random
 import ./cloth { Cloth, box, disc }
 import ./menu { levels, table_at }
 import ./pull { Bearing, Speed, Yank, fastest, slowest }
@@ -144,4 +145,46 @@ test "the guess goes by the remarks on each ring's own dish" {
 test "a ring whose own dish is in place in another speaks of that ring's own dish" {
   expect remarks_at(named("The Banquet"), 89, 150)[..4]
     == [:on_floor, :served, :on_floor, :on_floor]
+}
+
+// The dish that an empty ring should speak of. This pulls the head waiter's pull to find it.
+fn model_subject(level: Level, dishes: [Dish], ring: Place) -> Int {
+  his_ending = outcome(level.dishes, Yank(level.cloth, level.solution))
+  own = his_ending.find_where(dish => ring.holds(dish)) else panic("his pull sets the table")
+  match level.places.first_where(other => other.holds(dishes[own])) {
+    some(other) if other.verdict(dishes) == :served => model_subject(level, dishes, other)
+    else => own
+  }
+}
+
+fn expect_the_right_subjects(level: Level, pull: Pull, dishes: [Dish]) {
+  remarks = Review(level, pull, dishes).remarks
+  var spoken_of = List<Int>()
+  for i, ring in level.places {
+    if ring.verdict(dishes) != :empty { continue }
+    subject = model_subject(level, dishes, ring)
+    expect remarks[i] == miss(ring, level.dishes[subject].position, dishes[subject], pull)
+    expect dishes[subject].kind == ring.kind and not spoken_of.has(subject)
+    spoken_of.push(subject)
+  }
+}
+
+test "after any pull, each empty ring speaks of the right dish" (pull: Pull, pick: u8) {
+  level = table_at(Int(pick) % (levels.size + 5))
+  expect_the_right_subjects(level, pull, outcome(level.dishes, Yank(level.cloth, pull)))
+}
+
+// A real pull seldom leaves a dish in another's ring, and hardly ever several.
+test "however the dishes are shared among the rings, each empty ring speaks of the right one" (
+  seed: Int,
+) {
+  var dice = random.new(seed)
+  level = named(each("Musical Bowls", "The Banquet"))
+  var dishes = List<Dish>()
+  for dish in level.dishes {
+    ring = level.places[dice.below(level.places.size)]
+    dishes.push(Dish(dish.kind, ring.position.plus(cm(dice.between(-6, 6), 0))))
+  }
+
+  expect_the_right_subjects(level, level.solution, dishes)
 }
