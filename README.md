@@ -14,9 +14,8 @@ It's written in Stet, whose pages are experimental. It has only been tried in Ch
 ## Questions for the owner
 
 1. **Should a hint still cost its star after you leave the table?** Today you can take both hints, go to another table and back, and earn three stars with the head waiter's pull. Saving the hints would stop that, but a hinted table could then never earn three.
-2. **May the remarks change where a table has two dishes of a kind?** Each ring is compared with a dish of its kind, closest pairs first, which can swap them. On Chef's Surprise No. 5, 83° at 4.20 m/s leaves both glasses short, but they're called "47 cm astray" and "went the wrong way", though 83° is his direction. Pairing them by the least total of squared distances is one way out. It would change some remarks, and the advice that's guessed from them.
-3. **Should the advice be more than a guess within 30° of his direction?** On The Banquet, 85° at 2.99 m/s is "Too leisurely", though only slower pulls set it from there. On After You, 85° at 2.39 m/s is "Off the line", though 2.19 m/s sets it. On the twelve tables, about a third of the misses within 30° are told to change speed when no speed alone would do. Trying the direction at other speeds would settle it, at the cost of a pause.
-4. **Should a leaning dish keep its lean when it's knocked aside?** It leans along the way that it's moving, so its top swings round at once, by about 5 cm on The Cannon at 253° and 1.69 m/s. A lean with a direction of its own could change which pulls topple it.
+2. **Should the advice be more than a guess within 30° of his direction?** On The Banquet, 85° at 2.99 m/s is "Too leisurely", though only slower pulls set it from there. On After You, 85° at 2.39 m/s is "Off the line", though 2.19 m/s sets it. On the twelve tables, about a third of the misses within 30° are told to change speed when no speed alone would do. Trying the direction at other speeds would settle it, at the cost of a pause.
+3. **Should a leaning dish keep its lean when it's knocked aside?** It leans along the way that it's moving, so its top swings round at once, by about 5 cm on The Cannon at 253° and 1.69 m/s. A lean with a direction of its own could change which pulls topple it.
 
 ## The rules, and what's proved
 
@@ -34,6 +33,11 @@ The rules are in site/src/rules, and move the dishes 500 times a second, in whol
 **Each place setting accepts exactly one upright dish of the right kind.**
 - Proved: a place is served exactly when one dish is within 5 cm of it, and that dish is upright and of its kind. No dish can serve two places. The review of a yank marks a place as served exactly when it is, and is perfect exactly when they all are.
 - Only tested: what the review says of a place that isn't served, and its count of those that are.
+
+**An empty ring's remark is about its own dish,** which is the one that the head waiter's pull leaves in it. If that's in place in another ring, the remark is about that ring's own dish instead, and so on.
+- Proved: the remark follows that rule, given that a table lists its dishes in the order of their own rings. It's never about a dish that's in place, and no two empty rings speak of the same dish.
+- That order is checked on every call for a made-up table, and only tested for the twelve.
+- Only tested: that the rule always comes to a dish, and what's said of it, such as how far short it is.
 
 **A yank is judged when it's over.**
 - Proved: a yank ends as soon as the cloth has gone two meters and every dish is at rest, with half a second for one that's down to land, or else after six seconds. The dishes that are judged are those of its last scene, with none added, lost or changed in kind. If it ends before the six seconds, and its cloth began within the table, nothing would have moved afterward.

@@ -67,6 +67,14 @@ test "a miss to one side is told from a miss along the pull" {
   expect tab.texts(css(".advice")) == ["Off the line. Try another direction."]
 }
 
+test "the report doesn't mix up dishes of a kind" {
+  tab = open_game()
+  tab.click("Table 8: Musical Bowls, 0 stars")
+  yank(tab, 121, 450)
+  expect tab.texts(css(".remarks b")) == [14, 30, 31, 11, 10, 11].map(gap => "{gap} cm short")
+  expect tab.texts(css(".advice")) == ["Too brisk. A slower pull drags them further."]
+}
+
 test "a pull that's exactly backward is told to turn, even when it sweeps dishes to the floor" {
   tab = open_game()
   tab.click("Table 3: The Centerpiece, 0 stars")

@@ -18,6 +18,7 @@ pub data Level {
   fabric: Fabric,
   cloth: Cloth,
   places: Places,
+  // Each place's own dish, in the same order: the one that the solution leaves in it.
   dishes: List<Dish>,
   // One pull that sets the table. Others close to it do too.
   solution: Pull,
@@ -43,6 +44,11 @@ pub fn Level.is_set_by(self, pull: Pull) -> Bool {
   claim result == are_all_filled(@places, outcome(@dishes, Yank(@cloth, pull)))
 
   is_properly_set(@places, outcome(@dishes, Yank(@cloth, pull)))
+}
+
+pub fn Level.are_dishes_in_order(self) -> Bool {
+  ending = outcome(@dishes, Yank(@cloth, @solution))
+  @places.size.all_below(i => @places[i].has_in_place(ending, i))
 }
 
 // Whether there's a dish for each place, all clear of each other and none already where it belongs.

@@ -12,6 +12,14 @@ test "every table starts out wrong, and its solution sets it" {
   }
 }
 
+test "every table lists its dishes in the order of the rings that its solution leaves them in" {
+  expect levels.filter(level => not level.are_dishes_in_order()).map(level => level.name) == []
+
+  var swapped = levels[1]
+  swapped.dishes.swap(1, 3)
+  expect swapped.is_set_by(swapped.solution) and not swapped.are_dishes_in_order()
+}
+
 test "every table forgives being a degree and 0.02 m/s off" {
   var unforgiven = List<(Text, Pull)>()
   for level in levels {

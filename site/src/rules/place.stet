@@ -28,6 +28,13 @@ pub fn Place.verdict(self, dishes: [Dish]) -> Verdict {
   }
 }
 
+// Whether the dish with this number is the one that serves the place.
+pub fn Place.has_in_place(self, dishes: [Dish], number: Int) -> Bool {
+  claim result == is_in_place(self, dishes, number)
+
+  @holds(dishes[number]) and @verdict(dishes) == :served
+}
+
 // These spell the rule out again, so that it doesn't rest on the code's own helpers.
 spec fn is_served_by(place: Place, dish: Dish) -> Bool {
   is_in(place, dish) and dish.kind == place.kind and dish.toppled_at is none

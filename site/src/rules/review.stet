@@ -74,16 +74,17 @@ pub fn Review.new(level: Level, pull: Pull, dishes: [Dish]) -> Review {
     leads_to_a_good_speed(result.advice, level, pull)
   }
 
-  partners = pair_up(level.places, dishes)
   var remarks = List<Remark>()
   for i, place in level.places {
-    partner = partners.get(i) else panic("a level has a dish for each place")
     remarks.push(match place.verdict(dishes) {
       :served => :served
       :crowded => :crowded
       :toppled => :toppled
       :wrong_kind(kind) => :wrong_kind(kind)
-      :empty => miss(place, level.dishes[partner].position, dishes[partner], pull)
+      :empty => {
+        subject = subject_of(level.places, dishes, i)
+        miss(place, level.dishes[subject].position, dishes[subject], pull)
+      }
     })
   }
 
@@ -135,23 +136,18 @@ pub proof fn no_two_empty_rings_speak_of_one_dish(
   }
 }
 
-// Gives each place a dish of its kind to be compared with, taking the closest pairs first.
-fn pair_up(places: [Place], dishes: [Dish]) -> Map<Int, Int> {
-  var pairs = List<(Int, Int, Int)>()
-  for p, place in places {
-    for d, dish in dishes {
-      if dish.kind == place.kind {
-        pairs.push((dish.position.minus(place.position).length(), p, d))
-      }
-    }
+// The number of the dish that an empty ring speaks of.
+fn subject_of(places: [Place], dishes: [Dish], ring: Int) -> Int {
+  claim speaks_of(places, dishes, ring, result)
+
+  var subject = ring
+  for steps in 0..places.size {
+    invariant reaches(places, dishes, ring, subject, steps)
+
+    subject = places.find_where(place => place.has_in_place(dishes, subject)) else return subject
   }
 
-  var partners = Map<Int, Int>()
-  for (_, p, d) in pairs.sorted() {
-    if not partners.has(p) and not partners.any((_, taken) => taken == d) { partners[p] = d }
-  }
-
-  partners
+  panic("a trail from an empty ring never comes to the same ring twice")
 }
 
 fn miss(place: Place, start: Vector, dish: Dish, pull: Pull) -> Remark {

@@ -21,13 +21,17 @@ const shortest_trip = 14 * centimeter
 pub fn surprise_name(number: Int) -> Text { "Chef's Surprise No. {number}" }
 
 pub fn surprise(number: Int) -> Level {
-  claim result.is_mislaid() and result.is_set_by(result.solution)
+  claim result.is_mislaid() and result.is_set_by(result.solution) and result.are_dishes_in_order()
   claim result.name == surprise_name(number)
 
   var dice = random.new(number)
   loop {
     level = propose(number, edit dice) else continue
-    if level.is_mislaid() and level.is_set_by(level.solution) { return level }
+
+    // Each place was found for its dish alone, and a knock might swap two of a kind.
+    if level.is_mislaid() and level.is_set_by(level.solution) and level.are_dishes_in_order() {
+      return level
+    }
   }
 }
 
