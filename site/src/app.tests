@@ -75,6 +75,12 @@ test "the report doesn't mix up dishes of a kind" {
   expect tab.texts(css(".advice")) == ["Too brisk. A slower pull drags them further."]
 }
 
+test "the report names a dish that has come to the wrong ring" {
+  tab = open_game()
+  yank(tab, 290, 190)
+  expect tab.texts(css(".remarks li"))[2] == "candlestick got a soup bowl"
+}
+
 test "a pull that's exactly backward is told to turn, even when it sweeps dishes to the floor" {
   tab = open_game()
   tab.click("Table 3: The Centerpiece, 0 stars")

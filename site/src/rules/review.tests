@@ -147,6 +147,30 @@ test "a ring whose own dish is in place in another speaks of that ring's own dis
     == [:on_floor, :served, :on_floor, :on_floor]
 }
 
+test "a ring that holds the wrong dish names that dish" {
+  table_for_one = named("Table for One")
+  expect table_for_one.places[2].kind == :candlestick
+  expect remarks_at(table_for_one, 290, 190)[2] == :wrong_kind(:bowl)
+}
+
+test "a ring whose dish lies toppled in it says so" {
+  third_star = named("The Third Star")
+  review = reviewed(third_star, Pull { bearing: 320, speed: 160 })
+  expect third_star.places[3].verdict(review.dishes) == :toppled and review.remarks[3] == :toppled
+}
+
+test "a crowded ring isn't counted as in place" {
+  two_glasses = Level {
+    ..two_plates,
+    places: two_plates.places.map(place => Place { ..place, kind: :glass }),
+    dishes: two_plates.dishes.map(dish => Dish(:glass, dish.position)),
+  }
+
+  crowd = [-46_000, 46_000].map(x => Dish(:glass, Vector { x, y: -300_000 }))
+  review = Review(two_glasses, rightward, crowd)
+  expect review.remarks == [:crowded, :wide(61)] and review.served_count() == 0
+}
+
 // The dish that an empty ring should speak of. This pulls the head waiter's pull to find it.
 fn model_subject(level: Level, dishes: [Dish], ring: Place) -> Int {
   his_ending = outcome(level.dishes, Yank(level.cloth, level.solution))
