@@ -19,6 +19,13 @@ pub fn Place.verdict(self, dishes: [Dish]) -> Verdict {
   spec is_just_one = dishes.count(dish => is_in(self, dish)) == 1
   claim (result == :served) == (is_just_one and any dish in dishes { is_served_by(self, dish) })
   claim (result == :empty) == is_bare(self, dishes)
+  claim (result == :crowded) == is_crowded(self, dishes)
+  claim every number, dish in dishes {
+    if is_alone_in(self, dishes, number) {
+      (dish.kind == @kind or result == :wrong_kind(dish.kind))
+        and (result == :toppled) == (dish.kind == @kind and dish.toppled_at is not none)
+    }
+  }
 
   match dishes.filter(dish => @holds(dish)) {
     [] => :empty
@@ -52,10 +59,16 @@ pub spec fn is_bare(place: Place, dishes: [Dish]) -> Bool {
   not dishes.any(dish => is_in(place, dish))
 }
 
+pub spec fn is_crowded(place: Place, dishes: [Dish]) -> Bool {
+  dishes.count(dish => is_in(place, dish)) > 1
+}
+
+pub spec fn is_alone_in(place: Place, dishes: [Dish], number: Int) -> Bool {
+  0 <= number < dishes.size and every i, dish in dishes { is_in(place, dish) == (i == number) }
+}
+
 pub spec fn is_in_place(place: Place, dishes: [Dish], number: Int) -> Bool {
-  0 <= number < dishes.size
-    and is_served_by(place, dishes[number])
-    and every i, dish in dishes { i == number or not is_in(place, dish) }
+  is_alone_in(place, dishes, number) and is_served_by(place, dishes[number])
 }
 
 pub fn are_apart(one: Place, other: Place) -> Bool {

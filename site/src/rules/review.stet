@@ -3,7 +3,7 @@
 import ./crockery { Kind }
 import ./dish { Dish }
 import ./level { Level }
-import ./place { Place, are_all_filled, is_bare, is_in_place, leeway }
+import ./place { Place, are_all_filled, is_alone_in, is_bare, is_crowded, is_in_place, leeway }
 import ./pull { Pull, Speed }
 import ./vector { Vector, centimeter }
 
@@ -38,6 +38,23 @@ pub fn Review.new(level: Level, pull: Pull, dishes: [Dish]) -> Review {
   claim result.remarks.size == level.places.size
   claim every i, place in level.places {
     (result.remarks[i] == :served) == (place.verdict(dishes) == :served)
+  }
+
+  claim result.served_count() == level.places.count(place => place.verdict(dishes) == :served)
+
+  // A ring that holds something says what's wrong with it.
+  claim every i, place in level.places {
+    (result.remarks[i] == :crowded) == is_crowded(place, dishes)
+  }
+
+  claim every i, place in level.places {
+    every number, dish in dishes {
+      if is_alone_in(place, dishes, number) {
+        (dish.kind == place.kind or result.remarks[i] == :wrong_kind(dish.kind))
+          and (result.remarks[i] == :toppled)
+            == (dish.kind == place.kind and dish.toppled_at is not none)
+      }
+    }
   }
 
   // An empty ring's remark is about the dish that it speaks of, and where that one started.
@@ -151,7 +168,7 @@ fn subject_of(places: [Place], dishes: [Dish], ring: Int) -> Int {
 }
 
 fn miss(place: Place, start: Vector, dish: Dish, pull: Pull) -> Remark {
-  claim result != :served
+  claim result is not :served | :crowded
 
   if dish.fell_at is not none { return :on_floor }
   if dish.toppled_at is not none { return :toppled }
