@@ -1,5 +1,9 @@
+import random { Rng }
 import test_tabs { BrowserTab, css, wait }
-import ./helpers { open_game, readings, set_pull, yank }
+import ./rules/menu { table_at }
+import ./rules/pull { Pull }
+import ./words { bearing_text, pull_text, speed_text }
+import ./helpers { open_game, readings, set_pull, watch_to_the_end, yank }
 
 with test_tabs
 
@@ -74,4 +78,94 @@ test "a yank that's still being shown at a reload is counted" {
   yank(tab, 90, 260)
   expect tab.texts(css(".applause p")) == ["Voilà! Set in 4 yanks."]
   expect tab.is_visible("Table 1: Table for One, 2 stars")
+}
+
+// What a player has done at one table: the misses and hints since it was last set, and its stars.
+data Ledger { misses: List<Pull> = [], hints: Int = 0, stars: Int = 0 }
+
+fn Ledger.stake(self) -> Int { max(3 - @misses.size / 3 - @hints, 1) }
+
+// The page has to be at this table, with it laid.
+fn expect_ledger(tab: BrowserTab, number: Int, ledger: Ledger) {
+  level = table_at(number)
+  expect tab.texts(css("h2")) == [level.name] and tab.is_visible("Yank!")
+  expect stake(tab) == ledger.stake()
+
+  hints = [bearing_text(level.solution.bearing), pull_text(level.solution)]
+  expect tab.texts(css(".whisper b")) == hints[max(ledger.hints - 1, 0)..ledger.hints]
+  expect tab.texts(css(".tally")).first().map(tally => Text(tally.cut(':').0))
+    == ledger.misses.last().map(pull => "Yank {ledger.misses.size}, {pull_text(pull)}")
+}
+
+// The first table from `start` on that has no stars.
+fn first_without_stars(ledgers: [Ledger], start: Int) -> Int {
+  start + (ledgers[start..].find_where(ledger => ledger.stars == 0) else panic("too many wins"))
+}
+
+// Takes a hint or starts a yank, and notes what that should come to.
+fn play(tab: BrowserTab, his: Pull, edit ledger: Ledger, edit dice: Rng) {
+  if not ledger.misses.is_empty() and ledger.hints < 2 and dice.below(3) == 0 {
+    tab.click(css(".hints button"))
+    ledger.hints += 1
+    return
+  }
+
+  does_win = dice.below(5) == 0
+  pull = if does_win { his } else { his.adjusted(turn: dice.between(90, 270), faster: 150) }
+  set_pull(tab, pull.bearing, pull.speed)
+  tab.click("Yank!")
+  if does_win {
+    ledger = Ledger { stars: max(ledger.stars, ledger.stake()) }
+  } else {
+    ledger.misses.push(pull)
+  }
+}
+
+// Goes to another table or reloads, and returns the number of the table that should then be laid.
+fn leave(tab: BrowserTab, number: Int, ledgers: [Ledger], edit dice: Rng) -> Int {
+  if dice.below(3) == 0 {
+    tab.reload()
+    return first_without_stars(ledgers, 0)
+  }
+
+  if number < levels.size and dice.below(2) == 0 {
+    tab.click("Chef's Surprise")
+    return first_without_stars(ledgers, levels.size)
+  }
+
+  next = if number == 0 { 1 } else { 0 }
+  tab.click(css("nav button:nth-child({next + 1})"))
+  next
+}
+
+test "in any order of play, in two tabs, each table keeps its own count until it's set" {
+  set_time_limit(3m)
+  var dice = random.new(each(1..=3))
+  var ledgers = List.filled(50, Ledger {})
+  var tab = open_game(), number = 0
+  var other_tab = open_game(), other_number = 0
+  for _ in 0..16 {
+    // A click that came any sooner would be the second half of the last one.
+    wait(600ms)
+    play(tab, table_at(number).solution, edit ledgers[number], edit dice)
+
+    does_leave = dice.below(2) == 0
+    does_watch = not does_leave or dice.below(2) == 0
+    if does_watch and tab.is_visible("Whoosh…") { watch_to_the_end(tab) }
+    if does_leave {
+      number = leave(tab, number, ledgers, edit dice)
+      aim = ledgers[number].misses.last() else Pull { bearing: 45, speed: 300 }
+      expect readings(tab) == [bearing_text(aim.bearing), speed_text(aim.speed)]
+    } else {
+      tab.click("Faster")
+    }
+
+    wait(100ms)
+    expect_ledger(tab, number, ledgers[number])
+    expect_ledger(other_tab, other_number, ledgers[other_number])
+    expect tab.count(css("nav .earned")) == ledgers[..levels.size].sum(ledger => ledger.stars)
+    if dice.below(3) == 0 {
+      (tab, number, other_tab, other_number) = (other_tab, other_number, tab, number)
+    }
+  }
 }
