@@ -2,7 +2,9 @@
 
 The waiter has laid every dish in the wrong place. You get one yank of the cloth to drag them all to their rings. There are twelve tables, with holes, odd cloths, things that topple and dishes that have to be knocked into place, and then an endless run of tables that are made up on the spot.
 
-**Drag the cloth and let go.** The drag's direction is the pull's, and a longer drag is a faster pull, which moves the dishes *less*. Or use the sliders, or the arrow keys and Y. While you aim, gold strips show the cloth that will pass under each dish. Afterward you're told how each one missed, and can scrub back through the yank. Three yanks or fewer earn three stars, six earn two, and a hint costs one. A double click or tap never spends an extra yank or hint. If you leave the table or the page during a yank, or hide the page, the yank is judged at once. Stars are kept in the browser, but the counts of yanks and hints start again when you leave a table or reload.
+**Drag the cloth and let go.** The drag's direction is the pull's, and a longer drag is a faster pull, which moves the dishes *less*. Or use the sliders, or the arrow keys and Y. While you aim, gold strips show the cloth that will pass under each dish. Afterward you're told how each one missed, and can scrub back through the yank. Three yanks or fewer earn three stars, six earn two, and a hint costs one. A double click or tap never spends an extra yank or hint. If you leave the table or the page during a yank, or hide the page, the yank is judged at once.
+
+**Each table keeps its own yanks and hints until you set it,** however you leave it or the page. They're kept in the browser with your stars, and all its tabs share them. You come back to the table laid again, with your hints, the report on your last yank and the sliders at that yank, but no replay. Setting a table ends its count, so a later go can still earn three stars.
 
     stet run --watch    # serves it at http://127.0.0.1:8080
     stet test           # most page tests need Chromium
@@ -13,9 +15,8 @@ It's written in Stet, whose pages are experimental. It has only been tried in Ch
 
 ## Questions for the owner
 
-1. **Should a hint still cost its star after you leave the table?** Today you can take both hints, go to another table and back, and earn three stars with the head waiter's pull. Saving the hints would stop that, but a hinted table could then never earn three.
-2. **Should the advice be more than a guess within 30° of his direction?** On The Banquet, 85° at 2.99 m/s is "Too leisurely", though only slower pulls set it from there. On After You, 85° at 2.39 m/s is "Off the line", though 2.19 m/s sets it. On the twelve tables, about a third of the misses within 30° are told to change speed when no speed alone would do. Trying the direction at other speeds would settle it, at the cost of a pause.
-3. **Should a leaning dish keep its lean when it's knocked aside?** It leans along the way that it's moving, so its top swings round at once, by about 5 cm on The Cannon at 253° and 1.69 m/s. A lean with a direction of its own could change which pulls topple it.
+1. **Should the advice be more than a guess within 30° of his direction?** On The Banquet, 85° at 2.99 m/s is "Too leisurely", though only slower pulls set it from there. On After You, 85° at 2.39 m/s is "Off the line", though 2.19 m/s sets it. On the twelve tables, about a third of the misses within 30° are told to change speed when no speed alone would do. Trying the direction at other speeds would settle it, at the cost of a pause.
+2. **Should a leaning dish keep its lean when it's knocked aside?** It leans along the way that it's moving, so its top swings round at once, by about 5 cm on The Cannon at 253° and 1.69 m/s. A lean with a direction of its own could change which pulls topple it.
 
 ## The rules, and what's proved
 
@@ -46,9 +47,14 @@ The rules are in site/src/rules, and move the dishes 500 times a second, in whol
 - Only tested: that a yank at a real table never needs the six seconds.
 
 **You win, and earn stars, only by setting the table.**
-- Proved: in a sitting at a table, the yank that's played and reviewed is the one that was aimed, on that table's dishes and cloth. It's won exactly when it has been judged and left every place served. Each yank and hint is counted once, and isn't taken back during that sitting.
-- Proved: the page records stars only for a yank that's won, and nothing else but the mute button writes to the browser's storage. The stars for a count of yanks and hints are as above, and at least one. Recording them raises that table's stars to that number, never lowers them, and leaves every other table's alone.
-- Only tested: that the page does record a win, even if you leave during it, the one line in progress.stet that hands it to the browser's storage, that the controls set the aim and spend one yank or hint at a time, that a sitting is at the table that you chose and lasts until you leave it, and that the applause and the dishes on show follow the result.
+- Proved: in a sitting at a table, the yank that's played and judged is the one that was aimed, on that table's dishes and cloth. It's won exactly when it has been judged and left every place served, and its review is perfect exactly then.
+- Proved: stars are recorded only for a yank that's won. The stars for a count of yanks and hints are as above, and at least one. A win raises its table's stars to what its whole count earns, never lowers them, and leaves every other table's alone.
+- Only tested: that the page judges every yank, even if you leave during it, that the controls set the aim and spend one yank or hint at a time, that a sitting is at the table that you chose, and that the report, the applause and the dishes on show follow the result.
+
+**Until you've set a table, nothing gives back a yank or a hint there.**
+- Proved: each yank that's judged, and each hint, adds one to its own table's count, and changes no other table's. Only a win at that table lowers its count, and a win always ends it. A new sitting starts with the table laid, and aimed as its last yank was.
+- Proved: nothing writes to the browser's storage but judging a yank, taking a hint and the mute button.
+- Only tested: the lines in progress.stet that hand the stars and counts to that storage, that they come back after a reload or in another tab, and that the page shows them.
 
 **After a miss, the first of these that fits gives the head waiter's advice.** His pull is the one that the two hints give, whether or not you've taken them.
 1. If your direction would set the table at his speed, it's "Too brisk" for a yank that's faster than his, and "Too leisurely" for a slower one.
@@ -73,6 +79,6 @@ The drawing is only tested. Tests say which sounds a pull makes, but nobody has 
 
 ## The code
 
-In site/src, rules/ has no vars or views, rules/proofs/ has the lemmas behind its claims, draw/ paints the canvas, game.stet keeps the `Sitting` (rules/sitting.stet) that's being played, and the other files are the page's parts.
+In site/src, rules/ has no vars or views, rules/proofs/ has the lemmas behind its claims, draw/ paints the canvas, game.stet keeps the `Sitting` (rules/sitting.stet) that's being played, progress.stet keeps the `Progress` (rules/score.stet) that's saved, and the other files are the page's parts.
 
 It uses Stet's look, icons, dialog, tooltips, shortcuts and data table. It leaves out extra/gestures, which is for panning and zooming where this needs one finger's start and end, and toasts, since a yank's result should stay until the next one.

@@ -14,11 +14,14 @@ import ./sound { SoundSwitch }
 import ./stage { Stage }
 import ./tables { Tables }
 
-// progress.record takes only a sitting that has been won. No handler goes around it, or judges a
-// yank anywhere but where its stars are recorded.
-claim never uses Storage.set except [progress.record, SoundSwitch]
-claim never uses Progress.record except [Sitting.reward]
-claim never uses Sitting.judge except [game.judge]
+// Sitting.judge records stars, and ends a count, only for a yank that has won. No handler goes
+// around it, or counts a yank or a hint anywhere but where it's saved.
+claim never uses Storage.set except [progress.judge, progress.take_hint, SoundSwitch]
+claim never uses Progress.record except [Sitting.judge]
+claim never uses Progress.count_yank except [Sitting.judge]
+claim never uses Progress.count_hint except [Sitting.take_hint]
+claim never uses Sitting.judge except [progress.judge]
+claim never uses Sitting.take_hint except [progress.take_hint]
 
 view Page() {
   <div class="dark game" on.keydown={keys.press(event)}>

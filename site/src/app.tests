@@ -103,6 +103,7 @@ type Situation = fresh | missed | hinted | won
 
 fn start_over(tab: BrowserTab, situation: Situation) {
   tab.click(css("nav button:nth-child(2)"))
+  tab.store(:local, "tablecloth-stars", none)
   tab.click(css("nav button:nth-child(1)"))
   if situation != :fresh {
     yank(tab, 90, if situation == :won { 260 } else { 450 })

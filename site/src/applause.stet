@@ -2,6 +2,7 @@
 import ./game
 import ./progress
 import ./rules/menu { levels }
+import ./rules/score { stars_for }
 import ./tables { StarRow }
 
 const petal_count = 28
@@ -13,10 +14,10 @@ pub view Applause() {
     }
   </div>
   <div class="applause">
-    <StarRow stars={game.stars}/>
+    <StarRow stars={stars_for(game.reported.yanks, game.reported.hints)}/>
     <p>
       <b>"Voilà!"</b>
-      " Set in {game.yanks.with_noun("yank")}."
+      " Set in {game.reported.yanks.with_noun("yank")}."
       if progress.is_menu_done and game.number < levels.size {
         " Every table is set, with {progress.total} of {3 * levels.size} stars."
       }

@@ -4,8 +4,8 @@ import ./progress
 import ./rules/menu { name_of, table_at }
 import ./rules/physics { ticks_per_second }
 import ./rules/pull { Bearing, Pull, Speed }
+import ./rules/review { review_of }
 import ./rules/scene { Scene }
-import ./rules/score { stars_for }
 import ./rules/sitting { Sitting }
 import ./sound
 
@@ -15,16 +15,19 @@ const slow_motion = 0.3
 // The table's place in the menu.
 pub var number = progress.first_unset()
 
-var sitting = Sitting(table_at(@number))
+var sitting = Sitting(table_at(@number), progress.current)
 
 pub live level = @sitting.level
 pub live phase = @sitting.phase
 pub live aim = @sitting.aim
-pub live yanks = @sitting.yanks
-pub live review = @sitting.review
-pub live hints = @sitting.hints
 pub live is_won = @sitting.is_won()
-pub live stars = stars_for(@yanks, @hints)
+
+// What the next yank starts from, including whatever another tab has spent here.
+pub live tally = progress.current.tally_at(@level.name)
+
+// What the report and the applause are about.
+pub live reported = @sitting.reported_tally(progress.current)
+pub live review = @reported.last_pull.map(pull => review_of(@level, pull))
 
 // The tick of the latest yank that's on show.
 var playhead = 0.0
@@ -46,14 +49,14 @@ pub fn sit_at(number: Int) {
   // A yank that's still being shown has happened all the same.
   if @phase == :pulling { judge() }
   @number = number
-  @sitting = Sitting(table_at(number))
+  @sitting = Sitting(table_at(number), progress.current)
 }
 
 pub fn take_aim(pull: Pull) { @sitting.take_aim(pull) }
 pub fn set_bearing(bearing: Bearing) { take_aim(Pull { ..@aim, bearing }) }
 pub fn set_speed(speed: Speed) { take_aim(Pull { ..@aim, speed }) }
 
-pub fn take_hint() { @sitting.take_hint() }
+pub fn take_hint() { @sitting = progress.take_hint(@sitting) }
 
 pub fn rewind_to(tick: Int) {
   if @phase == :judged { @playhead = F64(tick.clamp(0, @last_tick)) }
@@ -110,7 +113,4 @@ task judge_on_leaving {
   judge()
 }
 
-fn judge() {
-  @sitting.judge()
-  if @sitting.is_won() { progress.record(@sitting) }
-}
+fn judge() { @sitting = progress.judge(@sitting) }

@@ -64,6 +64,7 @@ view Rules() {
     <li>
       "Set a table within {three_star_yanks} yanks for three stars, or {two_star_yanks} for two. A hint costs a star, but never your last."
     </li>
+    <li>"A table keeps your yanks and hints until you set it, even if you leave."</li>
   </ul>
 }
 

@@ -14,12 +14,14 @@ fn ask() {
 
 pub view Hints() {
   <div class="hints">
-    <p class="stake">"Playing for " <StarRow stars={stars_for(game.yanks + 1, game.hints)}/></p>
-    if game.yanks > 0 and game.hints < 2 {
+    <p class="stake">
+      "Playing for " <StarRow stars={stars_for(game.tally.yanks + 1, game.tally.hints)}/>
+    </p>
+    if game.tally.yanks > 0 and game.tally.hints < 2 {
       // Each hint has a button of its own, so the page drops the rest of a double click or tap. The
       // mouse doesn't give it the focus, or Enter would then buy the next hint.
       <button
-        key={game.hints}
+        key={game.tally.hints}
         class="small"
         disabled={game.phase == :pulling}
         data-tip="A hint costs a star"
@@ -27,15 +29,19 @@ pub view Hints() {
         on.click={ask()}
       >
         <Icon name={icons.concierge_bell}/>
-        if game.hints == 0 { "Hint: direction" } else { "Hint: speed" }
+        if game.tally.hints == 0 { "Hint: direction" } else { "Hint: speed" }
       </button>
     }
-    if game.hints > 0 {
+    if game.tally.hints > 0 {
       solution = game.level.solution
       <p class="whisper">
         "The head waiter would pull "
         <b>
-          if game.hints == 1 { {bearing_text(solution.bearing)} } else { {pull_text(solution)} }
+          if game.tally.hints == 1 {
+            {bearing_text(solution.bearing)}
+          } else {
+            {pull_text(solution)}
+          }
         </b>
         "."
       </p>

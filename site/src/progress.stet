@@ -1,21 +1,32 @@
-// The stars that are kept in this browser.
+// The stars, yanks and hints that are kept in this browser.
 import storage
 import ./rules/menu { levels, name_of }
 import ./rules/score { Progress, Stars }
-import ./rules/sitting { Sitting, has_set_the_table }
+import ./rules/sitting { Sitting }
 
-live saved = storage.slot("tablecloth-stars", Progress {})
+live saved = storage.slot("tablecloth-stars", Progress())
 
+pub live current = @saved.value
 pub live total = levels.sum(level => stars_at(level.name))
 pub live is_menu_done = levels.all(level => stars_at(level.name) > 0)
 
 pub fn stars_at(table_name: Str) -> Stars { @saved.value.stars_at(table_name) }
 
-// Whoever calls this has to prove that the yank has been judged, and left the table properly set.
-pub fn record(sitting: Sitting) {
-  proved require has_set_the_table(sitting)
+// These two count on from the newest that any tab has saved, and return the sitting afterward.
+pub fn take_hint(sitting: Sitting) -> Sitting {
+  @saved.change(it => {
+    var hinted = sitting
+    hinted.take_hint(edit it)
+    hinted
+  })
+}
 
-  @saved.change(it => sitting.reward(edit it))
+pub fn judge(sitting: Sitting) -> Sitting {
+  @saved.change(it => {
+    var judged = sitting
+    judged.judge(edit it)
+    judged
+  })
 }
 
 // The first table from `start` on that has never been set.

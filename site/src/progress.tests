@@ -1,5 +1,5 @@
 import random { Rng }
-import test_tabs { BrowserTab, css, wait }
+import test_tabs { BrowserTab, css, open_blank_tab, wait }
 import ./rules/menu { table_at }
 import ./rules/pull { Pull }
 import ./words { bearing_text, pull_text, speed_text }
@@ -168,4 +168,37 @@ test "in any order of play, in two tabs, each table keeps its own count until it
       (tab, number, other_tab, other_number) = (other_tab, other_number, tab, number)
     }
   }
+}
+
+test "two tabs that yank at one table at once have both yanks counted" {
+  (one, other) = (open_game(), open_game())
+  one.click("Yank!")
+  other.click("Yank!")
+  wait(10s)
+  yank(one, 90, 260)
+  expect one.texts(css(".applause p")) == ["Voilà! Set in 3 yanks."]
+}
+
+test "yanks and hints are still counted, until a reload, if the browser can't save them" {
+  tab = open_game()
+  tab.set_storage_full(true)
+  miss_and_take_both_hints(tab)
+  tab.click("Table 2: Tea for Two, 0 stars")
+  tab.click("Table 1: Table for One, 0 stars")
+  yank(tab, 90, 260)
+  expect tab.texts(css(".applause p")) == ["Voilà! Set in 2 yanks."]
+  expect tab.is_visible("Table 1: Table for One, 1 star")
+}
+
+test "stars that were saved before yanks and hints were are kept" {
+  tab = open_blank_tab()
+  tab.store(:local, "tablecloth-stars", `{"best":{"Table for One":2,"Moths!":3}}`)
+  tab.visit("/")
+  tab.set_frame_rate(10)
+  expect_a_fresh_table(tab)
+  yank(tab, 45, 300)
+  tab.reload()
+  expect tab.texts(css("h2")) == ["Tea for Two"] and tab.has_text(css(".tally"), "Yank 1,")
+  expect tab.is_visible("Table 1: Table for One, 2 stars")
+    and tab.is_visible("Table 5: Moths!, 3 stars")
 }

@@ -8,7 +8,7 @@ pub view Report() {
     <div role="status">
       if game.review is some(review) {
         <p class="tally">
-          "Yank {game.yanks}, {pull_text(review.pull)}: {review.served_count()} of {review.remarks.size} in place"
+          "Yank {game.reported.yanks}, {pull_text(review.pull)}: {review.served_count()} of {review.remarks.size} in place"
         </p>
         <p class="advice">{advice_text(review.advice)}</p>
       } else {

@@ -27,7 +27,7 @@ test "setting a table earns stars, which outlast a reload, and leads to the next
 test "a fourth yank earns two stars, and a worse round doesn't replace a better one" {
   tab = open_game()
   yank(tab, 90, 260)
-  miss(tab, 2)
+  miss(tab, 3)
   yank(tab, 90, 260)
   expect tab.count(css(".applause .earned")) == 2
   expect tab.is_visible("Table 1: Table for One, 3 stars")

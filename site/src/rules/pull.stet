@@ -1,4 +1,5 @@
 // The player's one decision, and what it does to the cloth.
+import json { Json }
 import ./cloth { Cloth }
 import ./physics { ticks_per_second }
 import ./vector { Vector, centimeter }
@@ -13,6 +14,7 @@ pub type Speed = Int where slowest <= it <= fastest
 pub type Bearing = Int where 0 <= it < 360
 
 pub data Pull { bearing: Bearing, speed: Speed }
+Pull is Json
 
 // A vector that points along the pull.
 pub fn Pull.along(self, length: Int) -> Vector {

@@ -4,7 +4,8 @@ import ./crockery { Kind }
 import ./dish { Dish }
 import ./level { Level }
 import ./place { Place, are_all_filled, is_alone_in, is_bare, is_crowded, is_in_place, leeway }
-import ./pull { Pull, Speed }
+import ./pull { Pull, Speed, Yank }
+import ./scene { outcome }
 import ./vector { Vector, centimeter }
 
 part proofs/review
@@ -106,6 +107,14 @@ pub fn Review.new(level: Level, pull: Pull, dishes: [Dish]) -> Review {
   }
 
   Review { pull, dishes, remarks, advice: advise(level, pull, remarks) }
+}
+
+// The review of a whole yank at a table.
+pub fn review_of(level: Level, pull: Pull) -> Review {
+  claim result == Review(level, pull, outcome(level.dishes, Yank(level.cloth, pull)))
+  claim result.is_perfect() == are_all_filled(level.places, result.dishes)
+
+  Review(level, pull, outcome(level.dishes, Yank(level.cloth, pull)))
 }
 
 pub fn Review.served_count(self) -> Int { @remarks.count(remark => remark == :served) }

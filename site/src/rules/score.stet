@@ -1,5 +1,6 @@
-// Stars, and the best that a player has earned at each table.
+// Stars, and what a player has earned and spent at each table.
 import json { Json }
+import ./pull { Pull }
 
 pub type Stars = Int where 0 <= it <= 3
 
@@ -20,8 +21,59 @@ pub fn stars_for(yanks: Int, hints: Hints) -> Stars {
   max(unaided - hints, 1)
 }
 
-pub data Progress { best: Map<Text, Stars> = Map() }
+// What's been spent at a table since it was last set.
+pub data Tally { yanks: Size = 0, hints: Hints = 0, last_pull: Pull? = none }
+  where (yanks == 0) == (last_pull is none)
+
+Tally is Json
+
+pub type Progress {
+  pub readonly best: Map<Text, Stars> = Map(),
+  pub readonly tallies: Map<Text, Tally> = Map(),
+}
+  // Only recording a win gives back a yank or a hint, or changes any stars.
+  claim every method except [record] {
+    @best == old @best and every name: Text {
+      @tally_at(name).yanks >= (old self).tally_at(name).yanks
+        and @tally_at(name).hints >= (old self).tally_at(name).hints
+    }
+  }
+
 pub Progress is Json
+
+pub fn Progress.new() -> Progress { Progress {} }
+
+pub fn Progress.tally_at(self, table_name: Str) -> Tally {
+  claim if @tallies.has(table_name) {
+    @tallies.get(table_name) == result
+  } else {
+    result == Tally {}
+  }
+
+  @tallies.get(table_name) else Tally {}
+}
+
+// Whether every other table has the stars and the tally that it had, if it had any.
+pub spec fn differs_only_at(table_name: Str, now: Progress, was: Progress) -> Bool {
+  every name: Text {
+    name == table_name
+      or (now.best.get(name) == was.best.get(name)
+        and now.tallies.get(name) == was.tallies.get(name))
+  }
+}
+
+pub fn Progress.count_yank(edit self, table_name: Str, pull: Pull) {
+  tally = @tally_at(table_name)
+  @tallies[table_name] = Tally { ..tally, yanks: tally.yanks + 1, last_pull: pull }
+}
+
+// Returns false if both hints have been taken already.
+pub fn Progress.count_hint(edit self, table_name: Str) -> Bool {
+  tally = @tally_at(table_name)
+  hints = Hints.of(tally.hints + 1) else return false
+  @tallies[table_name] = Tally { ..tally, hints }
+  true
+}
 
 pub fn Progress.stars_at(self, table_name: Str) -> Stars {
   claim if @best.has(table_name) { @best.get(table_name) == result } else { result == 0 }
@@ -29,16 +81,17 @@ pub fn Progress.stars_at(self, table_name: Str) -> Stars {
   @best.get(table_name) else 0
 }
 
+// A win ends its table's count.
 pub fn Progress.record(edit self, table_name: Str, stars: Stars) {
   claim @stars_at(table_name) == max(stars, old @stars_at(table_name))
+  claim @tally_at(table_name) == Tally {}
 
   // Playing again never costs a star, here or at any other table.
   claim every name, earned in old @best { @stars_at(name) >= earned }
 
-  // Nor does it earn one at any other table, whether or not that has been played.
-  claim every name: Text {
-    name == table_name or @best.get(name) == (old @best).get(name)
-  }
+  // Nor does it earn one, or end a count, at any other table.
+  claim differs_only_at(table_name, self, old self)
 
   @best[table_name] = max(stars, @stars_at(table_name))
+  _ = @tallies.swap_remove(table_name)
 }

@@ -1,5 +1,5 @@
 test "a result changes just its own table's stars, and only if it's better" {
-  var progress = Progress {}
+  var progress = Progress()
   progress.record("Moths!", 2)
   progress.record("Valentine", 1)
   progress.record("Moths!", 1)

@@ -1,10 +1,11 @@
-// A player's time at one table: the aim, the yanks that have been made, and what they've earned.
+// One visit to a table: the aim, and the yank that's on it. Yanks and hints are counted in the
+// player's Progress, which outlasts the visit.
 import ./level { Level }
-import ./place { are_all_filled }
+import ./place { are_all_filled, is_properly_set }
 import ./pull { Pull, Yank }
-import ./review { Review }
-import ./scene { Scene, film, outcome }
-import ./score { Hints, Progress, stars_for }
+import ./review { review_of }
+import ./scene { Scene, film }
+import ./score { Progress, Tally, differs_only_at, stars_for }
 
 pub type Phase = aiming | pulling | judged
 
@@ -13,48 +14,48 @@ const first_aim = Pull { bearing: 45, speed: 300 }
 pub type Sitting {
   pub readonly level: Level,
   pub readonly phase: Phase = :aiming,
-  pub readonly aim: Pull = first_aim,
+  pub readonly aim: Pull,
   // The latest yank's scenes, until the table is laid again.
   pub readonly scenes: List<Scene> = [],
-  // How many yanks have been judged, and what came of the latest.
-  pub readonly yanks: Int = 0,
-  pub readonly review: Review? = none,
-  pub readonly hints: Hints = 0,
+  // The table's tally as that yank left it. A win ends the one in Progress, but is still on show.
+  pub readonly judged_tally: Tally? = none,
 }
   // What's played is this table's dishes and cloth, pulled the way that the player aimed.
   claim @scenes.is_empty() == (@phase == :aiming)
   claim @phase == :aiming or @scenes == film(@level.dishes, Yank(@level.cloth, @aim))
-  // A review is of a whole yank at this table, and is perfect just when that set it.
-  claim if @review is some(review) {
-    review == Review(@level, review.pull, outcome(@level.dishes, Yank(@level.cloth, review.pull)))
-      and review.is_perfect() == are_all_filled(@level.places, review.dishes)
-  }
-  // Once a yank is judged, the review is of that one.
+  claim if @phase == :judged { @judged_tally?.last_pull == @aim } else { @judged_tally is none }
+  claim every method { @level == old @level }
+
+// The table is laid, and aimed as its last yank was.
+pub fn Sitting.new(take level: Level, progress: Progress) -> Sitting {
+  claim result.level == level and result.phase == :aiming
+  claim result.aim == (progress.tally_at(level.name).last_pull else first_aim)
+
+  aim = progress.tally_at(level.name).last_pull else first_aim
+  Sitting { level, aim }
+}
+
+// The tally whose last yank the report is on.
+pub fn Sitting.reported_tally(self, progress: Progress) -> Tally {
+  claim @phase == :judged or result == progress.tally_at(@level.name)
+
+  // Once a yank is judged, the review is of that one, and is perfect just when it has won.
   claim if @phase == :judged {
-    @review is some(review)
-      and review.pull == @aim
-      and review.dishes == @scenes[@scenes.size - 1].dishes
-  }
-  claim @yanks >= 0 and (@yanks == 0) == (@review is none)
-  // Nothing takes back a yank or a hint, or changes the table.
-  claim every method {
-    @level == old @level and @yanks >= old @yanks and @hints >= old @hints
+    result.last_pull == @aim
+      and if review_of(@level, @aim) returns review {
+        review.dishes == @scenes[@scenes.size - 1].dishes
+          and review.is_perfect() == has_set_the_table(self)
+      }
   }
 
-pub fn Sitting.new(take level: Level) -> Sitting {
-  claim result.level == level
-    and result.phase == :aiming
-    and result.yanks == 0
-    and result.hints == 0
-
-  Sitting { level }
+  @judged_tally else progress.tally_at(@level.name)
 }
 
 pub fn Sitting.is_won(self) -> Bool {
   claim result == has_set_the_table(self)
   claim if @level.is_set_by(@aim) returns is_set { result == (@phase == :judged and is_set) }
 
-  @phase == :judged and @review?.is_perfect() == true
+  @phase == :judged and is_properly_set(@level.places, @scenes[@scenes.size - 1].dishes)
 }
 
 // Whether a yank has been judged, and its last scene has every place properly filled.
@@ -67,68 +68,76 @@ pub spec fn has_set_the_table(sitting: Sitting) -> Bool {
 // Taking aim lays the table again, if it has been pulled.
 pub fn Sitting.take_aim(edit self, pull: Pull) {
   claim if old @phase == :pulling { self == old self } else { @phase == :aiming and @aim == pull }
-  claim @yanks == old @yanks and @hints == old @hints and @review == old @review
 
   if @phase == :pulling { return }
   @phase = :aiming
   @scenes = []
+  @judged_tally = none
   @aim = pull
 }
 
-pub fn Sitting.take_hint(edit self) {
+pub fn Sitting.take_hint(edit self, edit progress: Progress) {
+  spec was = (old progress).tally_at(old @level.name)
+  claim differs_only_at(@level.name, progress, old progress) and progress.best == old progress.best
+
   // Each hint is counted. The first gives the head waiter's direction, and the second his whole
   // pull.
-  claim if old @phase == :pulling or old @hints == 2 {
-    self == old self
+  claim if old @phase == :pulling or was.hints == 2 {
+    self == old self and progress == old progress
   } else {
-    @hints == old @hints + 1
+    progress.tally_at(@level.name) == Tally { ..was, hints: was.hints + 1 }
       and @phase == :aiming
       and @aim.bearing == @level.solution.bearing
-      and @aim.speed == if @hints == 1 { old @aim.speed } else { @level.solution.speed }
+      and @aim.speed == if was.hints == 0 { old @aim.speed } else { @level.solution.speed }
   }
 
-  claim @yanks == old @yanks
-
-  if @phase == :pulling { return }
-  @hints = Hints.of(@hints + 1) else return
+  if @phase == :pulling or not progress.count_hint(@level.name) { return }
+  is_first = progress.tally_at(@level.name).hints == 1
   @take_aim(
-    if @hints == 1 { Pull { ..@aim, bearing: @level.solution.bearing } } else { @level.solution }
+    if is_first { Pull { ..@aim, bearing: @level.solution.bearing } } else { @level.solution }
   )
 }
 
 pub fn Sitting.yank(edit self) {
   claim if old @phase == :aiming { @phase == :pulling } else { self == old self }
-  claim @aim == old @aim and @yanks == old @yanks and @hints == old @hints
+  claim @aim == old @aim
 
   if @phase != :aiming { return }
   @scenes = film(@level.dishes, Yank(@level.cloth, @aim))
   @phase = :pulling
 }
 
-// Each yank is counted once.
-pub fn Sitting.judge(edit self) {
+pub fn Sitting.judge(edit self, edit progress: Progress) {
+  spec name = old @level.name
+  spec was = (old progress).tally_at(name)
+  claim @aim == old @aim and differs_only_at(name, progress, old progress)
+
+  // Each yank is counted once.
   claim if old @phase == :pulling {
-    @phase == :judged and @yanks == old @yanks + 1
+    @phase == :judged
+      and @judged_tally?.yanks == was.yanks + 1
+      and @judged_tally?.hints == was.hints
   } else {
-    self == old self
+    self == old self and progress == old progress
   }
 
-  claim @aim == old @aim and @hints == old @hints
+  // A win earns the stars for all that was spent on it, and ends the count. A miss does neither.
+  claim if old @phase == :pulling and has_set_the_table(self) {
+    progress.stars_at(name)
+        == max(stars_for(was.yanks + 1, was.hints), (old progress).stars_at(name))
+      and progress.tally_at(name) == Tally {}
+  }
+
+  claim if old @phase == :pulling and not has_set_the_table(self) {
+    progress.best == old progress.best and progress.tally_at(name) == @judged_tally
+  }
 
   if @phase != :pulling { return }
-  @review = Review(@level, @aim, @scenes[@scenes.size - 1].dishes)
-  @yanks += 1
+  progress.count_yank(@level.name, @aim)
+  tally = progress.tally_at(@level.name)
+  @judged_tally = tally
   @phase = :judged
-}
-
-// Records the stars that a win has earned, under its own table's name.
-pub fn Sitting.reward(self, edit progress: Progress) {
-  proved require has_set_the_table(self)
-  claim progress.stars_at(@level.name)
-    == max(stars_for(@yanks, @hints), old progress.stars_at(@level.name))
-  claim every name: Text {
-    name == @level.name or progress.best.get(name) == (old progress.best).get(name)
+  if @is_won() {
+    progress.record(@level.name, stars_for(tally.yanks, tally.hints))
   }
-
-  progress.record(@level.name, stars_for(@yanks, @hints))
 }

@@ -4,13 +4,14 @@ import ./menu { levels }
 const winning = Pull { bearing: 90, speed: 260 }
 const too_fast = Pull { bearing: 90, speed: 400 }
 
-type Step = aim_well | aim_badly | hint | yank | judge
+type Step = aim_well | aim_badly | hint | yank | judge | sit_again
 type Steps = List<Step> where it.size <= 24
 
 test "a sitting agrees with a plain tally, whatever order things are done in" (steps: Steps) {
-  var sitting = Sitting(levels[0])
-  var phase = Phase.aiming, aim = Pull { bearing: 45, speed: 300 }, hints = 0
-  var made = List<Pull>()
+  var progress = Progress()
+  var sitting = Sitting(levels[0], progress)
+  var phase = Phase.aiming, aim = Pull { bearing: 45, speed: 300 }, hints = 0, stars = 0
+  var misses = List<Pull>()
   for step in steps + [:aim_well, :yank, :judge] {
     match step {
       :aim_well | :aim_badly => {
@@ -19,7 +20,7 @@ test "a sitting agrees with a plain tally, whatever order things are done in" (s
         if phase != :pulling { (phase, aim) = (:aiming, pull) }
       }
       :hint => {
-        sitting.take_hint()
+        sitting.take_hint(edit progress)
         if phase != :pulling and hints < 2 {
           hints += 1
           (phase, aim) = (:aiming, if hints == 1 { Pull { ..aim, bearing: 90 } } else { winning })
@@ -30,31 +31,44 @@ test "a sitting agrees with a plain tally, whatever order things are done in" (s
         if phase == :aiming { phase = :pulling }
       }
       :judge => {
-        sitting.judge()
+        sitting.judge(edit progress)
         if phase == :pulling {
           phase = :judged
-          made.push(aim)
+          expect sitting.reported_tally(progress)
+            == Tally { yanks: misses.size + 1, hints, last_pull: aim }
+          if aim == winning {
+            stars = max(stars, max(3 - misses.size / 3 - hints, 1))
+            (misses, hints) = ([], 0)
+          } else {
+            misses.push(aim)
+          }
         }
+      }
+      :sit_again => {
+        sitting = Sitting(levels[0], progress)
+        (phase, aim) = (:aiming, misses.last() else Pull { bearing: 45, speed: 300 })
       }
     }
 
-    expect (sitting.phase, sitting.aim, sitting.hints) == (phase, aim, hints)
-    expect sitting.yanks == made.size and sitting.review?.pull == made.last()
+    tally = Tally { yanks: misses.size, hints, last_pull: misses.last() }
+    expect (sitting.phase, sitting.aim) == (phase, aim)
+    expect progress.tally_at("Table for One") == tally
+      and progress.stars_at("Table for One") == stars
+    expect phase == :judged or sitting.reported_tally(progress) == tally
     expect sitting.is_won() == (phase == :judged and aim == winning)
   }
 }
 
 test "a win on the fourth yank, after a hint, earns its own table one star" {
-  var sitting = Sitting(levels[0])
-  sitting.take_hint()
+  var progress = Progress()
+  var sitting = Sitting(levels[0], progress)
+  sitting.take_hint(edit progress)
   for pull in [too_fast, too_fast, too_fast, winning] {
     sitting.take_aim(pull)
     sitting.yank()
-    sitting.judge()
+    sitting.judge(edit progress)
   }
 
-  var progress = Progress {}
   expect sitting.is_won()
-  sitting.reward(edit progress)
   expect progress.best.size == 1 and progress.stars_at("Table for One") == 1
 }
