@@ -13,10 +13,11 @@ The waiter has laid every dish in the wrong place. You get one yank of the cloth
 
 It's written in Stet, whose pages are experimental. It has only been tried in Chromium.
 
-## Questions for the owner
+## Limits
 
-1. **Should the advice be more than a guess within 30° of his direction?** On The Banquet, 85° at 2.99 m/s is "Too leisurely", though only slower pulls set it from there. On After You, 85° at 2.39 m/s is "Off the line", though 2.19 m/s sets it. On the twelve tables, about a third of the misses within 30° are told to change speed when no speed alone would do. Trying the direction at other speeds would settle it, at the cost of a pause.
-2. **Should a leaning dish keep its lean when it's knocked aside?** It leans along the way that it's moving, so its top swings round at once, by about 5 cm on The Cannon at 253° and 1.69 m/s. A lean with a direction of its own could change which pulls topple it.
+- **Advice within 30° of the head waiter's direction is only a guess,** unless your direction works at his speed. On The Banquet, 85° at 2.99 m/s is "Too leisurely", though only slower pulls set it from there.
+- **A leaning dish swings round when it's knocked.** It leans along the way that it's moving, so its top moves at once, by about 5 cm on The Cannon at 253° and 1.69 m/s.
+- **Counts last only as long as the browser's storage.** If that's full, they're lost at a reload, as new stars are. A browser that crashes can lose the yank that it was showing, and its last minute of saves.
 
 ## The rules, and what's proved
 
