@@ -45,6 +45,21 @@ test "a table keeps its yanks and hints when it's left, and when the page is rel
     and tab.is_visible("Table 1: Table for One, 1 star")
 }
 
+test "a Chef's Surprise keeps its yanks and hints too, and brings the sliders back to its last yank" {
+  tab = open_game()
+  tab.click("Chef's Surprise")
+  yank(tab, 200, 410)
+  tab.click("Hint: direction")
+  (hint, report) = (tab.texts(css(".whisper")), tab.texts(css(".report")))
+  tab.reload()
+  expect tab.texts(css("h2")) == ["Table for One"]
+  expect_a_fresh_table(tab)
+
+  tab.click("Chef's Surprise")
+  expect tab.texts(css(".whisper")) == hint and tab.texts(css(".report")) == report
+  expect stake(tab) == 2 and readings(tab) == ["200°", "4.10 m/s"]
+}
+
 type Return = slider | same_table | other_table | reload
 
 test "setting a table ends its count, so a later go can earn three stars" {

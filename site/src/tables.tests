@@ -88,6 +88,11 @@ test "however a player leaves during a yank, it earns what it would if they had 
   later = open_game()
   expect later.is_visible("Table 1: Table for One, {stars} stars")
   expect later.count(css("nav .earned")) == stars
+
+  // A miss is counted, and a win has ended the count.
+  later.click("Table 1: Table for One, {stars} stars")
+  expect later.texts(css(".tally")).join("")
+    == if stars == 0 { "Yank 1, 90° at 2.76 m/s: 3 of 4 in place" } else { "" }
 }
 
 test "a player who comes back to a hidden tab finds the yank over, and counted once" {
