@@ -47,19 +47,15 @@ test "the advice follows most of the misses" {
   expect ending(cm(9, -30), cm(-9, 30)).advice == :nearly
 }
 
-fn reviewed(level: Level, pull: Pull) -> Review {
-  Review(level, pull, outcome(level.dishes, Yank(level.cloth, pull)))
-}
-
 test "a pull that's far too slow leaves dishes toppled and on the floor" {
-  remarks = reviewed(levels[0], Pull { bearing: 90, speed: 150 }).remarks
+  remarks = review_of(levels[0], Pull { bearing: 90, speed: 150 }).remarks
   expect remarks[0] == :on_floor and remarks[2] == :toppled
 }
 
 test "a review is perfect just when the table is set" (pull: Pull, pick: u8) {
   level = levels[Int(pick) % levels.size]
-  expect reviewed(level, pull).is_perfect() == level.is_set_by(pull)
-  expect reviewed(level, level.solution).is_perfect()
+  expect review_of(level, pull).is_perfect() == level.is_set_by(pull)
+  expect review_of(level, level.solution).is_perfect()
 }
 
 fn named(name: Str) -> Level {
@@ -67,11 +63,11 @@ fn named(name: Str) -> Level {
 }
 
 fn remarks_at(level: Level, bearing: Bearing, speed: Speed) -> List<Remark> {
-  reviewed(level, Pull { bearing, speed }).remarks
+  review_of(level, Pull { bearing, speed }).remarks
 }
 
 fn advice_at(level: Level, bearing: Bearing, speed: Speed) -> Advice {
-  reviewed(level, Pull { bearing, speed }).advice
+  review_of(level, Pull { bearing, speed }).advice
 }
 
 test "a direction that works at the head waiter's speed is told which way that speed lies" {
@@ -118,7 +114,7 @@ test "the hinted direction is sent toward his speed from every speed that misses
     pull = Pull { ..his, speed }
     toward_his = if speed > his.speed { Advice.slower } else { :faster }
     expected = if level.is_set_by(pull) { :perfect } else { toward_his }
-    expect (pull, reviewed(level, pull).advice) == (pull, expected)
+    expect (pull, review_of(level, pull).advice) == (pull, expected)
   }
 }
 
@@ -155,7 +151,7 @@ test "a ring that holds the wrong dish names that dish" {
 
 test "a ring whose dish lies toppled in it says so" {
   third_star = named("The Third Star")
-  review = reviewed(third_star, Pull { bearing: 320, speed: 160 })
+  review = review_of(third_star, Pull { bearing: 320, speed: 160 })
   expect third_star.places[3].verdict(review.dishes) == :toppled and review.remarks[3] == :toppled
 }
 
