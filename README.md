@@ -34,8 +34,8 @@ The rules are in site/src/rules, and move the dishes 500 times a second, in whol
 
 **Each place setting accepts exactly one upright dish of the right kind.**
 - Proved: a place is served exactly when one dish is within 5 cm of it, and that dish is upright and of its kind. No dish can serve two places. The review of a yank marks a place as served exactly when it is, and is perfect exactly when they all are.
-- Proved: "N of M in place" counts just the places that are served. A ring is called crowded exactly when it holds two dishes or more. If it holds one of the wrong kind, the remark names that dish, and if one of the right kind has toppled in it, the remark says so.
-- Only tested: the words in which the page gives a remark.
+- Proved: the review counts just the places that are served. A ring is called crowded exactly when it holds two dishes or more. If it holds just one, the remark names that dish if it's of the wrong kind, and otherwise says whether it has toppled.
+- Only tested: the words in which the page gives a remark, and that its "N of M in place" shows that count.
 
 **An empty ring's remark is about its own dish,** which is the one that the head waiter's pull leaves in it. If that's in place in another ring, the remark is about that ring's own dish instead, and so on.
 - Proved: the remark follows that rule, given that a table lists its dishes in the order of their own rings. It's never about a dish that's in place, and no two empty rings speak of the same dish.
