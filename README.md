@@ -1,10 +1,12 @@
 # The Tablecloth Trick
 
-The waiter has laid every dish in the wrong place. You get one yank of the cloth to drag them all to their rings. There are twelve tables, with holes, odd cloths, things that topple and dishes that have to be knocked into place, and then an endless run of tables that are made up on the spot.
+The waiter has laid every dish in the wrong place. You get one yank of the cloth to drag them all to their rings. There are twelve tables with holes, odd cloths, things that topple and dishes that have to be knocked into place, six more where you cut the holes yourself, and then an endless run of tables that are made up on the spot.
 
 **Drag the cloth and let go.** The drag's direction is the pull's, and a longer drag is a faster pull, which moves the dishes *less*. Or use the sliders, or the arrow keys and Y. While you aim, gold strips show the cloth that will pass under each dish. Afterward you're told how each one missed, and can scrub back through the yank. Three yanks or fewer earn three stars, six earn two, and a hint costs one. A double click or tap never spends an extra yank or hint. If you leave the table or the page during a yank, or hide the page, the yank is judged at once.
 
-**Each table keeps its own yanks and hints until you set it,** however you leave it or the page. They're kept in the browser with your stars, and all its tabs share them. You come back to the table laid again, with your hints, the report on your last yank and the sliders at that yank, but no replay. Setting a table ends its count, so a later go can still earn three stars.
+**Tables 13 to 18 can't be set until you've cut the cloth.** Each allows one to three snips. A snip is a round hole, 20 cm across, whose middle is at whole centimeters anywhere on the table, written (right of the table's middle, toward you). While "Scissors" is on, a click or tap on the table cuts a snip, dragging a snip moves it, and no drag yanks. With the keyboard, "Cut a snip" cuts one in the middle, and the arrow keys move the one that has the focus in the list. "Mend" removes one. All this is free, can't be done during a yank, and lays the table again after one. Snips stay after a yank, and the report and the blue crosses are about the snips that it had. The second hint puts the head waiter's snips in place of yours, and they stay named and marked until you set the table.
+
+**Each table keeps its own yanks and hints until you set it,** however you leave it or the page. They're kept in the browser with your stars, and all its tabs share them. You come back to the table laid again, with your hints, the report on your last yank, the sliders and snips of that yank and the scissors off, but no replay. Setting a table ends its count, so a later go can still earn three stars.
 
     stet run --watch    # serves it at http://127.0.0.1:8080
     stet test           # most page tests need Chromium
@@ -37,7 +39,7 @@ The rules are in site/src/rules, and move the dishes 500 times a second, in whol
 - Proved: the review counts just the places that are served. A ring is called crowded exactly when it holds two dishes or more. If it holds just one, the remark names that dish if it's of the wrong kind, and otherwise says whether it has toppled.
 - Only tested: the words in which the page gives a remark, and that its "N of M in place" shows that count.
 
-**An empty ring's remark is about its own dish,** which is the one that the head waiter's pull leaves in it. If that's in place in another ring, the remark is about that ring's own dish instead, and so on.
+**An empty ring's remark is about its own dish,** which is the one that the head waiter's pull and snips leave in it. If that's in place in another ring, the remark is about that ring's own dish instead, and so on.
 - Proved: the remark follows that rule, given that a table lists its dishes in the order of their own rings. It's never about a dish that's in place, and no two empty rings speak of the same dish.
 - That order is checked on every call for a made-up table, and only tested for the twelve.
 - Only tested: that the rule always comes to a dish, and what's said of it, such as how far short it is.
@@ -57,10 +59,12 @@ The rules are in site/src/rules, and move the dishes 500 times a second, in whol
 - Proved: nothing writes to the browser's storage but judging a yank, taking a hint and the mute button.
 - Only tested: the lines in progress.stet that hand the stars and counts to that storage, that they come back after a reload or in another tab, and that the page shows them.
 
-**After a miss, the first of these that fits gives the head waiter's advice.** His pull is the one that the two hints give, whether or not you've taken them.
-1. If your direction would set the table at his speed, it's "Too brisk" for a yank that's faster than his, and "Too leisurely" for a slower one.
-2. If your direction is more than 30° from his, the shorter way round, it's "Off the line".
-3. Otherwise it's only a guess from the commonest kind of miss, and can be wrong.
+**After a miss, the first of these that fits gives the head waiter's advice.** His pull and snips are the ones that the two hints give, whether or not you've taken them.
+1. If your direction and snips would set the table at his speed, it's "Too brisk" for a yank that's faster than his, and "Too leisurely" for a slower one.
+2. If your pull would set it with his snips, it's "A good pull. Look to your scissors."
+3. If your direction would set it with his speed and snips, it's as in 1.
+4. If your direction is more than 30° from his, the shorter way round, it's "Off the line".
+5. Otherwise it's only a guess from the commonest kind of miss, and can be wrong.
 
 - Proved: the hints give his direction and then his whole pull, and the advice follows these rules. If you keep his direction and miss at another speed, you're never told to turn, and "slower" or "faster" points toward a speed that sets the table, given that his own pull sets it (see below). If you're more than 30° off, you're never told to change speed unless that alone can set the table.
 - Only tested: what the guess is, and that the page shows the right hint and the right sentence.
