@@ -6,6 +6,7 @@ import ./physics { is_on_table }
 import ./place { Place, Places, are_all_filled, is_properly_set, leeway }
 import ./pull { Pull, Yank }
 import ./scene { outcome }
+import ./snip { Snip, snipped }
 import ./vector { Vector, centimeter }
 
 pub type Fabric = cherry | cornflower | olive | plum | teal | midnight
@@ -20,8 +21,9 @@ pub data Level {
   places: Places,
   // Each place's own dish, in the same order: the one that the solution leaves in it.
   dishes: List<Dish>,
-  // One pull that sets the table. Others close to it do too.
+  // One pull that sets the table, once the head waiter's snips are cut. Others close to it do too.
   solution: Pull,
+  his_snips: List<Snip> = [],
 } where cloth.outline.fits_the_table()
 
 pub data Trip { kind: Kind, start: Vector, end: Vector }
@@ -33,21 +35,35 @@ pub fn Level.new(
   cloth: Cloth,
   trips: [Trip],
   solution: Pull,
+  his_snips: [Snip] = [],
 ) -> Level {
   places = Places.of(trips.map(trip => Place { kind: trip.kind, position: trip.end }))
     else panic("two places are too close")
   dishes = trips.map(trip => Dish(trip.kind, trip.start))
-  Level { name, note, fabric, cloth, places, dishes, solution }
+  Level { name, note, fabric, cloth, places, dishes, solution, his_snips }
 }
 
-pub fn Level.is_set_by(self, pull: Pull) -> Bool {
-  claim result == are_all_filled(@places, outcome(@dishes, Yank(@cloth, pull)))
+// A table allows as many snips as the head waiter cuts.
+pub fn Level.most_snips(self) -> Int { @his_snips.size }
 
-  is_properly_set(@places, outcome(@dishes, Yank(@cloth, pull)))
+pub fn Level.has_scissors(self) -> Bool { @most_snips() > 0 }
+
+pub fn Level.yank(self, pull: Pull, snips: [Snip]) -> Yank {
+  proved require snips.size <= @most_snips()
+  claim result == Yank(snipped(@cloth, snips), pull)
+
+  Yank(snipped(@cloth, snips), pull)
+}
+
+pub fn Level.is_set_by(self, pull: Pull, snips: [Snip]) -> Bool {
+  proved require snips.size <= @most_snips()
+  claim result == are_all_filled(@places, outcome(@dishes, @yank(pull, snips)))
+
+  is_properly_set(@places, outcome(@dishes, @yank(pull, snips)))
 }
 
 pub fn Level.are_dishes_in_order(self) -> Bool {
-  ending = outcome(@dishes, Yank(@cloth, @solution))
+  ending = outcome(@dishes, @yank(@solution, @his_snips))
   @places.size.all_below(i => @places[i].has_in_place(ending, i))
 }
 

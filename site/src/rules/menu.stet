@@ -4,6 +4,7 @@ import ./crockery { Kind }
 import ./level { Level, Trip }
 import ./patterns { heart, ring_of_holes, scalloped, star }
 import ./pull { Pull }
+import ./snip { Snip }
 import ./surprise { surprise, surprise_name }
 import ./vector { cm }
 
@@ -11,6 +12,9 @@ pub const levels: List<Level> = [
   table_for_one(), tea_for_two(), the_centerpiece(), the_pennant(), moths(), after_you(),
   grandmothers_doily(), musical_bowls(), valentine(), the_cannon(), the_third_star(), the_banquet(),
 ]
+
+// These can't be set until the cloth is cut. They join the menu once the page has scissors.
+pub const scissor_levels: List<Level> = [first_cut(), stand_easy()]
 
 // Tables are numbered from 0, and after these come the chef's surprises, without end.
 pub fn table_at(number: Int) -> Level {
@@ -249,5 +253,39 @@ fn the_banquet() -> Level {
       trip(:teapot, (21, -2), (57, -3)),
     ],
     Pull { bearing: 89, speed: 272 },
+  )
+}
+
+fn first_cut() -> Level {
+  Level(
+    "First Cut",
+    "One plate has too much gold behind it. Take the scissors, and cut some away.",
+    :teal,
+    Cloth { outline: box(-76, -46, 76, 46) },
+    [
+      trip(:plate, (10, -30), (56, -30)),
+      trip(:plate, (10, 30), (30, 30)),
+      trip(:bowl, (10, 0), (39, 0)),
+      trip(:glass, (-34, -14), (-21, -14)),
+    ],
+    Pull { bearing: 90, speed: 270 },
+    his_snips: [Snip { x: -50, y: 30 }],
+  )
+}
+
+fn stand_easy() -> Level {
+  Level(
+    "Stand Easy",
+    "A gap in the cloth gives a fruit stand time to find its feet.",
+    :olive,
+    Cloth { outline: box(-76, -46, 76, 46) },
+    [
+      trip(:stand, (0, 0), (-23, 0)),
+      trip(:teapot, (20, -30), (-23, -30)),
+      trip(:cup, (-10, 32), (-41, 32)),
+      trip(:glass, (34, 16), (18, 16)),
+    ],
+    Pull { bearing: 270, speed: 250 },
+    his_snips: [Snip { x: 50, y: 0 }, Snip { x: 50, y: 32 }],
   )
 }

@@ -1,23 +1,25 @@
 import ./cloth { Shape }
 import ./dish { Dish }
 import ./physics { is_on_table, ticks_per_second }
-import ./pull { Pull, Yank }
+import ./pull { Pull, fastest, slowest }
 import ./scene { film, outcome }
 import ./vector { Vector }
 
+const all_levels: List<Level> = levels + scissor_levels
+
 test "every table starts out wrong, and its solution sets it" {
-  for level in levels {
+  for level in all_levels {
     expect (level.name, level.is_mislaid()) == (level.name, true)
-    expect (level.name, level.is_set_by(level.solution)) == (level.name, true)
+    expect (level.name, level.is_set_by(level.solution, level.his_snips)) == (level.name, true)
   }
 }
 
 test "every table lists its dishes in the order of the rings that its solution leaves them in" {
-  expect levels.filter(level => not level.are_dishes_in_order()).map(level => level.name) == []
+  expect all_levels.filter(level => not level.are_dishes_in_order()).map(level => level.name) == []
 
   var swapped = levels[1]
   swapped.dishes.swap(1, 3)
-  expect swapped.is_set_by(swapped.solution) and not swapped.are_dishes_in_order()
+  expect swapped.is_set_by(swapped.solution, []) and not swapped.are_dishes_in_order()
 }
 
 test "every table forgives being a degree and 0.02 m/s off" {
@@ -26,12 +28,35 @@ test "every table forgives being a degree and 0.02 m/s off" {
     for turn in -1..=1 {
       for faster in -2..=2 {
         pull = level.solution.adjusted(turn: turn, faster: faster)
-        if not level.is_set_by(pull) { unforgiven.push((level.name, pull)) }
+        if not level.is_set_by(pull, level.his_snips) { unforgiven.push((level.name, pull)) }
       }
     }
   }
 
   expect unforgiven == []
+}
+
+test "a table with scissors forgives being a degree and 0.03 m/s off" {
+  (level, turn, faster) = (each(scissor_levels), each(-1..=1), each(-3..=3))
+  expect level.is_set_by(level.solution.adjusted(turn: turn, faster: faster), level.his_snips)
+}
+
+test "a table with scissors forgives any one snip being 2 cm off" {
+  (level, right, nearer) = (each(scissor_levels), each(-2..=2), each(-2..=2))
+  for number, snip in level.his_snips {
+    var snips = copy level.his_snips
+    snips[number] = snip.moved(right, nearer)
+    expect level.is_set_by(level.solution, snips)
+  }
+}
+
+// A pull is in whole degrees and centimeters a second, so this tries every one that there is.
+test "no pull sets a table with scissors while its cloth is uncut" {
+  set_time_limit(10m)
+  level = each(scissor_levels)
+  for bearing in 0..360 {
+    for speed in slowest..=fastest { expect not level.is_set_by(Pull { bearing, speed }, []) }
+  }
 }
 
 fn extremes(shape: Shape) -> List<Vector> {
@@ -64,11 +89,11 @@ test "stars are looked up by the name that they're saved under, which no surpris
 
 test "at any table on the menu, a pull comes to rest with seconds to spare" (pull: Pull, pick: u8) {
   level = levels[Int(pick) % levels.size]
-  expect film(level.dishes, Yank(level.cloth, pull)).size < 4 * ticks_per_second
+  expect film(level.dishes, level.yank(pull, [])).size < 4 * ticks_per_second
 }
 
 fn stays_put(level: Level, dish: Dish) -> Bool {
-  outcome([dish], Yank(level.cloth, level.solution)) == [dish]
+  outcome([dish], level.yank(level.solution, level.his_snips)) == [dish]
 }
 
 test "just the two tables that speak of a knock need one" {

@@ -70,7 +70,7 @@ pub fn Review.new(level: Level, pull: Pull, dishes: [Dish]) -> Review {
 
   // A miss whose direction would do at the head waiter's speed is sent toward that speed.
   spec his = level.solution
-  spec is_good_direction = level.is_set_by(Pull { ..pull, speed: his.speed })
+  spec is_good_direction = level.is_set_by(Pull { ..pull, speed: his.speed }, [])
   claim if result.advice != :perfect and is_good_direction {
     (pull.speed <= his.speed or result.advice == :slower)
       and (pull.speed >= his.speed or result.advice == :faster)
@@ -83,7 +83,7 @@ pub fn Review.new(level: Level, pull: Pull, dishes: [Dish]) -> Review {
   }
 
   // Whoever keeps the hinted direction is never told to turn, nor sent the wrong way in speed.
-  claim if level.is_set_by(his) and pull.bearing == his.bearing and pull != his {
+  claim if level.is_set_by(his, []) and pull.bearing == his.bearing and pull != his {
     result.advice == :perfect or leads_to_a_good_speed(result.advice, level, pull)
   }
 
@@ -208,7 +208,7 @@ const widest_guess = 30
 spec fn leads_to_a_good_speed(advice: Advice, level: Level, pull: Pull) -> Bool {
   any speed: Speed {
     ((advice == :slower and speed < pull.speed) or (advice == :faster and speed > pull.speed))
-      and level.is_set_by(Pull { ..pull, speed })
+      and level.is_set_by(Pull { ..pull, speed }, [])
   }
 }
 
@@ -217,7 +217,7 @@ fn advise(level: Level, pull: Pull, remarks: [Remark]) -> Advice {
 
   // A knock can make a wrong speed look like a wrong direction, so the direction is tried out.
   his = level.solution
-  if pull.speed != his.speed and level.is_set_by(Pull { ..pull, speed: his.speed }) {
+  if pull.speed != his.speed and level.is_set_by(Pull { ..pull, speed: his.speed }, []) {
     return if pull.speed > his.speed { :slower } else { :faster }
   }
 

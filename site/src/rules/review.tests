@@ -54,7 +54,7 @@ test "a pull that's far too slow leaves dishes toppled and on the floor" {
 
 test "a review is perfect just when the table is set" (pull: Pull, pick: u8) {
   level = levels[Int(pick) % levels.size]
-  expect review_of(level, pull).is_perfect() == level.is_set_by(pull)
+  expect review_of(level, pull).is_perfect() == level.is_set_by(pull, [])
   expect review_of(level, level.solution).is_perfect()
 }
 
@@ -113,7 +113,7 @@ test "the hinted direction is sent toward his speed from every speed that misses
   for speed in slowest..=fastest {
     pull = Pull { ..his, speed }
     toward_his = if speed > his.speed { Advice.slower } else { :faster }
-    expected = if level.is_set_by(pull) { :perfect } else { toward_his }
+    expected = if level.is_set_by(pull, []) { :perfect } else { toward_his }
     expect (pull, review_of(level, pull).advice) == (pull, expected)
   }
 }

@@ -53,7 +53,7 @@ pub fn Sitting.reported_tally(self, progress: Progress) -> Tally {
 
 pub fn Sitting.is_won(self) -> Bool {
   claim result == has_set_the_table(self)
-  claim if @level.is_set_by(@aim) returns is_set { result == (@phase == :judged and is_set) }
+  claim if @level.is_set_by(@aim, []) returns is_set { result == (@phase == :judged and is_set) }
 
   @phase == :judged and is_properly_set(@level.places, @scenes[@scenes.size - 1].dishes)
 }

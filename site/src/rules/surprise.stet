@@ -21,15 +21,17 @@ const shortest_trip = 14 * centimeter
 pub fn surprise_name(number: Int) -> Text { "Chef's Surprise No. {number}" }
 
 pub fn surprise(number: Int) -> Level {
-  claim result.is_mislaid() and result.is_set_by(result.solution) and result.are_dishes_in_order()
-  claim result.name == surprise_name(number)
+  claim result.is_mislaid()
+    and result.is_set_by(result.solution, [])
+    and result.are_dishes_in_order()
+  claim result.name == surprise_name(number) and not result.has_scissors()
 
   var dice = random.new(number)
   loop {
     level = propose(number, edit dice) else continue
 
     // Each place was found for its dish alone, and a knock might swap two of a kind.
-    if level.is_mislaid() and level.is_set_by(level.solution) and level.are_dishes_in_order() {
+    if level.is_mislaid() and level.is_set_by(level.solution, []) and level.are_dishes_in_order() {
       return level
     }
   }
@@ -118,6 +120,6 @@ fn place_for(dish: Dish, cloth: Cloth, pull: Pull) -> Place? {
 
 fn is_forgiving(level: Level) -> Bool {
   [(-1, -3), (-1, 3), (1, -3), (1, 3)].all(
-    ((turn, faster)) => level.is_set_by(level.solution.adjusted(turn: turn, faster: faster))
+    ((turn, faster)) => level.is_set_by(level.solution.adjusted(turn: turn, faster: faster), [])
   )
 }

@@ -7,8 +7,8 @@ test "each of the first surprises has a fair number of dishes, and a pull that s
     level = surprise(number)
     expect 4 <= level.dishes.size <= 6 and level.is_mislaid()
     expect Set.of(level.dishes.map(dish => dish.kind)).size * 2 >= level.dishes.size
-    expect level.is_set_by(level.solution)
-      and level.is_set_by(level.solution.adjusted(turn: 1, faster: 3))
+    expect level.is_set_by(level.solution, [])
+      and level.is_set_by(level.solution.adjusted(turn: 1, faster: 3), [])
   }
 }
 
