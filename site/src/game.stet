@@ -27,7 +27,7 @@ pub live tally = progress.current.tally_at(@level.name)
 
 // What the report and the applause are about.
 pub live reported = @sitting.reported_tally(progress.current)
-pub live review = @reported.last_pull.map(pull => review_of(@level, pull))
+pub live review = @reported.last_pull.map(pull => review_of(@level, pull, []))
 
 // The tick of the latest yank that's on show.
 var playhead = 0.0

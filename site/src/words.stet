@@ -29,9 +29,10 @@ pub fn remark_text(remark: Remark) -> Text {
 }
 
 pub table advice_text(advice: Advice) -> Str {
-  :perfect => "The table is set. Dinner is served!"
-  :turn    => "Off the line. Try another direction."
-  :slower  => "Too brisk. A slower pull drags them further."
-  :faster  => "Too leisurely. A faster pull drags them less."
-  :nearly  => "A muddle. Change the angle a little."
+  :perfect  => "The table is set. Dinner is served!"
+  :turn     => "Off the line. Try another direction."
+  :slower   => "Too brisk. A slower pull drags them further."
+  :faster   => "Too leisurely. A faster pull drags them less."
+  :scissors => "A good pull. Look to your scissors."
+  :nearly   => "A muddle. Change the angle a little."
 }

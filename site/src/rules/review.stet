@@ -4,8 +4,9 @@ import ./crockery { Kind }
 import ./dish { Dish }
 import ./level { Level }
 import ./place { Place, are_all_filled, is_alone_in, is_bare, is_crowded, is_in_place, leeway }
-import ./pull { Pull, Speed, Yank }
+import ./pull { Pull, Speed }
 import ./scene { outcome }
+import ./snip { Snip }
 import ./vector { Vector, centimeter }
 
 part proofs/review
@@ -26,13 +27,15 @@ pub type Remark =
 // There's a remark for each of the level's places, in the same order.
 pub type Review {
   pub readonly pull: Pull,
+  pub readonly snips: List<Snip>,
   pub readonly dishes: List<Dish>,
   pub readonly remarks: List<Remark>,
   pub readonly advice: Advice,
 }
 
-pub fn Review.new(level: Level, pull: Pull, dishes: [Dish]) -> Review {
-  claim result.pull == pull and result.dishes == dishes
+pub fn Review.new(level: Level, pull: Pull, snips: [Snip], dishes: [Dish]) -> Review {
+  proved require snips.size <= level.most_snips()
+  claim result.pull == pull and result.snips == snips and result.dishes == dishes
 
   // The page wins by this, so it has to be the rule for a table that's properly set.
   claim result.is_perfect() == are_all_filled(level.places, dishes)
@@ -68,28 +71,49 @@ pub fn Review.new(level: Level, pull: Pull, dishes: [Dish]) -> Review {
 
   claim (result.advice == :perfect) == every remark in result.remarks { remark == :served }
 
-  // A miss whose direction would do at the head waiter's speed is sent toward that speed.
+  // A miss whose direction and snips would do at the head waiter's speed is sent toward that speed.
   spec his = level.solution
-  spec is_good_direction = level.is_set_by(Pull { ..pull, speed: his.speed }, [])
-  claim if result.advice != :perfect and is_good_direction {
-    (pull.speed <= his.speed or result.advice == :slower)
-      and (pull.speed >= his.speed or result.advice == :faster)
+  spec at_his_speed = Pull { ..pull, speed: his.speed }
+  spec is_good_direction = level.is_set_by(at_his_speed, snips)
+  spec is_sent_to_his_speed = (pull.speed <= his.speed or result.advice == :slower)
+    and (pull.speed >= his.speed or result.advice == :faster)
+  claim if result.advice != :perfect and is_good_direction { is_sent_to_his_speed }
+
+  // Failing that, a pull that would do with his snips in place of these is sent to the scissors.
+  spec is_good_pull = snips != level.his_snips and level.is_set_by(pull, level.his_snips)
+  claim if result.advice != :perfect and not is_good_direction and is_good_pull {
+    result.advice == :scissors
+  }
+
+  // Failing that, a direction that would do with his speed and snips is sent toward his speed.
+  spec is_good_once_cut = level.is_set_by(at_his_speed, level.his_snips)
+  claim if result.advice != :perfect and not is_good_pull and is_good_once_cut {
+    is_sent_to_his_speed
   }
 
   // Any other miss is off the line if it's more than 30° from his, and otherwise gets a guess.
   spec is_far_off = 30 < (pull.bearing - his.bearing).abs() < 330
-  claim if result.advice != :perfect and not is_good_direction {
+  claim if result.advice != :perfect
+      and not (is_good_direction or is_good_pull or is_good_once_cut) {
     result.advice == if is_far_off { :turn } else { guess(result.remarks) }
   }
 
   // Whoever keeps the hinted direction is never told to turn, nor sent the wrong way in speed.
-  claim if level.is_set_by(his, []) and pull.bearing == his.bearing and pull != his {
-    result.advice == :perfect or leads_to_a_good_speed(result.advice, level, pull)
+  spec is_sent_to_a_good_speed = leads_to_a_good_speed(result.advice, level, pull, snips)
+    or leads_to_a_good_speed(result.advice, level, pull, level.his_snips)
+  claim if level.is_set_by(his, level.his_snips)
+      and pull.bearing == his.bearing
+      and (pull != his or snips != level.his_snips) {
+    result.advice is :perfect | :scissors or is_sent_to_a_good_speed
   }
 
-  // Whoever is far off is never told to change speed, unless that alone can set the table.
-  claim if is_far_off and result.advice is :slower | :faster {
-    leads_to_a_good_speed(result.advice, level, pull)
+  // Whoever is far off is never told to change speed, unless they can set the table without
+  // turning.
+  claim if is_far_off and result.advice is :slower | :faster { is_sent_to_a_good_speed }
+
+  // Nobody is sent to the scissors unless the table has some, and they alone can set it.
+  claim if result.advice == :scissors {
+    level.has_scissors() and level.is_set_by(pull, level.his_snips)
   }
 
   var remarks = List<Remark>()
@@ -106,15 +130,16 @@ pub fn Review.new(level: Level, pull: Pull, dishes: [Dish]) -> Review {
     })
   }
 
-  Review { pull, dishes, remarks, advice: advise(level, pull, remarks) }
+  Review { pull, snips, dishes, remarks, advice: advise(level, pull, snips, remarks) }
 }
 
 // The review of a whole yank at a table.
-pub fn review_of(level: Level, pull: Pull) -> Review {
-  claim result == Review(level, pull, outcome(level.dishes, Yank(level.cloth, pull)))
+pub fn review_of(level: Level, pull: Pull, snips: [Snip]) -> Review {
+  proved require snips.size <= level.most_snips()
+  claim result == Review(level, pull, snips, outcome(level.dishes, level.yank(pull, snips)))
   claim result.is_perfect() == are_all_filled(level.places, result.dishes)
 
-  Review(level, pull, outcome(level.dishes, Yank(level.cloth, pull)))
+  Review(level, pull, snips, outcome(level.dishes, level.yank(pull, snips)))
 }
 
 pub fn Review.served_count(self) -> Int { @remarks.count(remark => remark == :served) }
@@ -199,26 +224,34 @@ fn part_along(pull: Pull, vector: Vector) -> Int { vector.dot(pull.along(centime
 // This rounds up, so that a dish that has just missed is never said to be within the leeway.
 fn in_whole_cm(gap: Vector) -> Int { (gap.length() + 1).ceil_div(centimeter) }
 
-pub type Advice = perfect | turn | slower | faster | nearly
+pub type Advice = perfect | turn | slower | faster | scissors | nearly
 
 // More degrees than this from the head waiter's direction, the misses say nothing about speed.
 const widest_guess = 30
 
 // Whether the advice is to change speed, and a change that way can set the table by itself.
-spec fn leads_to_a_good_speed(advice: Advice, level: Level, pull: Pull) -> Bool {
+spec fn leads_to_a_good_speed(advice: Advice, level: Level, pull: Pull, snips: [Snip]) -> Bool {
+  require snips.size <= level.most_snips()
+
   any speed: Speed {
     ((advice == :slower and speed < pull.speed) or (advice == :faster and speed > pull.speed))
-      and level.is_set_by(Pull { ..pull, speed }, [])
+      and level.is_set_by(Pull { ..pull, speed }, snips)
   }
 }
 
-fn advise(level: Level, pull: Pull, remarks: [Remark]) -> Advice {
+fn advise(level: Level, pull: Pull, snips: [Snip], remarks: [Remark]) -> Advice {
+  proved require snips.size <= level.most_snips()
+
   if are_all_served(remarks) { return :perfect }
 
   // A knock can make a wrong speed look like a wrong direction, so the direction is tried out.
   his = level.solution
-  if pull.speed != his.speed and level.is_set_by(Pull { ..pull, speed: his.speed }, []) {
-    return if pull.speed > his.speed { :slower } else { :faster }
+  at_his_speed = Pull { ..pull, speed: his.speed }
+  toward_his_speed = if pull.speed > his.speed { Advice.slower } else { :faster }
+  if pull.speed != his.speed and level.is_set_by(at_his_speed, snips) { return toward_his_speed }
+  if snips != level.his_snips {
+    if level.is_set_by(pull, level.his_snips) { return :scissors }
+    if level.is_set_by(at_his_speed, level.his_snips) { return toward_his_speed }
   }
 
   if pull.degrees_from(his) > widest_guess { :turn } else { guess(remarks) }

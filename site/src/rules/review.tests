@@ -1,8 +1,9 @@
 import random
 import ./cloth { Cloth, box, disc }
-import ./menu { levels, table_at }
-import ./pull { Bearing, Speed, Yank, fastest, slowest }
+import ./menu { levels, scissor_levels, table_at }
+import ./pull { Bearing, Speed, fastest, slowest }
 import ./scene { outcome }
+import ./snip { Snip }
 import ./surprise { surprise }
 import ./vector { cm }
 
@@ -23,7 +24,7 @@ const two_plates = Level {
 }
 
 fn ending(far: Vector, near: Vector, pull: Pull = rightward) -> Review {
-  Review(two_plates, pull, [Dish(:plate, far), Dish(:plate, near)])
+  Review(two_plates, pull, [], [Dish(:plate, far), Dish(:plate, near)])
 }
 
 test "a miss is short, too far or wide, as seen along the pull" {
@@ -48,26 +49,28 @@ test "the advice follows most of the misses" {
 }
 
 test "a pull that's far too slow leaves dishes toppled and on the floor" {
-  remarks = review_of(levels[0], Pull { bearing: 90, speed: 150 }).remarks
+  remarks = review_of(levels[0], Pull { bearing: 90, speed: 150 }, []).remarks
   expect remarks[0] == :on_floor and remarks[2] == :toppled
 }
 
-test "a review is perfect just when the table is set" (pull: Pull, pick: u8) {
+test "a review is perfect just when the table is set" (pull: Pull, cuts: [Snip; 3], pick: u8) {
   level = levels[Int(pick) % levels.size]
-  expect review_of(level, pull).is_perfect() == level.is_set_by(pull, [])
-  expect review_of(level, level.solution).is_perfect()
+  snips = cuts[..level.most_snips()]
+  expect review_of(level, pull, snips).is_perfect() == level.is_set_by(pull, snips)
+  expect review_of(level, level.solution, level.his_snips).is_perfect()
 }
 
 fn named(name: Str) -> Level {
-  levels.first_where(level => level.name == name) else panic("there's no such table")
+  (levels + scissor_levels).first_where(level => level.name == name)
+    else panic("there's no such table")
 }
 
-fn remarks_at(level: Level, bearing: Bearing, speed: Speed) -> List<Remark> {
-  review_of(level, Pull { bearing, speed }).remarks
+fn remarks_at(level: Level, bearing: Bearing, speed: Speed, snips: [Snip] = []) -> List<Remark> {
+  review_of(level, Pull { bearing, speed }, snips).remarks
 }
 
-fn advice_at(level: Level, bearing: Bearing, speed: Speed) -> Advice {
-  review_of(level, Pull { bearing, speed }).advice
+fn advice_at(level: Level, bearing: Bearing, speed: Speed, snips: [Snip] = []) -> Advice {
+  review_of(level, Pull { bearing, speed }, snips).advice
 }
 
 test "a direction that works at the head waiter's speed is told which way that speed lies" {
@@ -113,8 +116,8 @@ test "the hinted direction is sent toward his speed from every speed that misses
   for speed in slowest..=fastest {
     pull = Pull { ..his, speed }
     toward_his = if speed > his.speed { Advice.slower } else { :faster }
-    expected = if level.is_set_by(pull, []) { :perfect } else { toward_his }
-    expect (pull, review_of(level, pull).advice) == (pull, expected)
+    expected = if level.is_set_by(pull, level.his_snips) { :perfect } else { toward_his }
+    expect (pull, review_of(level, pull, level.his_snips).advice) == (pull, expected)
   }
 }
 
@@ -151,7 +154,7 @@ test "a ring that holds the wrong dish names that dish" {
 
 test "a ring whose dish lies toppled in it says so" {
   third_star = named("The Third Star")
-  review = review_of(third_star, Pull { bearing: 320, speed: 160 })
+  review = review_of(third_star, Pull { bearing: 320, speed: 160 }, [])
   expect third_star.places[3].verdict(review.dishes) == :toppled and review.remarks[3] == :toppled
 }
 
@@ -163,13 +166,13 @@ test "a crowded ring isn't counted as in place" {
   }
 
   crowd = [-46_000, 46_000].map(x => Dish(:glass, Vector { x, y: -300_000 }))
-  review = Review(two_glasses, rightward, crowd)
+  review = Review(two_glasses, rightward, [], crowd)
   expect review.remarks == [:crowded, :wide(61)] and review.served_count() == 0
 }
 
 // The dish that an empty ring should speak of. This pulls the head waiter's pull to find it.
 fn model_subject(level: Level, dishes: [Dish], ring: Place) -> Int {
-  his_ending = outcome(level.dishes, Yank(level.cloth, level.solution))
+  his_ending = outcome(level.dishes, level.yank(level.solution, level.his_snips))
   own = his_ending.find_where(dish => ring.holds(dish)) else panic("his pull sets the table")
   match level.places.first_where(other => other.holds(dishes[own])) {
     some(other) if other.verdict(dishes) == :served => model_subject(level, dishes, other)
@@ -178,7 +181,7 @@ fn model_subject(level: Level, dishes: [Dish], ring: Place) -> Int {
 }
 
 fn expect_the_right_subjects(level: Level, pull: Pull, dishes: [Dish]) {
-  remarks = Review(level, pull, dishes).remarks
+  remarks = Review(level, pull, [], dishes).remarks
   var spoken_of = List<Int>()
   for i, ring in level.places {
     if ring.verdict(dishes) != :empty { continue }
@@ -191,7 +194,7 @@ fn expect_the_right_subjects(level: Level, pull: Pull, dishes: [Dish]) {
 
 test "after any pull, each empty ring speaks of the right dish" (pull: Pull, pick: u8) {
   level = table_at(Int(pick) % (levels.size + 5))
-  expect_the_right_subjects(level, pull, outcome(level.dishes, Yank(level.cloth, pull)))
+  expect_the_right_subjects(level, pull, outcome(level.dishes, level.yank(pull, [])))
 }
 
 // A real pull seldom leaves a dish in another's ring, and hardly ever several.
@@ -207,4 +210,67 @@ test "however the dishes are shared among the rings, each empty ring speaks of t
   }
 
   expect_the_right_subjects(level, level.solution, dishes)
+}
+
+test "his pull at First Cut needs a snip behind the second plate" {
+  first_cut = named("First Cut")
+  (snips, first, second) = each<(List<Snip>, Remark, Remark)>(
+    ([], :served, :too_far(27)),
+    ([Snip { x: -76, y: 30 }], :served, :too_far(15)),
+    ([Snip { x: 10, y: 30 }], :served, :too_far(14)),
+    ([Snip { x: 60, y: 30 }], :served, :too_far(27)),
+    ([Snip { x: -50, y: -30 }], :short(26), :too_far(27)),
+  )
+  expect remarks_at(first_cut, 90, 270, snips: snips) == [first, second, :served, :served]
+  expect advice_at(first_cut, 90, 270, snips: snips) == :scissors
+}
+
+test "a change of speed that's enough by itself is advised before the scissors" {
+  (first_cut, mine) = (named("First Cut"), [Snip { x: -20, y: 30 }])
+  expect remarks_at(first_cut, 90, 280, snips: mine) == [:served, :short(7), :served, :served]
+  expect first_cut.is_set_by(Pull { bearing: 90, speed: 280 }, first_cut.his_snips)
+  expect advice_at(first_cut, 90, 280, snips: mine) == :slower
+}
+
+test "a direction that needs both his speed and his snips is sent toward his speed" {
+  first_cut = named("First Cut")
+  expect remarks_at(first_cut, 90, 330) == [:short(20), :too_far(7), :short(12), :short(6)]
+  expect advice_at(first_cut, 90, 330) == :slower and advice_at(first_cut, 90, 250) == :faster
+  expect advice_at(first_cut, 45, 300, snips: first_cut.his_snips) == :turn
+}
+
+test "Stand Easy needs both of its snips, in either order" {
+  stand_easy = named("Stand Easy")
+  (for_stand, for_cup) = (Snip { x: 50, y: 0 }, Snip { x: 50, y: 32 })
+  (snips, stand, cup) = each<(List<Snip>, Remark, Remark)>(
+    ([], :toppled, :on_floor),
+    ([for_stand], :served, :on_floor),
+    ([for_cup, Snip { x: 66, y: 0 }], :toppled, :served),
+    ([for_cup, for_stand], :served, :served),
+    ([for_stand, for_cup], :served, :served),
+  )
+  expect remarks_at(stand_easy, 270, 250, snips: snips) == [stand, :served, cup, :served]
+}
+
+// The ticket's four rules, read in order with no short cuts.
+fn model_advice(level: Level, pull: Pull, snips: [Snip]) -> Advice {
+  (his, his_snips) = (level.solution, level.his_snips)
+  by_speed = if pull.speed > his.speed { Advice.slower } else { :faster }
+  if level.is_set_by(pull, snips) { return :perfect }
+  if level.is_set_by(Pull { ..his, bearing: pull.bearing }, snips) { return by_speed }
+  if level.is_set_by(pull, his_snips) { return :scissors }
+  if level.is_set_by(Pull { ..his, bearing: pull.bearing }, his_snips) { return by_speed }
+  if pull.degrees_from(his) > 30 { :turn } else { guess(review_of(level, pull, snips).remarks) }
+}
+
+// Pulls and snips from anywhere would nearly all be off the line.
+test "near his answer, the advice is that of the first rule that fits" (seed: Int, pick: u8) {
+  var dice = random.new(seed)
+  level = scissor_levels[Int(pick) % scissor_levels.size]
+  pull = level.solution.adjusted(turn: dice.between(-4, 4), faster: dice.between(-20, 20))
+  snips = level.his_snips[dice.below(2)..].map(
+    snip => snip.moved(dice.between(-25, 25), dice.between(-8, 8))
+  )
+
+  expect review_of(level, pull, snips).advice == model_advice(level, pull, snips)
 }

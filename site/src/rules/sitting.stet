@@ -42,7 +42,7 @@ pub fn Sitting.reported_tally(self, progress: Progress) -> Tally {
   // Once a yank is judged, the review is of that one, and is perfect just when it has won.
   claim if @phase == :judged {
     result.last_pull == @aim
-      and if review_of(@level, @aim) returns review {
+      and if review_of(@level, @aim, []) returns review {
         review.dishes == @scenes[@scenes.size - 1].dishes
           and review.is_perfect() == has_set_the_table(self)
       }
