@@ -4,9 +4,8 @@ import ./progress
 import ./rules/menu { name_of, table_at }
 import ./rules/physics { ticks_per_second }
 import ./rules/pull { Bearing, Pull, Speed }
-import ./rules/review { review_of }
 import ./rules/scene { Scene }
-import ./rules/sitting { Sitting }
+import ./rules/sitting { Sitting, last_review }
 import ./sound
 
 // A real yank is over in half a second, so it's shown in slow motion while the dishes move.
@@ -27,7 +26,7 @@ pub live tally = progress.current.tally_at(@level.name)
 
 // What the report and the applause are about.
 pub live reported = @sitting.reported_tally(progress.current)
-pub live review = @reported.last_pull.map(pull => review_of(@level, pull, []))
+pub live review = last_review(@level, @reported)
 
 // The tick of the latest yank that's on show.
 var playhead = 0.0

@@ -48,6 +48,14 @@ pub fn Level.most_snips(self) -> Int { @his_snips.size }
 
 pub fn Level.has_scissors(self) -> Bool { @most_snips() > 0 }
 
+// A save could have been written by hand, and hold more snips than its table allows.
+pub fn Level.allowed(self, saved: [Snip]) -> List<Snip> {
+  claim result.size <= @most_snips()
+  claim if saved.size <= @most_snips() { result == saved }
+
+  saved[..min(saved.size, @most_snips())]
+}
+
 pub fn Level.yank(self, pull: Pull, snips: [Snip]) -> Yank {
   proved require snips.size <= @most_snips()
   claim result == Yank(snipped(@cloth, snips), pull)

@@ -1,6 +1,7 @@
 // Stars, and what a player has earned and spent at each table.
 import json { Json }
 import ./pull { Pull }
+import ./snip { Snip }
 
 pub type Stars = Int where 0 <= it <= 3
 
@@ -8,7 +9,7 @@ pub type Stars = Int where 0 <= it <= 3
 pub const three_star_yanks = 3
 pub const two_star_yanks = 6
 
-// The first hint gives the direction, and the second the speed.
+// The first hint gives the direction, and the second the speed and any snips.
 pub type Hints = Int where 0 <= it <= 2
 
 // What setting the table on this yank earns. Each hint costs a star, but never the last one.
@@ -22,8 +23,12 @@ pub fn stars_for(yanks: Int, hints: Hints) -> Stars {
 }
 
 // What's been spent at a table since it was last set.
-pub data Tally { yanks: Size = 0, hints: Hints = 0, last_pull: Pull? = none }
-  where (yanks == 0) == (last_pull is none)
+pub data Tally {
+  yanks: Size = 0,
+  hints: Hints = 0,
+  last_pull: Pull? = none,
+  last_snips: List<Snip> = [],
+} where (yanks == 0) == (last_pull is none)
 
 Tally is Json
 
@@ -62,9 +67,14 @@ pub spec fn differs_only_at(table_name: Str, now: Progress, was: Progress) -> Bo
   }
 }
 
-pub fn Progress.count_yank(edit self, table_name: Str, pull: Pull) {
+pub fn Progress.count_yank(edit self, table_name: Str, pull: Pull, snips: [Snip]) {
   tally = @tally_at(table_name)
-  @tallies[table_name] = Tally { ..tally, yanks: tally.yanks + 1, last_pull: pull }
+  @tallies[table_name] = Tally {
+    ..tally,
+    yanks: tally.yanks + 1,
+    last_pull: pull,
+    last_snips: snips,
+  }
 }
 
 // Returns false if both hints have been taken already.

@@ -1,11 +1,12 @@
-// One visit to a table: the aim, and the yank that's on it. Yanks and hints are counted in the
-// player's Progress, which outlasts the visit.
+// One visit to a table: the aim, the snips, and the yank that's on it. Yanks and hints are counted
+// in the player's Progress, which outlasts the visit.
 import ./level { Level }
 import ./place { are_all_filled, is_properly_set }
 import ./pull { Pull, Yank }
-import ./review { review_of }
+import ./review { Review, review_of }
 import ./scene { Scene, film }
 import ./score { Progress, Tally, differs_only_at, stars_for }
+import ./snip { Snip, snipped }
 
 pub type Phase = aiming | pulling | judged
 
@@ -15,24 +16,35 @@ pub type Sitting {
   pub readonly level: Level,
   pub readonly phase: Phase = :aiming,
   pub readonly aim: Pull,
+  pub readonly snips: List<Snip>,
   // The latest yank's scenes, until the table is laid again.
   pub readonly scenes: List<Scene> = [],
   // The table's tally as that yank left it. A win ends the one in Progress, but is still on show.
   pub readonly judged_tally: Tally? = none,
 }
-  // What's played is this table's dishes and cloth, pulled the way that the player aimed.
+  // What's played is this table's dishes and cloth, less no more snips than it allows, pulled the
+  // way that the player aimed.
+  claim @snips.size <= @level.his_snips.size
   claim @scenes.is_empty() == (@phase == :aiming)
-  claim @phase == :aiming or @scenes == film(@level.dishes, Yank(@level.cloth, @aim))
-  claim if @phase == :judged { @judged_tally?.last_pull == @aim } else { @judged_tally is none }
+  claim @phase == :aiming
+    or @scenes == film(@level.dishes, Yank(snipped(@level.cloth, @snips), @aim))
+  claim if @phase == :judged {
+    @judged_tally?.last_pull == @aim and @judged_tally?.last_snips == @snips
+  } else {
+    @judged_tally is none
+  }
   claim every method { @level == old @level }
+  // Aiming, yanking and judging leave the snips alone.
+  claim every method except [cut, move_snip, mend, take_hint] { @snips == old @snips }
 
-// The table is laid, and aimed as its last yank was.
+// The table is laid, and aimed and cut as its last yank was.
 pub fn Sitting.new(take level: Level, progress: Progress) -> Sitting {
   claim result.level == level and result.phase == :aiming
   claim result.aim == (progress.tally_at(level.name).last_pull else first_aim)
+  claim result.snips == level.allowed(progress.tally_at(level.name).last_snips)
 
-  aim = progress.tally_at(level.name).last_pull else first_aim
-  Sitting { level, aim }
+  tally = progress.tally_at(level.name)
+  Sitting { aim: tally.last_pull else first_aim, snips: level.allowed(tally.last_snips), level }
 }
 
 // The tally whose last yank the report is on.
@@ -42,7 +54,8 @@ pub fn Sitting.reported_tally(self, progress: Progress) -> Tally {
   // Once a yank is judged, the review is of that one, and is perfect just when it has won.
   claim if @phase == :judged {
     result.last_pull == @aim
-      and if review_of(@level, @aim, []) returns review {
+      and result.last_snips == @snips
+      and if review_of(@level, @aim, @snips) returns review {
         review.dishes == @scenes[@scenes.size - 1].dishes
           and review.is_perfect() == has_set_the_table(self)
       }
@@ -51,9 +64,21 @@ pub fn Sitting.reported_tally(self, progress: Progress) -> Tally {
   @judged_tally else progress.tally_at(@level.name)
 }
 
+// The review goes by the pull and the snips that the tally's last yank had.
+pub fn last_review(level: Level, tally: Tally) -> Review? {
+  claim (result is none) == (tally.yanks == 0)
+  claim if tally.last_pull is some(pull) and tally.last_snips.size <= level.most_snips() {
+    result == review_of(level, pull, tally.last_snips)
+  }
+
+  review_of(level, try tally.last_pull, level.allowed(tally.last_snips))
+}
+
 pub fn Sitting.is_won(self) -> Bool {
   claim result == has_set_the_table(self)
-  claim if @level.is_set_by(@aim, []) returns is_set { result == (@phase == :judged and is_set) }
+  claim if @level.is_set_by(@aim, @snips) returns is_set {
+    result == (@phase == :judged and is_set)
+  }
 
   @phase == :judged and is_properly_set(@level.places, @scenes[@scenes.size - 1].dishes)
 }
@@ -76,12 +101,58 @@ pub fn Sitting.take_aim(edit self, pull: Pull) {
   @aim = pull
 }
 
+pub fn Sitting.snips_left(self) -> Int { @level.most_snips() - @snips.size }
+
+// Whether the table is laid and aimed as it was, and cut like this.
+spec fn is_recut(now: Sitting, was: Sitting, snips: [Snip]) -> Bool {
+  now.phase == :aiming and now.aim == was.aim and now.snips == snips
+}
+
+// These three are never given the player's Progress, so they can't spend or give back anything.
+pub fn Sitting.cut(edit self, snip: Snip) {
+  claim if old @phase == :pulling or old @snips.size == @level.his_snips.size {
+    self == old self
+  } else {
+    is_recut(self, old self, old @snips + [snip])
+  }
+
+  if @phase == :pulling or @snips_left() == 0 { return }
+  @take_aim(@aim)
+  @snips.push(snip)
+}
+
+pub fn Sitting.move_snip(edit self, number: Int, to: Snip) {
+  require 0 <= number < @snips.size
+  claim if old @phase == :pulling {
+    self == old self
+  } else {
+    is_recut(self, old self, (old @snips)[..number] + [to] + (old @snips)[number + 1..])
+  }
+
+  if @phase == :pulling { return }
+  @take_aim(@aim)
+  @snips[number] = to
+}
+
+pub fn Sitting.mend(edit self, number: Int) {
+  require 0 <= number < @snips.size
+  claim if old @phase == :pulling {
+    self == old self
+  } else {
+    is_recut(self, old self, (old @snips)[..number] + (old @snips)[number + 1..])
+  }
+
+  if @phase == :pulling { return }
+  @take_aim(@aim)
+  _ = @snips.remove(number)
+}
+
 pub fn Sitting.take_hint(edit self, edit progress: Progress) {
   spec was = (old progress).tally_at(old @level.name)
   claim differs_only_at(@level.name, progress, old progress) and progress.best == old progress.best
 
   // Each hint is counted. The first gives the head waiter's direction, and the second his whole
-  // pull.
+  // pull and his snips.
   claim if old @phase == :pulling or was.hints == 2 {
     self == old self and progress == old progress
   } else {
@@ -89,6 +160,7 @@ pub fn Sitting.take_hint(edit self, edit progress: Progress) {
       and @phase == :aiming
       and @aim.bearing == @level.solution.bearing
       and @aim.speed == if was.hints == 0 { old @aim.speed } else { @level.solution.speed }
+      and @snips == if was.hints == 0 { old @snips } else { @level.his_snips }
   }
 
   if @phase == :pulling or not progress.count_hint(@level.name) { return }
@@ -96,6 +168,7 @@ pub fn Sitting.take_hint(edit self, edit progress: Progress) {
   @take_aim(
     if is_first { Pull { ..@aim, bearing: @level.solution.bearing } } else { @level.solution }
   )
+  if not is_first { @snips = @level.his_snips }
 }
 
 pub fn Sitting.yank(edit self) {
@@ -103,7 +176,7 @@ pub fn Sitting.yank(edit self) {
   claim @aim == old @aim
 
   if @phase != :aiming { return }
-  @scenes = film(@level.dishes, Yank(@level.cloth, @aim))
+  @scenes = film(@level.dishes, @level.yank(@aim, @snips))
   @phase = :pulling
 }
 
@@ -133,7 +206,7 @@ pub fn Sitting.judge(edit self, edit progress: Progress) {
   }
 
   if @phase != :pulling { return }
-  progress.count_yank(@level.name, @aim)
+  progress.count_yank(@level.name, @aim, @snips)
   tally = progress.tally_at(@level.name)
   @judged_tally = tally
   @phase = :judged

@@ -1,4 +1,4 @@
-import ./menu { levels }
+import ./menu { levels, scissor_levels }
 
 // Table for One is set by 90° at 2.60 m/s.
 const winning = Pull { bearing: 90, speed: 260 }
@@ -71,4 +71,82 @@ test "a win on the fourth yank, after a hint, earns its own table one star" {
 
   expect sitting.is_won()
   expect progress.best.size == 1 and progress.stars_at("Table for One") == 1
+}
+
+// Stand Easy is set by its pull with both of the first two spots cut. The third does no good.
+const spots = [Snip { x: 50, y: 0 }, Snip { x: 50, y: 32 }, Snip { x: -70, y: 0 }]
+
+type Spot = Int where 0 <= it <= 2
+type Slot = Int where 0 <= it <= 1
+type Move = cut(Spot) | move(Slot, Spot) | mend(Slot) | hint | yank | judge | sit_again
+type Moves = List<Move> where it.size <= 24
+
+test "snips agree with a plain list, whatever order things are done in" (moves: Moves) {
+  stand_easy = scissor_levels[1]
+  var progress = Progress()
+  var sitting = Sitting(stand_easy, progress)
+  var phase = Phase.aiming, snips = List<Snip>(), yanked = List<Snip>(), yanks = 0, hints = 0
+  for move in moves + [:yank, :judge, :sit_again] {
+    is_free = phase != :pulling
+    match move {
+      :cut(spot) => {
+        sitting.cut(spots[spot])
+        if is_free and snips.size < 2 { (phase, snips) = (:aiming, snips + [spots[spot]]) }
+      }
+      :move(slot, spot) => if slot < snips.size {
+        sitting.move_snip(slot, spots[spot])
+        if is_free { (phase, snips[slot]) = (:aiming, spots[spot]) }
+      }
+      :mend(slot) => if slot < snips.size {
+        sitting.mend(slot)
+        if is_free {
+          (phase, snips) = (:aiming, snips[..slot] + snips[slot + 1..])
+        }
+      }
+      :hint => {
+        sitting.take_hint(edit progress)
+        if is_free and hints < 2 {
+          (phase, hints) = (:aiming, hints + 1)
+          if hints == 2 { snips = [spots[0], spots[1]] }
+        }
+      }
+      :yank => {
+        if phase == :aiming {
+          sitting.take_aim(stand_easy.solution)
+          phase = :pulling
+        }
+
+        sitting.yank()
+      }
+      :judge => {
+        sitting.judge(edit progress)
+        if phase == :pulling {
+          (phase, yanks, yanked) = (:judged, yanks + 1, snips)
+          expect sitting.is_won() == (snips.has(spots[0]) and snips.has(spots[1]))
+          expect sitting.reported_tally(progress).last_snips == snips
+          if sitting.is_won() { (yanks, hints, yanked) = (0, 0, []) }
+        }
+      }
+      :sit_again => {
+        sitting = Sitting(stand_easy, progress)
+        (phase, snips) = (:aiming, yanked)
+      }
+    }
+
+    tally = progress.tally_at("Stand Easy")
+    expect (sitting.phase, sitting.snips) == (phase, snips)
+    expect (tally.yanks, tally.hints, tally.last_snips) == (yanks, hints, yanked)
+  }
+}
+
+test "a table with no scissors can't be cut" {
+  var sitting = Sitting(levels[0], Progress())
+  sitting.cut(spots[0])
+  expect sitting.snips == []
+}
+
+test "a save with too many snips gives just as many as the table allows" {
+  var progress = Progress()
+  progress.count_yank("First Cut", winning, spots)
+  expect Sitting(scissor_levels[0], progress).snips == [spots[0]]
 }
