@@ -12,6 +12,7 @@
   --line: #43302a;
   --served: #8df0a6;
   --missed: #ff9d8c;
+  --snip: #ff8fe0;
 }
 
 html, body, .game { background: var(--night); color: var(--cream) }

@@ -6,4 +6,5 @@ fieldset { margin: 0; padding: 0; border: 0 }
 .dial input { display: block; width: 100%; accent-color: var(--gold) }
 .reading { color: var(--gold); font-variant-numeric: tabular-nums }
 
-#go { width: 100%; margin-top: 0.3rem; min-height: 2.9rem; font: 700 1.25rem var(--font-heading) }
+.buttons { display: flex; gap: 0.5rem; margin-top: 0.3rem }
+#go { flex: 1; min-height: 2.9rem; font: 700 1.25rem var(--font-heading) }

@@ -1,8 +1,9 @@
-// The sliders that set the pull, and the button that makes it.
+// The sliders that set the pull, the button that makes it, and any scissors.
 import icons { Icon }
 import ./game
 import ./rules/pull { fastest, slowest }
 import ./rules/sitting { Phase }
+import ./scissors { Scissors, Snips }
 import ./words { bearing_text, speed_text }
 
 table go_label(phase: Phase, is_won: Bool) -> Str {
@@ -67,10 +68,14 @@ pub view Controls() {
         />
       </Dial>
     </fieldset>
-    // This is never disabled, since it would then lose the focus.
-    <button id="go" key={@times_laid} class="primary" aria-disabled={game.phase == :pulling}>
-      {go_label(game.phase, game.is_won)}
-    </button>
+    <div class="buttons">
+      if game.level.has_scissors() { <Scissors/> }
+      // This is never disabled, since it would then lose the focus.
+      <button id="go" key={@times_laid} class="primary" aria-disabled={game.phase == :pulling}>
+        {go_label(game.phase, game.is_won)}
+      </button>
+    </div>
+    if game.level.has_scissors() { <Snips/> }
   </form>
 }
 

@@ -6,6 +6,7 @@ import ./rules/physics { ticks_per_second }
 import ./rules/pull { Bearing, Pull, Speed }
 import ./rules/scene { Scene }
 import ./rules/sitting { Sitting, last_review }
+import ./rules/snip { Snip }
 import ./sound
 
 // A real yank is over in half a second, so it's shown in slow motion while the dishes move.
@@ -19,7 +20,12 @@ var sitting = Sitting(table_at(@number), progress.current)
 pub live level = @sitting.level
 pub live phase = @sitting.phase
 pub live aim = @sitting.aim
+pub live snips = @sitting.snips
+pub live snips_left = @sitting.snips_left()
 pub live is_won = @sitting.is_won()
+
+// Whether the scissors are on.
+pub var is_cutting = false
 
 // What the next yank starts from, including whatever another tab has spent here.
 pub live tally = progress.current.tally_at(@level.name)
@@ -48,12 +54,23 @@ pub fn sit_at(number: Int) {
   // A yank that's still being shown has happened all the same.
   if @phase == :pulling { judge() }
   @number = number
+  @is_cutting = false
   @sitting = Sitting(table_at(number), progress.current)
 }
 
 pub fn take_aim(pull: Pull) { @sitting.take_aim(pull) }
 pub fn set_bearing(bearing: Bearing) { take_aim(Pull { ..@aim, bearing }) }
 pub fn set_speed(speed: Speed) { take_aim(Pull { ..@aim, speed }) }
+
+// Taking up the scissors lays the table again, so that there's a cloth to cut.
+pub fn toggle_cutting() {
+  @is_cutting = not @is_cutting
+  if @is_cutting { take_aim(@aim) }
+}
+
+pub fn cut(snip: Snip) { @sitting.cut(snip) }
+pub fn move_snip(number: Int, to: Snip) { @sitting.move_snip(number, to) }
+pub fn mend(number: Int) { @sitting.mend(number) }
 
 pub fn take_hint() { @sitting = progress.take_hint(@sitting) }
 

@@ -8,6 +8,31 @@ pub fn open_game(address: Str = "/") -> BrowserTab {
   tab
 }
 
+// Tables are numbered from 1 here, as they are on the page.
+pub fn open_at(number: Int) -> BrowserTab {
+  tab = open_game()
+  tab.click(css("nav button:nth-child({number})"))
+  tab
+}
+
+pub fn snips(tab: BrowserTab) -> List<Text> { tab.texts(css(".snip b")) }
+
+// This leaves the scissors on.
+pub fn cut_by_keys(tab: BrowserTab, spots: [(Int, Int)]) {
+  for (x, y) in spots {
+    if not tab.is_visible("Cut a snip") { tab.click(css("#scissors")) }
+    tab.press_in("Cut a snip", "enter")
+    move_by_keys(tab, x, "left", "right")
+    move_by_keys(tab, y, "up", "down")
+  }
+}
+
+fn move_by_keys(tab: BrowserTab, distance: Int, less: Str, more: Str) {
+  key = if distance < 0 { less } else { more }
+  for _ in 0..distance.abs() / 10 { tab.press("shift+{key}") }
+  for _ in 0..distance.abs() % 10 { tab.press(key) }
+}
+
 pub fn set_pull(tab: BrowserTab, bearing: Int, speed: Int) {
   tab.type(css("input[aria-label=Direction]"), "{bearing}")
   tab.type(css("input[aria-label=Speed]"), "{speed}")

@@ -23,6 +23,7 @@ live picture = Picture {
   level: game.level,
   scene: game.scene,
   pull: game.aim,
+  snips: game.snips,
   phase: if game.is_rewound { :pulling } else { game.phase },
   arrow: @arrow,
   review: game.review,

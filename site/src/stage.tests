@@ -1,5 +1,5 @@
 import test_tabs { TestColor, css }
-import ./helpers { color_on_table, open_game, set_pull, yank }
+import ./helpers { color_on_table, cut_by_keys, open_at, open_game, set_pull, yank }
 
 with test_tabs
 
@@ -139,4 +139,36 @@ test "a fruit stand that topples as it skids is drawn lying forward" {
 
   // Its foot stops at (25, -1), and its dish is 25 cm up its stem.
   expect is_silver(color_on_table(tab, 50.0, -3.0)) and is_wood(color_on_table(tab, 0.0, -3.0))
+}
+
+fn is_teal(color: TestColor) -> Bool { color.g > color.r + 30 and color.b > color.r + 30 }
+
+fn is_gold_on_teal(color: TestColor) -> Bool { color.r > 120 and color.g > 145 }
+
+test "a snip shows the wood and breaks the gold strip at once, and mending undoes both" {
+  tab = open_at(13)
+  set_pull(tab, 90, 270)
+  cut_by_keys(tab, [(-50, 30)])
+  expect is_wood(color_on_table(tab, -50.0, 22.5)) and is_teal(color_on_table(tab, -50.0, 18.0))
+  expect is_wood(color_on_table(tab, -57.0, 30.0)) and color_on_table(tab, -57.0, 30.0).g < 135
+  expect is_gold_on_teal(color_on_table(tab, -63.0, 30.0))
+  tab.click("Mend snip 1")
+  expect is_teal(color_on_table(tab, -50.0, 22.5))
+    and is_gold_on_teal(color_on_table(tab, -57.0, 30.0))
+}
+
+test "there's no cloth where two snips overlap" {
+  tab = open_at(14)
+  cut_by_keys(tab, [(55, -30), (65, -30)])
+  expect is_wood(color_on_table(tab, 60.0, -34.0)) and not is_wood(color_on_table(tab, 60.0, -42.0))
+}
+
+test "a snip goes with the cloth" {
+  tab = open_at(13)
+  cut_by_keys(tab, [(-60, 30)])
+  yank(tab, 90, 250)
+
+  // After 0.1 s the cloth has gone 25 cm.
+  tab.type(css("input[aria-label=Replay]"), "50")
+  expect is_wood(color_on_table(tab, -35.0, 30.0)) and is_teal(color_on_table(tab, -47.0, 30.0))
 }

@@ -1,6 +1,6 @@
 import test_tabs { BrowserTab, css, open_blank_tab, wait }
 import ./rules/surprise { surprise }
-import ./helpers { open_game, set_pull, yank }
+import ./helpers { cut_by_keys, open_game, set_pull, yank }
 
 with test_tabs
 
@@ -153,12 +153,13 @@ test "every table can be set in the browser, one after another" {
   tab.set_frame_rate(4)
   for level in levels {
     expect table_name(tab) == level.name
+    cut_by_keys(tab, level.his_snips.map(snip => (snip.x, snip.y)))
     yank(tab, level.solution.bearing, level.solution.speed)
     expect tab.count(css(".remarks li.served")) == level.places.size
-    if level != levels[11] { tab.click("Next table") }
+    if level != levels.last() { tab.click("Next table") }
   }
 
-  expect tab.has_text(css(".applause"), "Every table is set, with 36 of 36 stars.")
+  expect tab.has_text(css(".applause"), "Every table is set, with 42 of 42 stars.")
 }
 
 test "the chef's surprises follow one another, and the browser makes the same ones as the rules" {

@@ -2,12 +2,15 @@
 import ./rules/physics { ticks_per_second }
 import ./rules/pull { Bearing, Pull, Speed }
 import ./rules/review { Advice, Remark }
+import ./rules/snip { Snip }
 
 pub fn bearing_text(bearing: Bearing) -> Text { "{bearing}°" }
 
 pub fn speed_text(speed: Speed) -> Text { "{speed / 100}.{(speed % 100).zero_pad(2)} m/s" }
 
 pub fn pull_text(pull: Pull) -> Text { "{bearing_text(pull.bearing)} at {speed_text(pull.speed)}" }
+
+pub fn snip_text(snip: Snip) -> Text { "({snip.x}, {snip.y})".replace("-", "−") }
 
 pub fn seconds_text(tick: Int) -> Text { "{(F64(tick) / F64(ticks_per_second)).to_fixed(2)} s" }
 

@@ -26,9 +26,13 @@ pub fn paint_place(pen: Pen, place: Place, remark: Remark?) {
   paint_silhouette(pen, pieces(place.kind), pose, "rgb(255 243 214 / 0.27)")
 }
 
+pub fn tag_size(pen: Pen) -> F64 {
+  if pen.canvas.client_width < 600 { 3.6 } else { 2.4 }
+}
+
 // Some words on a place's ring: at its near edge, unless one of the dishes is in the way there.
 pub fn paint_tag(pen: Pen, place: Place, words: Str, dishes: [Dish], color: Str = cream) {
-  size = if pen.canvas.client_width < 600 { 3.6 } else { 2.4 }
+  size = tag_size(pen)
   half_width = 0.29 * size * F64(words.size) + 1.0
   sides = [
     Point { y: 1.0 },
@@ -79,6 +83,15 @@ fn paint_ring(pen: Pen, place: Place, remark: Remark?) {
   pen.line_width = 0.55
   if remark != :served { pen.set_line_dash([1.8, 1.6]) }
   pen.stroke()
+}
+
+// Strokes the pen's path with a dark edge, so that it shows on cloth, wood and china alike.
+pub fn stroke_outlined(pen: Pen, color: Str, width: F64) {
+  for (ink, wider) in [("rgb(28 14 10 / 0.7)", 0.7), (color, 0.0)] {
+    pen.stroke_style = ink
+    pen.line_width = width + wider
+    pen.stroke()
+  }
 }
 
 // Some words on a dark tag, centered on a point of the picture.

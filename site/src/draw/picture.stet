@@ -5,6 +5,7 @@ import ../rules/pull { Pull, Yank }
 import ../rules/review { Review }
 import ../rules/scene { Scene, cloth_travel }
 import ../rules/sitting { Phase }
+import ../rules/snip { Snip, snipped }
 import ../words { remark_text }
 import ./arrow { Arrow, paint_arrow }
 import ./camera { Pen, Point, copy_layer, in_cm, make_layer, point, project, start_picture }
@@ -14,6 +15,7 @@ import ./guides { paint_guides }
 import ./linen { paint_cloth }
 import ./marks { missed_color, paint_crosses, paint_place, paint_tag }
 import ./room { paint_room }
+import ./snips { clip_snips, paint_snips }
 import ./waiter { paint_hand }
 
 // The cloth fades over the last centimeters of its flight, when no dish can be on it.
@@ -34,6 +36,7 @@ pub data Picture {
   level: Level,
   scene: Scene,
   pull: Pull,
+  snips: List<Snip>,
   phase: Phase,
   arrow: Arrow?,
   review: Review?,
@@ -50,14 +53,18 @@ pub fn paint(pen: Pen, layers: Layers, picture: Picture) {
 }
 
 fn paint_attempt(pen: Pen, layers: Layers, picture: Picture) {
-  Picture { level, scene, pull, phase, arrow, review } = picture
+  Picture { level, scene, pull, snips, phase, arrow, review } = picture
   offset = point(Yank(level.cloth, pull).offset(scene.tick))
-  paint_sliding_cloth(pen, layers.cloth, offset)
+  paint_sliding_cloth(pen, layers.cloth, snips, offset)
   paint_hand(pen, level.cloth, pull, offset)
-  if phase == :aiming { paint_guides(pen, scene.dishes, level.cloth, pull) }
+  if phase == :aiming {
+    paint_guides(pen, scene.dishes, snipped(level.cloth, snips), pull)
+  }
+
   for place in level.places { paint_place(pen, place, none) }
   for place in level.places { paint_tag(pen, place, place.kind.noun, level.dishes) }
   paint_dishes(pen, scene.dishes, scene.tick)
+  if phase == :aiming { paint_snips(pen, snips) }
   if phase == :aiming and review is some(latest) { paint_crosses(pen, latest.dishes) }
   if arrow is some(dragged) { paint_arrow(pen, dragged) }
 }
@@ -78,8 +85,9 @@ fn paint_aftermath(pen: Pen, picture: Picture, review: Review) {
   }
 }
 
-fn paint_sliding_cloth(pen: Pen, cloth: HTMLCanvasElement, offset: Point) {
+fn paint_sliding_cloth(pen: Pen, cloth: HTMLCanvasElement, snips: [Snip], offset: Point) {
   pen.save()
+  clip_snips(pen, snips, offset)
   pen.global_alpha = ((in_cm(cloth_travel) - offset.length()) / fade_distance).clamp(0.0, 1.0)
   pen.shadow_color = "rgb(30 12 0 / 0.45)"
 

@@ -11,10 +11,8 @@ import ./vector { cm }
 pub const levels: List<Level> = [
   table_for_one(), tea_for_two(), the_centerpiece(), the_pennant(), moths(), after_you(),
   grandmothers_doily(), musical_bowls(), valentine(), the_cannon(), the_third_star(), the_banquet(),
+  first_cut(), stand_easy(),
 ]
-
-// These can't be set until the cloth is cut. They join the menu once the page has scissors.
-pub const scissor_levels: List<Level> = [first_cut(), stand_easy()]
 
 // Tables are numbered from 0, and after these come the chef's surprises, without end.
 pub fn table_at(number: Int) -> Level {

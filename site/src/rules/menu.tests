@@ -5,17 +5,17 @@ import ./pull { Pull, fastest, slowest }
 import ./scene { film, outcome }
 import ./vector { Vector }
 
-const all_levels: List<Level> = levels + scissor_levels
+const scissor_levels: List<Level> = levels[12..]
 
 test "every table starts out wrong, and its solution sets it" {
-  for level in all_levels {
+  for level in levels {
     expect (level.name, level.is_mislaid()) == (level.name, true)
     expect (level.name, level.is_set_by(level.solution, level.his_snips)) == (level.name, true)
   }
 }
 
 test "every table lists its dishes in the order of the rings that its solution leaves them in" {
-  expect all_levels.filter(level => not level.are_dishes_in_order()).map(level => level.name) == []
+  expect levels.filter(level => not level.are_dishes_in_order()).map(level => level.name) == []
 
   var swapped = levels[1]
   swapped.dishes.swap(1, 3)
@@ -87,9 +87,14 @@ test "stars are looked up by the name that they're saved under, which no surpris
   expect Set.of(names).size == names.size
 }
 
-test "at any table on the menu, a pull comes to rest with seconds to spare" (pull: Pull, pick: u8) {
+test "at any table on the menu, a pull comes to rest with seconds to spare" (
+  pull: Pull,
+  cuts: [Snip; 3],
+  pick: u8,
+) {
   level = levels[Int(pick) % levels.size]
-  expect film(level.dishes, level.yank(pull, [])).size < 4 * ticks_per_second
+  expect film(level.dishes, level.yank(pull, cuts[..level.most_snips()])).size
+    < 4 * ticks_per_second
 }
 
 fn stays_put(level: Level, dish: Dish) -> Bool {

@@ -1,6 +1,6 @@
 import random
 import ./cloth { Cloth, box, disc }
-import ./menu { levels, scissor_levels, table_at }
+import ./menu { levels, table_at }
 import ./pull { Bearing, Speed, fastest, slowest }
 import ./scene { outcome }
 import ./snip { Snip }
@@ -61,8 +61,7 @@ test "a review is perfect just when the table is set" (pull: Pull, cuts: [Snip; 
 }
 
 fn named(name: Str) -> Level {
-  (levels + scissor_levels).first_where(level => level.name == name)
-    else panic("there's no such table")
+  levels.first_where(level => level.name == name) else panic("there's no such table")
 }
 
 fn remarks_at(level: Level, bearing: Bearing, speed: Speed, snips: [Snip] = []) -> List<Remark> {
@@ -266,7 +265,7 @@ fn model_advice(level: Level, pull: Pull, snips: [Snip]) -> Advice {
 // Pulls and snips from anywhere would nearly all be off the line.
 test "near his answer, the advice is that of the first rule that fits" (seed: Int, pick: u8) {
   var dice = random.new(seed)
-  level = scissor_levels[Int(pick) % scissor_levels.size]
+  level = levels[12 + Int(pick) % (levels.size - 12)]
   pull = level.solution.adjusted(turn: dice.between(-4, 4), faster: dice.between(-20, 20))
   snips = level.his_snips[dice.below(2)..].map(
     snip => snip.moved(dice.between(-25, 25), dice.between(-8, 8))

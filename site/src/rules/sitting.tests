@@ -1,4 +1,4 @@
-import ./menu { levels, scissor_levels }
+import ./menu { levels }
 
 // Table for One is set by 90° at 2.60 m/s.
 const winning = Pull { bearing: 90, speed: 260 }
@@ -82,7 +82,7 @@ type Move = cut(Spot) | move(Slot, Spot) | mend(Slot) | hint | yank | judge | si
 type Moves = List<Move> where it.size <= 24
 
 test "snips agree with a plain list, whatever order things are done in" (moves: Moves) {
-  stand_easy = scissor_levels[1]
+  stand_easy = levels[13]
   var progress = Progress()
   var sitting = Sitting(stand_easy, progress)
   var phase = Phase.aiming, snips = List<Snip>(), yanked = List<Snip>(), yanks = 0, hints = 0
@@ -148,5 +148,5 @@ test "a table with no scissors can't be cut" {
 test "a save with too many snips gives just as many as the table allows" {
   var progress = Progress()
   progress.count_yank("First Cut", winning, spots)
-  expect Sitting(scissor_levels[0], progress).snips == [spots[0]]
+  expect Sitting(levels[12], progress).snips == [spots[0]]
 }
