@@ -43,6 +43,7 @@ canvas#stage {
   user-select: none;
 }
 
+canvas#stage.cutting { cursor: crosshair }
 canvas#stage.held { cursor: grabbing }
 
 aside {

@@ -12,7 +12,7 @@ var drag: Drag? = none
 // Where the cloth was grabbed, while letting go would yank it.
 pub live grip = if @drag is some(drag) and drag.is_taut { some(drag.from) } else { none }
 
-fn spot_of(event: PointerEvent) -> Point {
+pub fn spot_of(event: PointerEvent) -> Point {
   unproject(event.x / event.width, event.y / event.height)
 }
 
@@ -36,10 +36,11 @@ pub fn release(event: PointerEvent) {
   if @drag?.pointer != event.id { return }
   if @grip is not none { game.yank() }
   @drag = none
-
-  // Space then goes on from here. Scrolling to the button would take the table out of sight.
-  document.element("button#go").focus(prevent_scroll: true)
+  focus_main_button()
 }
+
+// Space then goes on from there. Scrolling to the button would take the table out of sight.
+pub fn focus_main_button() { document.element("button#go").focus(prevent_scroll: true) }
 
 pub fn interrupt(event: PointerEvent) {
   if @drag?.pointer == event.id { cancel() }
@@ -50,9 +51,10 @@ pub fn cancel() {
   @drag = none
 }
 
-// A drag is forgotten if the keyboard makes the yank first, or the table changes under it.
+// A drag is forgotten if the keyboard makes the yank first or takes up the scissors, or the table
+// changes under it.
 task forget {
-  restart on game.level, game.phase == :pulling
+  restart on game.level, game.phase == :pulling, game.is_cutting
 
   @drag = none
 }

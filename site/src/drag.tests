@@ -1,15 +1,10 @@
 import test_tabs { BrowserTab, css, role, wait }
-import ./helpers { on_screen, open_game, readings, watch_to_the_end }
+import ./helpers { open_game, point_at, readings, watch_to_the_end }
 
 with test_tabs
 
 const stage = css("#stage")
 const first_aim: List<Text> = ["45°", "3.00 m/s"]
-
-fn point_at(tab: BrowserTab, x: F64, y: F64) {
-  (across, down) = on_screen(tab, x, y)
-  tab.point_at(stage, across, down)
-}
 
 // A drag of 28 cm is 22 past the slack, which makes 1.50 + 22 × 0.05 m/s.
 fn start_winning_drag(tab: BrowserTab) {

@@ -62,3 +62,20 @@ pub fn color_on_table(tab: BrowserTab, x: F64, y: F64) -> TestColor {
   (across, down) = on_screen(tab, x, y)
   tab.color_at(css("#stage"), across, down)
 }
+
+pub fn point_at(tab: BrowserTab, x: F64, y: F64) {
+  (across, down) = on_screen(tab, x, y)
+  tab.point_at(css("#stage"), across, down)
+}
+
+pub fn click_at(tab: BrowserTab, x: F64, y: F64) {
+  point_at(tab, x, y)
+  tab.pointer_down()
+  tab.pointer_up()
+}
+
+// This leaves the scissors on.
+pub fn cut(tab: BrowserTab, spots: [(Int, Int)]) {
+  if not tab.is_visible("Cut a snip") { tab.click(css("#scissors")) }
+  for (x, y) in spots { click_at(tab, F64(x), F64(y)) }
+}

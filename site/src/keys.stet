@@ -1,5 +1,6 @@
 // The keyboard's shortcuts.
 import widgets/shortcuts { Command }
+import ./cutting
 import ./drag
 import ./game
 
@@ -27,6 +28,6 @@ pub fn press(event: KeyEvent) {
     :go => if not event.repeat { game.go_on() }
     :turn(degrees) => game.take_aim(game.aim.adjusted(turn: degrees))
     :hurry(speed) => game.take_aim(game.aim.adjusted(faster: speed))
-    :call_off => drag.cancel()
+    :call_off => if game.is_cutting { cutting.cancel() } else { drag.cancel() }
   }
 }

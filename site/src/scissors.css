@@ -4,7 +4,7 @@
 
 .snips { min-width: 0; margin: -0.4rem 0; padding: 0; border: 0; font-size: 0.85rem }
 .snips, ul { display: block }
-.cutting, li { display: flex; align-items: center; justify-content: space-between; gap: 0.5rem }
+.prompt, li { display: flex; align-items: center; justify-content: space-between; gap: 0.5rem }
 
 p { margin: 0; color: var(--faded) }
 p.spent { color: var(--snip) }

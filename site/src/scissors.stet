@@ -51,7 +51,7 @@ pub view Scissors() {
 
 pub view Snips() {
   <fieldset class="snips" aria-label="Snips" disabled={game.phase == :pulling}>
-    <div class="cutting">
+    <div class="prompt">
       <p aria-live="polite" class.spent={game.snips_left == 0}>
         if game.is_cutting and game.snips_left == 0 {
           "No snip is left. Drag one to move it, or mend it."

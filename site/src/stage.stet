@@ -1,5 +1,6 @@
 // The canvas, which is repainted whenever what it shows has changed.
 import browser
+import ./cutting
 import ./drag
 import ./draw/arrow { Arrow }
 import ./draw/camera { pixels_high }
@@ -24,6 +25,7 @@ live picture = Picture {
   scene: game.scene,
   pull: game.aim,
   snips: game.snips,
+  is_cutting: game.is_cutting,
   phase: if game.is_rewound { :pulling } else { game.phase },
   arrow: @arrow,
   review: game.review,
@@ -58,11 +60,14 @@ pub view Stage() {
     height={pixels_high(@pixels_wide)}
     role="img"
     aria-label="A table with {game.level.dishes.map(dish => "a {dish.kind.noun}").join(", ")}"
-    class.held={drag.grip is not none}
-    on.pointerdown={drag.press(event)}
-    on.pointermove={drag.move(event)}
-    on.pointerup={drag.release(event)}
-    on.pointercancel={drag.interrupt(event)}
+    class.cutting={game.is_cutting}
+    class.held={drag.grip is not none or cutting.is_holding}
+    on.pointerdown={if game.is_cutting { cutting.begin(event) } else { drag.press(event) }}
+    on.pointermove={if game.is_cutting { cutting.move(event) } else { drag.move(event) }}
+    on.pointerup={if game.is_cutting { cutting.release(event) } else { drag.release(event) }}
+    on.pointercancel={
+      if game.is_cutting { cutting.interrupt(event) } else { drag.interrupt(event) }
+    }
     on.mount={follow_size(element)}
   ></canvas>
 }

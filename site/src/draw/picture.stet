@@ -37,6 +37,7 @@ pub data Picture {
   scene: Scene,
   pull: Pull,
   snips: List<Snip>,
+  is_cutting: Bool,
   phase: Phase,
   arrow: Arrow?,
   review: Review?,
@@ -53,7 +54,7 @@ pub fn paint(pen: Pen, layers: Layers, picture: Picture) {
 }
 
 fn paint_attempt(pen: Pen, layers: Layers, picture: Picture) {
-  Picture { level, scene, pull, snips, phase, arrow, review } = picture
+  Picture { level, scene, pull, snips, phase, arrow, review, .. } = picture
   offset = point(Yank(level.cloth, pull).offset(scene.tick))
   paint_sliding_cloth(pen, layers.cloth, snips, offset)
   paint_hand(pen, level.cloth, pull, offset)
@@ -78,6 +79,9 @@ fn paint_aftermath(pen: Pen, picture: Picture, review: Review) {
   }
 
   paint_dishes(pen, picture.scene.dishes, picture.scene.tick)
+
+  // The cloth has gone, but a snip can still be dragged from where it was.
+  if picture.is_cutting and not review.is_perfect() { paint_snips(pen, picture.snips) }
   for i, remark in review.remarks {
     if remark != :served {
       paint_tag(pen, places[i], remark_text(remark), review.dishes, color: missed_color)

@@ -1,0 +1,166 @@
+import test_tabs { BrowserTab, css, wait }
+import ./helpers {
+  click_at, cut, on_screen, open_at, point_at, readings, snips, watch_to_the_end, yank,
+}
+
+with test_tabs
+
+const stage = css("#stage")
+const scissors = css("#scissors")
+
+fn start_drag(tab: BrowserTab, from: (F64, F64), to: (F64, F64)) {
+  point_at(tab, from.0, from.1)
+  tab.pointer_down()
+  point_at(tab, to.0, to.1)
+}
+
+fn expect_no_yank(tab: BrowserTab) {
+  expect tab.is_visible("Yank!") and readings(tab) == ["45°", "3.00 m/s"]
+}
+
+test "a snip is cut after a miss, for nothing, and the same pull then sets the table" {
+  tab = open_at(13)
+  yank(tab, 90, 270)
+  expect tab.texts(css(".tally")) == ["Yank 1, 90° at 2.70 m/s: 3 of 4 in place"]
+  expect tab.texts(css(".remarks li"))[1] == "plate 27 cm too far"
+  expect tab.texts(css(".advice")) == ["A good pull. Look to your scissors."]
+  report = tab.texts(css(".report"))
+
+  cut(tab, [(-30, 28)])
+  expect tab.is_visible("Yank!") and tab.texts(css(".report")) == report
+  expect tab.count(css(".stake .earned")) == 3
+  click_at(tab, 40.0, -20.0)
+  expect snips(tab) == ["(−30, 28)"] and tab.has_text(css(".prompt"), "No snip is left.")
+
+  yank(tab, 90, 270)
+  expect tab.texts(css(".applause p")) == ["Voilà! Set in 2 yanks."]
+  expect tab.is_visible("Table 13: First Cut, 3 stars") and snips(tab) == ["(−30, 28)"]
+}
+
+test "a click cuts anywhere on the table, even on a snip, but only with the scissors on" {
+  tab = open_at(14)
+  click_at(tab, 20.0, 20.0)
+  tab.click(scissors)
+  for (x, y) in [(82.0, 0.0), (0.0, -52.0), (79.8, -49.8), (75.3, -46.4)] { click_at(tab, x, y) }
+  expect snips(tab) == ["(80, −50)", "(75, −46)"]
+  expect_no_yank(tab)
+}
+
+test "a tap cuts one snip, even if it's unsteady or doubled" {
+  tab = open_at(14)
+  tab.click(scissors)
+  (across, down) = on_screen(tab, 50.0, 32.0)
+  for _ in 0..2 {
+    tab.finger_down(stage, across, down)
+    tab.finger_move(stage, across + 6.0, down - 5.0)
+    tab.finger_up()
+  }
+
+  expect snips(tab) == ["(50, 32)"]
+  wait(600ms)
+  click_at(tab, 50.0, 32.0)
+  expect snips(tab) == ["(50, 32)", "(50, 32)"]
+}
+
+test "a snip is dragged as far as the table's edge, and the same drag yanks with the scissors off" {
+  tab = open_at(13)
+  cut(tab, [(-50, 30)])
+  start_drag(tab, (-50.0, 30.0), (-90.0, 30.0))
+  tab.pointer_up()
+  expect snips(tab) == ["(−80, 30)"]
+  expect_no_yank(tab)
+
+  tab.click(scissors)
+  x = each(-78.0, 0.0)
+  start_drag(tab, (x, 30.0), (x + 30.0, 30.0))
+  tab.pointer_up()
+  watch_to_the_end(tab)
+  expect snips(tab) == ["(−80, 30)"] and tab.has_text(css(".tally"), "Yank 1, 90° at 2.70 m/s")
+}
+
+test "a drag moves the nearer snip by as much as the pointer, and elsewhere does nothing" {
+  tab = open_at(14)
+  cut(tab, [(0, 0)])
+  start_drag(tab, (11.0, 0.0), (50.0, 0.0))
+  tab.pointer_up()
+  cut(tab, [(12, 0)])
+  start_drag(tab, (8.0, 3.0), (10.0, 23.0))
+  expect snips(tab) == ["(0, 0)", "(14, 20)"]
+  tab.pointer_up()
+  expect_no_yank(tab)
+}
+
+test "Escape puts a snip back where its drag began" {
+  tab = open_at(14)
+  cut(tab, [(50, 0)])
+  start_drag(tab, (50.0, 0.0), (20.0, 10.0))
+  expect snips(tab) == ["(20, 10)"]
+  tab.press("escape")
+  point_at(tab, 0.0, 0.0)
+  tab.pointer_up()
+  expect snips(tab) == ["(50, 0)"]
+}
+
+test "a second finger cuts and moves nothing, and an interrupted touch puts its snip back" {
+  tab = open_at(14)
+  cut(tab, [(50, 0)])
+  (from, to) = (on_screen(tab, 50.0, 0.0), on_screen(tab, 20.0, 10.0))
+  tab.finger_down(stage, from.0, from.1)
+  tab.finger_move(stage, to.0, to.1)
+  tab.finger_down(stage, 300.0, 300.0, finger: 2)
+  tab.finger_up(finger: 2)
+  expect snips(tab) == ["(20, 10)"]
+  tab.cancel_touch()
+  expect snips(tab) == ["(50, 0)"]
+}
+
+type Interruption = yank | mend | scissors_off | hint | other_table
+
+test "a drag lets go of its snip when the keyboard changes things under it" {
+  set_time_limit(2m)
+  tab = open_at(14)
+  yank(tab, 45, 300)
+  tab.click("Hint: direction")
+  cut(tab, [(-50, 0), (0, 0)])
+  start_drag(tab, (0.0, 0.0), (20.0, 10.0))
+  (control, left) = match each(Interruption.all) {
+    :yank => ("Yank!", "(−50, 0) (20, 10)")
+    :mend => ("Mend snip 1", "(20, 10)")
+    :scissors_off => (scissors, "(−50, 0) (20, 10)")
+    :hint => (css(".hints button"), "(50, 0) (50, 32)")
+    :other_table => ("Table 13: First Cut, 0 stars", "")
+  }
+
+  tab.press_in(control, "enter")
+  if control == "Yank!" { watch_to_the_end(tab) }
+  point_at(tab, 60.0, -30.0)
+  tab.pointer_up()
+  expect snips(tab).join(" ") == left and not tab.is_visible("Whoosh…")
+}
+
+test "a drag of the cloth doesn't yank if the scissors come on before it ends" {
+  tab = open_at(13)
+  start_drag(tab, (0.0, 0.0), (30.0, 0.0))
+  tab.press_in(scissors, "enter")
+  tab.pointer_up()
+  expect tab.is_visible("Yank!") and snips(tab) == []
+}
+
+test "a click or a drag during a yank leaves the snips alone" {
+  tab = open_at(14)
+  cut(tab, [(50, 0)])
+  tab.click("Yank!")
+  click_at(tab, 0.0, 30.0)
+  start_drag(tab, (50.0, 0.0), (20.0, 10.0))
+  watch_to_the_end(tab)
+  point_at(tab, 0.0, 0.0)
+  tab.pointer_up()
+  expect snips(tab) == ["(50, 0)"] and tab.is_visible("Lay it again")
+}
+
+test "random use of a table with scissors breaks nothing" {
+  set_time_limit(120s)
+  tab = open_at(14)
+  cut(tab, [(50, 0)])
+  tab.run_random_steps(40)
+}
