@@ -30,6 +30,9 @@ pub var is_cutting = false
 // What the next yank starts from, including whatever another tab has spent here.
 pub live tally = progress.current.tally_at(@level.name)
 
+// The head waiter's snips, from the second hint until the table is set.
+pub live hinted_snips = if @tally.hints == 2 { @level.his_snips } else { [] }
+
 // What the report and the applause are about.
 pub live reported = @sitting.reported_tally(progress.current)
 pub live review = last_review(@level, @reported)

@@ -3,7 +3,13 @@ import icons { Icon }
 import ./game
 import ./rules/score { stars_for }
 import ./tables { StarRow }
-import ./words { bearing_text, pull_text }
+import ./words { bearing_text, pull_text, snips_text }
+
+table hint_label(taken: Int, has_scissors: Bool) -> Str {
+  0 | _     => "Hint: direction"
+  _ | false => "Hint: speed"
+  _ | true  => "Hint: speed and snips"
+}
 
 fn ask() {
   game.take_hint()
@@ -29,7 +35,7 @@ pub view Hints() {
         on.click={ask()}
       >
         <Icon name={icons.concierge_bell}/>
-        if game.tally.hints == 0 { "Hint: direction" } else { "Hint: speed" }
+        {hint_label(game.tally.hints, game.level.has_scissors())}
       </button>
     }
     if game.tally.hints > 0 {
@@ -43,6 +49,7 @@ pub view Hints() {
             {pull_text(solution)}
           }
         </b>
+        if not game.hinted_snips.is_empty() { ", with " <b>{snips_text(game.hinted_snips)}</b> }
         "."
       </p>
     }

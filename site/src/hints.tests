@@ -1,5 +1,7 @@
-import test_tabs { css }
-import ./helpers { open_game, readings, watch_to_the_end, yank }
+import test_tabs { BrowserTab, css, wait }
+import ./helpers {
+  color_on_table, cut, open_at, open_game, readings, snips, watch_to_the_end, yank,
+}
 
 with test_tabs
 
@@ -52,4 +54,64 @@ test "the stake drops before the yank that would earn less" {
     expect tab.count(css(".stake .earned")) == stake
     yank(tab, 90, 450)
   }
+}
+
+// This is a dot of the gold mark round (-50, 30), and off every gold strip.
+fn is_marked(tab: BrowserTab) -> Bool {
+  color = color_on_table(tab, -50.0, 42.0)
+  color.r > 240 and 190 < color.g < 220 and color.b < 110
+}
+
+fn take_both_hints(tab: BrowserTab) {
+  tab.click("Hint: direction")
+
+  // A click that came any sooner would be the second half of that one.
+  wait(600ms)
+  tab.click("Hint: speed and snips")
+}
+
+const first_cut_answer = "The head waiter would pull 90° at 2.70 m/s, with a snip at (−50, 30)."
+
+test "the second hint puts his snips in place of mine, and a win clears them away" {
+  tab = open_at(13)
+  cut(tab, [(60, 30)])
+  yank(tab, 45, 300)
+  tab.click("Hint: direction")
+  expect snips(tab) == ["(60, 30)"] and not is_marked(tab)
+  expect tab.texts(css(".whisper")) == ["The head waiter would pull 90°."]
+
+  wait(600ms)
+  tab.click("Hint: speed and snips")
+  expect snips(tab) == ["(−50, 30)"] and is_marked(tab)
+  expect tab.texts(css(".whisper")) == [first_cut_answer]
+  expect tab.texts(css(".had")) == ["It had a snip at (60, 30)."]
+
+  tab.click("Yank!")
+  watch_to_the_end(tab)
+  expect tab.texts(css(".applause p")) == ["Voilà! Set in 2 yanks."] and not is_marked(tab)
+  tab.click("Next table")
+  tab.click("Table 13: First Cut, 1 star")
+  expect snips(tab) == [] and tab.count(css(".whisper, .tally")) == 0 and not is_marked(tab)
+}
+
+test "his snips stay named and marked through a mend, a miss and a reload" {
+  tab = open_at(13)
+  yank(tab, 45, 300)
+  take_both_hints(tab)
+  tab.click("Mend snip 1")
+  expect is_marked(tab)
+  yank(tab, 90, 270)
+  expect is_marked(tab) and tab.texts(css(".had")) == ["It had no snip."]
+  tab.reload()
+  tab.click("Table 13: First Cut, 0 stars")
+  expect snips(tab) == [] and is_marked(tab) and tab.texts(css(".whisper")) == [first_cut_answer]
+}
+
+test "the second hint gives all of his snips" {
+  tab = open_at(14)
+  yank(tab, 45, 300)
+  take_both_hints(tab)
+  expect snips(tab) == ["(50, 0)", "(50, 32)"]
+    and tab.texts(css(".whisper"))
+      == ["The head waiter would pull 270° at 2.50 m/s, with snips at (50, 0) and (50, 32)."]
 }

@@ -1,7 +1,7 @@
 // The head waiter's word on the latest yank.
 import icons { Icon }
 import ./game
-import ./words { advice_text, pull_text, remark_text }
+import ./words { advice_text, pull_text, remark_text, snips_text }
 
 pub view Report() {
   <section class="report">
@@ -10,7 +10,13 @@ pub view Report() {
         <p class="tally">
           "Yank {game.reported.yanks}, {pull_text(review.pull)}: {review.served_count()} of {review.remarks.size} in place"
         </p>
+        // The cloth on show may have been cut differently since.
+        if game.level.has_scissors() { <p class="had">"It had {snips_text(review.snips)}."</p> }
         <p class="advice">{advice_text(review.advice)}</p>
+      } else if game.is_cutting {
+        <p class="advice">
+          "When the cloth is cut, press Yank, or turn the scissors off to drag it."
+        </p>
       } else {
         <p class="advice">
           "Drag the cloth the way you want to pull, and let go. A longer drag is a faster yank."

@@ -25,6 +25,7 @@ live picture = Picture {
   scene: game.scene,
   pull: game.aim,
   snips: game.snips,
+  hinted_snips: game.hinted_snips,
   is_cutting: game.is_cutting,
   phase: if game.is_rewound { :pulling } else { game.phase },
   arrow: @arrow,

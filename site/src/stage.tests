@@ -172,3 +172,11 @@ test "a snip goes with the cloth" {
   tab.type(css("input[aria-label=Replay]"), "50")
   expect is_wood(color_on_table(tab, -35.0, 30.0)) and is_teal(color_on_table(tab, -47.0, 30.0))
 }
+
+test "the crosses are about the snips that the yank had" {
+  tab = open_at(13)
+  yank(tab, 90, 270)
+  cut_by_keys(tab, [(-50, 30)])
+  expect is_sky_blue(color_on_table(tab, 56.3, 30.0))
+    and not is_sky_blue(color_on_table(tab, 30.0, 30.0))
+}

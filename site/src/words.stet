@@ -12,6 +12,18 @@ pub fn pull_text(pull: Pull) -> Text { "{bearing_text(pull.bearing)} at {speed_t
 
 pub fn snip_text(snip: Snip) -> Text { "({snip.x}, {snip.y})".replace("-", "−") }
 
+pub fn snips_text(snips: [Snip]) -> Text {
+  spots = snips.map(snip_text)
+  match spots {
+    [] => "no snip"
+    [spot] => "a snip at {spot}"
+    else => "snips at {spots[..spots.size - 1].join(", ")} and {spots[spots.size - 1]}"
+  }
+}
+
+expect snips_text([Snip { x: 1, y: -2 }, Snip { x: -3, y: 4 }, Snip { x: 0, y: 0 }])
+  == "snips at (1, −2), (−3, 4) and (0, 0)"
+
 pub fn seconds_text(tick: Int) -> Text { "{(F64(tick) / F64(ticks_per_second)).to_fixed(2)} s" }
 
 expect speed_text(205) == "2.05 m/s"

@@ -15,7 +15,7 @@ import ./guides { paint_guides }
 import ./linen { paint_cloth }
 import ./marks { missed_color, paint_crosses, paint_place, paint_tag }
 import ./room { paint_room }
-import ./snips { clip_snips, paint_snips }
+import ./snips { clip_snips, paint_hinted, paint_snips }
 import ./waiter { paint_hand }
 
 // The cloth fades over the last centimeters of its flight, when no dish can be on it.
@@ -37,6 +37,7 @@ pub data Picture {
   scene: Scene,
   pull: Pull,
   snips: List<Snip>,
+  hinted_snips: List<Snip>,
   is_cutting: Bool,
   phase: Phase,
   arrow: Arrow?,
@@ -51,6 +52,8 @@ pub fn paint(pen: Pen, layers: Layers, picture: Picture) {
   } else {
     paint_attempt(pen, layers, picture)
   }
+
+  paint_hinted(pen, picture.hinted_snips)
 }
 
 fn paint_attempt(pen: Pen, layers: Layers, picture: Picture) {

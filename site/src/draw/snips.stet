@@ -2,10 +2,11 @@
 import browser
 import math { tau }
 import ../rules/snip { Snip, snip_radius }
-import ./camera { Pen, Point, in_cm, lying_flat, point, project }
+import ./camera { Pen, Point, in_cm, lying_flat, point, project, trace_circle }
 import ./marks { paint_label, stroke_outlined, tag_size }
 
 const pink = "#ff8fe0"
+const gold = "#ffd257"
 const radius = in_cm(snip_radius)
 const teeth = 22
 
@@ -44,4 +45,24 @@ fn paint_teeth(pen: Pen, middle: Point) {
 
   pen.close_path()
   stroke_outlined(pen, pink, 0.8)
+}
+
+// The head waiter's marks are dotted, and just wide enough to show round a snip that's on one.
+pub fn paint_hinted(pen: Pen, snips: [Snip]) {
+  for snip in snips {
+    middle = point(snip.middle())
+    lying_flat(pen, () => {
+      trace_circle(pen, middle, radius + 2.0)
+      pen.set_line_dash([0.0, tau * (radius + 2.0) / 32.0])
+      stroke_outlined(pen, gold, 1.2)
+    })
+
+    paint_label(
+      pen,
+      "his snip",
+      project(middle - Point { y: radius + 2.0 }),
+      tag_size(pen),
+      color: gold,
+    )
+  }
 }
