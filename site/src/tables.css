@@ -21,11 +21,11 @@ nav .stars { font-size: 0.62rem }
 .earned { color: var(--gold) }
 
 @media (max-width: 70rem) {
-  nav { display: grid; grid-template-columns: repeat(15, 1fr); order: 1; width: 100% }
+  nav { display: grid; grid-template-columns: repeat(19, 1fr); order: 1; width: 100% }
   nav button { width: auto; height: 2.4rem }
 }
 
 @media (max-width: 38rem) {
-  nav { grid-template-columns: repeat(8, 1fr) }
+  nav { grid-template-columns: repeat(10, 1fr) }
   nav button:last-child { grid-column: span 2 }
 }

@@ -1,6 +1,6 @@
 import test_tabs { BrowserTab, css, open_blank_tab, wait }
 import ./rules/surprise { surprise }
-import ./helpers { cut_by_keys, open_game, set_pull, yank }
+import ./helpers { cut, cut_by_keys, open_game, set_pull, yank }
 
 with test_tabs
 
@@ -148,7 +148,7 @@ test "saved stars that make no sense are ignored" {
 }
 
 test "every table can be set in the browser, one after another" {
-  set_time_limit(4m)
+  set_time_limit(6m)
   tab = open_game()
   tab.set_frame_rate(4)
   for level in levels {
@@ -159,7 +159,7 @@ test "every table can be set in the browser, one after another" {
     if level != levels.last() { tab.click("Next table") }
   }
 
-  expect tab.has_text(css(".applause"), "Every table is set, with 42 of 42 stars.")
+  expect tab.has_text(css(".applause"), "Every table is set, with 54 of 54 stars.")
 }
 
 test "the chef's surprises follow one another, and the browser makes the same ones as the rules" {
@@ -177,4 +177,31 @@ test "the chef's surprises follow one another, and the browser makes the same on
   expect table_name(tab) == "Table for One"
   tab.click("Chef's Surprise")
   expect table_name(tab) == "Chef's Surprise No. 3"
+}
+
+test "a save from before the scissors opens at First Cut, and keeps its stars and counts" {
+  set_time_limit(3m)
+  best = levels[..12].map(level => "\"{level.name}\":3").join(",") + `,"Chef's Surprise No. 1":2`
+  tally = `"Chef's Surprise No. 2":{"yanks":2,"hints":0,"last_pull":{"bearing":200,"speed":410}}`
+  tab = open_blank_tab()
+  tab.store(:local, "tablecloth-stars", `{"best":{` + best + `},"tallies":{` + tally + "}}")
+  tab.visit("/")
+  tab.set_frame_rate(4)
+  expect table_name(tab) == "First Cut" and tab.count(css("nav .earned")) == 36
+
+  tab.click("Chef's Surprise")
+  expect table_name(tab) == "Chef's Surprise No. 2" and tab.count(css("#scissors")) == 0
+  expect tab.has_text(css(".tally"), "Yank 2, 200° at 4.10 m/s")
+
+  tab.click("Table 13: First Cut, 0 stars")
+  for level in levels[12..] {
+    expect table_name(tab) == level.name
+    cut(tab, level.his_snips.map(snip => (snip.x, snip.y)))
+    yank(tab, level.solution.bearing, level.solution.speed)
+    expect tab.has_text(css(".applause"), "Every table is set, with 54 of 54 stars.")
+      == (level == levels[17])
+    tab.click("Next table")
+  }
+
+  expect table_name(tab) == "Chef's Surprise No. 2"
 }

@@ -11,7 +11,7 @@ import ./vector { cm }
 pub const levels: List<Level> = [
   table_for_one(), tea_for_two(), the_centerpiece(), the_pennant(), moths(), after_you(),
   grandmothers_doily(), musical_bowls(), valentine(), the_cannon(), the_third_star(), the_banquet(),
-  first_cut(), stand_easy(),
+  first_cut(), stand_easy(), two_birds(), the_fish_course(), a_soft_touch(), the_tailors_wedding(),
 ]
 
 // Tables are numbered from 0, and after these come the chef's surprises, without end.
@@ -285,5 +285,91 @@ fn stand_easy() -> Level {
     ],
     Pull { bearing: 270, speed: 250 },
     his_snips: [Snip { x: 50, y: 0 }, Snip { x: 50, y: 32 }],
+  )
+}
+
+fn two_birds() -> Level {
+  Level(
+    "Two Birds",
+    "Three dishes get too long a ride, and you have two snips. Look for a pair that share their gold.",
+    :cornflower,
+    Cloth { outline: box(-76, -46, 76, 46) },
+    [
+      trip(:glass, (-14, -13), (-2, -7)),
+      trip(:plate, (-2, 24), (14, 33)),
+      trip(:bowl, (26, 8), (58, 25)),
+      trip(:cup, (41, -19), (64, -7)),
+      trip(:cup, (-37, 29), (-25, 35)),
+    ],
+    Pull { bearing: 118, speed: 256 },
+    his_snips: [Snip { x: -34, y: -20 }, Snip { x: -38, y: 8 }],
+  )
+}
+
+fn the_fish_course() -> Level {
+  Level(
+    "The Fish Course",
+    "The moths have made a start on this one. Finish the job.",
+    :teal,
+    Cloth {
+      outline: polygon([
+        (-78, 0), (-62, -30), (-36, -46), (-4, -48), (26, -36), (48, -16), (78, -42), (68, 0),
+        (78, 42), (48, 16), (26, 36), (-4, 48), (-36, 46), (-62, 30),
+      ]),
+      holes: [disc(-54, -12, 6), disc(14, -18, 7), disc(26, 2, 6), disc(12, 22, 7)],
+    },
+    [
+      trip(:bowl, (-15, 19), (-28, 24)),
+      trip(:plate, (-45, 9), (-58, 14)),
+      trip(:candlestick, (-57, -20), (-70, -15)),
+      trip(:glass, (22, 24), (-5, 35)),
+      trip(:teapot, (31, -12), (19, -7)),
+    ],
+    Pull { bearing: 248, speed: 240 },
+    his_snips: [Snip { x: 52, y: -8 }, Snip { x: -4, y: -8 }, Snip { x: -12, y: -36 }],
+  )
+}
+
+fn a_soft_touch() -> Level {
+  Level(
+    "A Soft Touch",
+    "One bowl is off the cloth and needs a knock, but the teapot doesn't know its own strength.",
+    :plum,
+    Cloth { outline: polygon([(-78, -48), (78, -48), (78, 2), (-78, 42)]) },
+    [
+      trip(:teapot, (0, 14), (28, 3)),
+      trip(:bowl, (42, 12), (61, 18)),
+      trip(:cup, (-3, -27), (19, -33)),
+      trip(:bowl, (28, -16), (61, -25)),
+      trip(:glass, (-42, 10), (-28, 6)),
+      trip(:candlestick, (-39, -34), (-25, -38)),
+    ],
+    Pull { bearing: 75, speed: 231 },
+    his_snips: [Snip { x: -43, y: 25 }, Snip { x: -38, y: -16 }, Snip { x: -6, y: -6 }],
+  )
+}
+
+fn the_tailors_wedding() -> Level {
+  Level(
+    "The Tailor's Wedding",
+    "Seven dishes, three snips, and the bride's best linen. Measure twice.",
+    :midnight,
+    Cloth {
+      outline: polygon([
+        (-79, -25), (-55, -49), (55, -49), (79, -25), (79, 25), (55, 49), (-55, 49), (-79, 25),
+      ]),
+      holes: [disc(-40, -22, 5), disc(-40, 22, 5), disc(0, -38, 5), disc(0, 38, 5), disc(0, 0, 6)],
+    },
+    [
+      trip(:candlestick, (-14, -37), (-31, -38)),
+      trip(:glass, (-26, 20), (-39, 19)),
+      trip(:cup, (-50, 19), (-66, 18)),
+      trip(:glass, (10, -34), (-4, -35)),
+      trip(:cup, (36, -22), (23, -23)),
+      trip(:stand, (33, 0), (16, -1)),
+      trip(:plate, (-8, -15), (-63, -20)),
+    ],
+    Pull { bearing: 275, speed: 260 },
+    his_snips: [Snip { x: 50, y: -34 }, Snip { x: -2, y: 22 }, Snip { x: 28, y: 28 }],
   )
 }

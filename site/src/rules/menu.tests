@@ -2,6 +2,7 @@ import ./cloth { Shape }
 import ./dish { Dish }
 import ./physics { is_on_table, ticks_per_second }
 import ./pull { Pull, fastest, slowest }
+import ./review { review_of }
 import ./scene { film, outcome }
 import ./vector { Vector }
 
@@ -34,6 +35,44 @@ test "every table forgives being a degree and 0.02 m/s off" {
   }
 
   expect unforgiven == []
+}
+
+test "just the last six tables have scissors" {
+  expect levels.map(level => level.most_snips()) == List.filled(12, 0) + [1, 2, 2, 3, 3, 3]
+}
+
+// How many more dishes miss for want of each of his snips.
+fn losses(level: Level) -> List<Int> {
+  level.his_snips.map(snip => {
+    others = level.his_snips.filter(other => other != snip)
+    level.places.size - review_of(level, level.solution, others).served_count()
+  })
+}
+
+test "each of his snips is needed, and one at Two Birds serves two dishes" {
+  expect scissor_levels.all(level => losses(level).all(loss => loss >= 1))
+  two_birds = levels[14]
+  expect losses(two_birds) == [2, 1]
+  expect review_of(two_birds, two_birds.solution, []).remarks[..3]
+    == [:toppled, :too_far(34), :on_floor]
+}
+
+fn good_pulls_near_his(level: Level) -> Int {
+  var count = 0
+  for turn in -12..=12 {
+    for faster in -40..=40 {
+      pull = level.solution.adjusted(turn: turn, faster: faster)
+      if level.is_set_by(pull, level.his_snips) { count += 1 }
+    }
+  }
+
+  count
+}
+
+test "each table with scissors leaves less room for error than the one before" {
+  set_time_limit(2m)
+  room = scissor_levels.map(good_pulls_near_his)
+  for later in 1..room.size { expect room[later] < room[later - 1] }
 }
 
 test "a table with scissors forgives being a degree and 0.03 m/s off" {
@@ -76,6 +115,11 @@ test "every cloth lies within the table" {
   }
 }
 
+test "the surprises follow the eighteen, and are the ones that they were after the twelve" {
+  expect table_at(19).name == "Chef's Surprise No. 2"
+  expect table_at(19).solution == Pull { bearing: 153, speed: 214 }
+}
+
 // Stars are saved under a table's name.
 test "no two tables have the same name" {
   expect Set.of(levels.map(level => level.name)).size == levels.size
@@ -101,7 +145,7 @@ fn stays_put(level: Level, dish: Dish) -> Bool {
   outcome([dish], level.yank(level.solution, level.his_snips)) == [dish]
 }
 
-test "just the two tables that speak of a knock need one" {
+test "just the three tables that speak of a knock need one" {
   needing = levels.filter(level => level.dishes.any(dish => stays_put(level, dish)))
-  expect needing.map(level => level.name) == ["After You", "The Cannon"]
+  expect needing.map(level => level.name) == ["After You", "The Cannon", "A Soft Touch"]
 }
