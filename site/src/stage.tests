@@ -1,4 +1,4 @@
-import test_tabs { TestColor, css }
+import test_tabs { BrowserTab, TestColor, css }
 import ./helpers { color_on_table, cut_by_keys, open_at, open_game, set_pull, yank }
 
 with test_tabs
@@ -179,4 +179,22 @@ test "the crosses are about the snips that the yank had" {
   cut_by_keys(tab, [(-50, 30)])
   expect is_sky_blue(color_on_table(tab, 56.3, 30.0))
     and not is_sky_blue(color_on_table(tab, 30.0, 30.0))
+}
+
+// The colors of a line across an edge, from a centimeter inside it to a centimeter outside.
+fn across_edge(tab: BrowserTab, x: F64, y: F64) -> List<TestColor> {
+  List.filled_by(11, step => color_on_table(tab, x - 1.0 + F64(step) / 5.0, y))
+}
+
+fn is_pink(color: TestColor) -> Bool { color.r > 230 and color.g < 170 and color.b > 200 }
+
+test "a ring's edge is cream, a hole's is dark, and a snip's is pink, even under a plate" {
+  tab = open_at(7)
+  (ring, hole) = (across_edge(tab, -13.5, -37.0), across_edge(tab, 61.0, 0.0))
+  expect ring.any(is_china) and not ring.any(is_pink)
+  expect hole.any(is_tag) and not hole.any(is_china) and not hole.any(is_pink)
+
+  tab.click("Table 13: First Cut, 0 stars")
+  cut_by_keys(tab, [(10, 30)])
+  expect across_edge(tab, 20.0, 30.0).any(is_pink)
 }

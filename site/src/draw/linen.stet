@@ -26,7 +26,8 @@ pub fn paint_cloth(pen: Pen, cloth: Cloth, fabric: Fabric) {
     pen.global_composite_operation = :source_atop
     paint_checks(pen)
     paint_sheen(pen)
-    for shape in [cloth.outline] + cloth.holes { paint_hem(pen, shape, fabric) }
+    paint_hem(pen, cloth.outline, fabric)
+    for hole in cloth.holes { paint_binding(pen, hole) }
 
     pen.global_composite_operation = :destination_out
     pen.fill_style = "black"
@@ -75,4 +76,12 @@ fn paint_hem(pen: Pen, shape: Shape, fabric: Fabric) {
   pen.set_line_dash([0.0, 2.0])
   pen.stroke()
   pen.set_line_dash(List<F64>())
+}
+
+// A hole's edge is plain and dark, so that it can't be taken for a ring.
+fn paint_binding(pen: Pen, hole: Shape) {
+  trace_shape(pen, hole)
+  pen.stroke_style = "rgb(12 6 8 / 0.6)"
+  pen.line_width = 1.6
+  pen.stroke()
 }

@@ -74,15 +74,14 @@ fn paint_ring(pen: Pen, place: Place, remark: Remark?) {
   trace_circle(pen, point(place.position), ring_radius(place))
   pen.fill_style = if remark == :served { "rgb(141 240 166 / 0.16)" } else { "rgb(20 8 4 / 0.24)" }
   pen.fill()
-  pen.stroke_style = match remark {
+  color = match remark {
     none => cream
     some(:served) => served_color
     else => missed_color
   }
 
-  pen.line_width = 0.55
-  if remark != :served { pen.set_line_dash([1.8, 1.6]) }
-  pen.stroke()
+  if remark is not none and remark != :served { pen.set_line_dash([2.2, 2.4]) }
+  stroke_outlined(pen, color, 0.9)
 }
 
 // Strokes the pen's path with a dark edge, so that it shows on cloth, wood and china alike.
