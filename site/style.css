@@ -31,6 +31,8 @@ h1 { flex: 1; margin: 0; color: var(--gold); font-size: 1.7rem; font-style: ital
 
 main { display: grid; grid-template-columns: minmax(0, 1fr) 19.5rem; gap: 1rem; align-items: start }
 
+/* The table stays in sight while a long panel is scrolled. */
+main > div { position: sticky; top: 0.25rem }
 .stage { position: relative }
 
 canvas#stage {
@@ -61,9 +63,19 @@ h2, h3 { font-family: var(--font-heading) }
 aside h2 { font-size: 1.6rem }
 aside hgroup p { color: var(--faded) }
 
+/* A phone on its side has room for the whole picture only if that narrows. */
+@media (max-height: 32rem) and (orientation: landscape) {
+  .game { padding: 0.25rem 0.5rem }
+  .game > header { row-gap: 0; margin-bottom: 0.4rem }
+  main { grid-template-columns: minmax(0, calc((100dvh - 5.5rem) * 1.5)) minmax(17rem, 1fr); gap: 0.5rem }
+  h1, aside h2 { font-size: 1.35rem }
+  aside { gap: 0.6rem; padding: 0.8rem }
+}
+
 @media (max-width: 38rem), (max-width: 60rem) and (orientation: portrait) {
   .game { padding: 0.5rem }
   main { grid-template-columns: minmax(0, 1fr); gap: 0.5rem }
+  main > div { position: static }
   h1 { font-size: 1.35rem }
   aside { gap: 0.6rem; padding: 0.8rem }
 }

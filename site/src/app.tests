@@ -1,5 +1,5 @@
 import test_tabs { BrowserTab, css, wait }
-import ./helpers { open_game, readings, set_pull, watch_to_the_end, yank }
+import ./helpers { cut, open_game, readings, set_pull, watch_to_the_end, yank }
 
 with test_tabs
 
@@ -96,6 +96,22 @@ test "the table and the button both fit the screen of a phone or a laptop" {
   for target in [css("#stage"), "Yank!", "Chef's Surprise"] {
     box = tab.bounding_box(target)
     expect box.x + box.width <= F64(width) and box.y + box.height <= F64(height)
+  }
+}
+
+test "the whole table, the scissors and the button are in sight together, upright or sideways" {
+  set_time_limit(2m)
+  (width, height) = each((360, 640), (844, 390), (1366, 700))
+  tab = open_game()
+  tab.resize(width, height)
+  for number in 13..=18 {
+    tab.click(css("nav button:nth-child({number})"))
+    cut(tab, [(-40, 0), (0, 0), (40, 0)])
+    expect not tab.overflows_horizontally(css("html"))
+    for target in [css("h1"), css("#stage"), css("#scissors"), "Yank!", css(".prompt")] {
+      box = tab.bounding_box(target)
+      expect box.y >= 0.0 and box.x + box.width <= F64(width) and box.y + box.height <= F64(height)
+    }
   }
 }
 

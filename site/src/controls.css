@@ -8,3 +8,9 @@ fieldset { margin: 0; padding: 0; border: 0 }
 
 .buttons { display: flex; gap: 0.5rem; margin-top: 0.3rem }
 #go { flex: 1; min-height: 2.9rem; font: 700 1.25rem var(--font-heading) }
+
+/* On a phone the sliders come last, so that the buttons are in sight with the table. */
+@media (max-width: 38rem), (max-height: 32rem) {
+  fieldset { order: 1 }
+  .buttons { margin-top: 0 }
+}

@@ -1,6 +1,8 @@
 .report { padding-top: 0.8rem; border-top: 1px solid var(--line) }
 
 .tally, .had { color: var(--faded); font-size: 0.82rem }
+.tally:has(+ .had) { margin-bottom: 0 }
+.had { margin-top: 0 }
 .advice { font: italic 1.1rem/1.3 var(--font-heading) }
 
 .remarks { margin: 0.5rem 0 0; padding: 0; list-style: none; font-size: 0.85rem }

@@ -54,7 +54,7 @@ pub view Snips() {
     <div class="prompt">
       <p aria-live="polite" class.spent={game.snips_left == 0}>
         if game.is_cutting and game.snips_left == 0 {
-          "No snip is left. Drag one to move it, or mend it."
+          "No snip is left. Move or mend one."
         } else if game.is_cutting {
           "Click or tap the table to cut."
         }

@@ -1,11 +1,11 @@
-nav { display: flex; gap: 0.25rem }
+/* The buttons narrow to fit beside the title. */
+nav { display: grid; flex: 100; grid-template-columns: repeat(19, minmax(0, 2.7rem)); justify-content: end; gap: 0.25rem }
 
 nav button {
   display: grid;
   place-items: center;
   place-content: center;
   gap: 0.1rem;
-  width: 2.7rem;
   height: 2.7rem;
   border: 1px solid var(--line);
   border-radius: 10px;
@@ -21,11 +21,11 @@ nav .stars { font-size: 0.62rem }
 .earned { color: var(--gold) }
 
 @media (max-width: 70rem) {
-  nav { display: grid; grid-template-columns: repeat(19, 1fr); order: 1; width: 100% }
-  nav button { width: auto; height: 2.4rem }
+  nav { flex-basis: 100%; grid-template-columns: repeat(19, minmax(0, 1fr)); order: 1 }
+  nav button { height: 2.4rem }
 }
 
 @media (max-width: 38rem) {
-  nav { grid-template-columns: repeat(10, 1fr) }
+  nav { grid-template-columns: repeat(10, minmax(0, 1fr)); gap: 0.15rem }
   nav button:last-child { grid-column: span 2 }
 }
