@@ -333,7 +333,7 @@ fn the_fish_course() -> Level {
 fn a_soft_touch() -> Level {
   Level(
     "A Soft Touch",
-    "One bowl is off the cloth and needs a knock, but the teapot doesn't know its own strength.",
+    "One bowl has just missed the cloth, and needs a knock. The teapot is a little too keen.",
     :plum,
     Cloth { outline: polygon([(-78, -48), (78, -48), (78, 2), (-78, 42)]) },
     [
@@ -361,15 +361,15 @@ fn the_tailors_wedding() -> Level {
       holes: [disc(-40, -22, 5), disc(-40, 22, 5), disc(0, -38, 5), disc(0, 38, 5), disc(0, 0, 6)],
     },
     [
-      trip(:candlestick, (-14, -37), (-31, -38)),
-      trip(:glass, (-26, 20), (-39, 19)),
-      trip(:cup, (-50, 19), (-66, 18)),
-      trip(:glass, (10, -34), (-4, -35)),
-      trip(:cup, (36, -22), (23, -23)),
-      trip(:stand, (33, 0), (16, -1)),
-      trip(:plate, (-8, -15), (-63, -20)),
+      trip(:plate, (-25, -6), (-63, -19)),
+      trip(:glass, (19, -32), (4, -37)),
+      trip(:cup, (-8, 18), (-25, 12)),
+      trip(:candlestick, (14, 5), (-2, 0)),
+      trip(:stand, (-44, 36), (-61, 30)),
+      trip(:glass, (45, -3), (31, -8)),
+      trip(:cup, (18, -11), (-34, -29)),
     ],
-    Pull { bearing: 275, speed: 260 },
-    his_snips: [Snip { x: 50, y: -34 }, Snip { x: -2, y: 22 }, Snip { x: 28, y: 28 }],
+    Pull { bearing: 289, speed: 224 },
+    his_snips: [Snip { x: 56, y: 20 }, Snip { x: 54, y: -22 }, Snip { x: 14, y: 24 }],
   )
 }
