@@ -51,6 +51,7 @@ pub view Scissors() {
 
 pub view Snips() {
   <fieldset class="snips" aria-label="Snips" disabled={game.phase == :pulling}>
+    // Cutting and mending make new buttons, so the page drops the rest of a double click or tap.
     <div class="prompt">
       <p aria-live="polite" class.spent={game.snips_left == 0}>
         if game.is_cutting and game.snips_left == 0 {
@@ -60,10 +61,11 @@ pub view Snips() {
         }
       </p>
       if game.is_cutting and game.snips_left > 0 {
-        <button type="button" class="small" on.click={cut_in_the_middle()}>"Cut a snip"</button>
+        <button key={game.snips.size} type="button" class="small" on.click={cut_in_the_middle()}>
+          "Cut a snip"
+        </button>
       }
     </div>
-    // Mending makes new rows, so the page drops the rest of a double click or tap.
     <ul key={game.snips.size}>
       for number, snip in game.snips key number {
         <li>

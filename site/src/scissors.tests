@@ -40,6 +40,13 @@ test "the keyboard alone can cut, move and mend" {
   expect tab.texts(scissors) == ["Scissors 1 left"] and tab.is_visible("Yank!")
 }
 
+test "a double click on Cut a snip cuts one" {
+  tab = open_at(16)
+  tab.click(scissors)
+  tab.double_click("Cut a snip")
+  expect snips(tab) == ["(0, 0)"]
+}
+
 test "a double click on Mend mends one snip" {
   tab = open_at(14)
   cut_by_keys(tab, [(10, 0), (20, 0)])
