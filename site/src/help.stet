@@ -8,6 +8,7 @@ import ./keys
 import ./rules/crockery { Kind }
 import ./rules/place { leeway }
 import ./rules/score { three_star_yanks, two_star_yanks }
+import ./rules/snip { snip_radius }
 import ./rules/vector { centimeter }
 
 data Measurements { dish: Text, height: Int, base: Int, grip: Int, footing: Text }
@@ -38,6 +39,8 @@ pub view Help() {
         </button>
       </header>
       <Rules/>
+      <h3>"The scissors"</h3>
+      <Cutting/>
       <h3>"The crockery"</h3>
       <Crockery/>
       <h3>"Keys"</h3>
@@ -65,6 +68,26 @@ view Rules() {
       "Set a table within {three_star_yanks} yanks for three stars, or {two_star_yanks} for two. A hint costs a star, but never your last."
     </li>
     <li>"A table keeps your yanks and hints until you set it, even if you leave."</li>
+  </ul>
+}
+
+view Cutting() {
+  <ul>
+    <li>
+      "Tables 13 to 18 can't be set until you've cut the cloth, and each allows one to three snips. A snip is a round hole, {2 * snip_radius / centimeter} cm across. Cut one in a dish's gold strip, and that dish won't go as far."
+    </li>
+    <li>
+      "Turn on “Scissors”, and click or tap the table to cut. Drag a snip to move it, or press “Mend” to remove it. While the scissors are on, a drag never yanks, but “Yank!” does."
+    </li>
+    <li>
+      "With the keyboard, “Cut a snip” cuts one in the middle. While it has the focus in the list, the arrow keys move it by 1 cm, or 10 cm with Shift. Its position is in centimeters: right of the table's middle, and toward you."
+    </li>
+    <li>
+      "Cutting, moving and mending are free. The second hint puts the head waiter's snips in place of yours."
+    </li>
+    <li>
+      "Snips have pink zigzag edges, the cloth's own holes have dark ones, and rings are cream. Gold dots mark the head waiter's snips."
+    </li>
   </ul>
 }
 

@@ -17,6 +17,13 @@ test "the help gives each dish's measurements, and says which can topple" {
   ]
 }
 
+test "the help explains the scissors" {
+  tab = open_game()
+  tab.click("How to play")
+  expect tab.is_visible("The scissors")
+  expect tab.has_text(role(:dialog), "A snip is a round hole, 20 cm across.")
+}
+
 test "keys don't reach the game while the help is open" {
   tab = open_game()
   tab.click("How to play")
