@@ -4,12 +4,12 @@ The waiter has laid every dish in the wrong place. You get one yank of the cloth
 
 **Drag the cloth and let go.** The drag's direction is the pull's, and a longer drag is a faster pull, which moves the dishes *less*. Or use the sliders, or the arrow keys and Y. While you aim, gold strips show the cloth that will pass under each dish. Afterward you're told how each one missed, and can scrub back through the yank. Three yanks or fewer earn three stars, six earn two, and a hint costs one. A double click or tap never spends an extra yank or hint. If you leave the table or the page during a yank, or hide the page, the yank is judged at once.
 
-**Tables 13 to 18 can't be set until you've cut the cloth.** Each allows one to three snips. A snip is a round hole, 20 cm across, whose middle is at whole centimeters anywhere on the table, written (right of the table's middle, toward you). While "Scissors" is on, a click or tap on the table cuts a snip, dragging a snip moves it, and no drag yanks. With the keyboard, "Cut a snip" cuts one in the middle, and the arrow keys move the one that has the focus in the list. "Mend" removes one. All this is free, can't be done during a yank, and lays the table again after one. Snips stay after a yank, and the report and the blue crosses are about the snips that it had. The second hint puts the head waiter's snips in place of yours, and they stay named and marked until you set the table.
+**Tables 13 to 18 can't be set until you've cut the cloth.** Each allows one to three snips. A snip is a round hole, 20 cm across, whose middle is at whole centimeters anywhere on the table, written (right of the table's middle, toward you). While "Scissors" is on, a click or tap on the table cuts a snip, dragging a snip moves it, and no drag yanks. A double click or tap cuts just one. With the keyboard, "Cut a snip" cuts one in the middle, and the arrow keys move the one that has the focus in the list. "Mend" removes one. All this is free, can't be done during a yank, and lays the table again after one, as turning the scissors on does. Snips stay after a yank, and the report, which names them, and the blue crosses are about the snips that it had. The second hint puts the head waiter's snips in place of yours, and they stay named and marked until you set the table.
 
 **Each table keeps its own yanks and hints until you set it,** however you leave it or the page. They're kept in the browser with your stars, and all its tabs share them. You come back to the table laid again, with your hints, the report on your last yank, the sliders and snips of that yank and the scissors off, but no replay. Setting a table ends its count, so a later go can still earn three stars.
 
     stet run --watch    # serves it at http://127.0.0.1:8080
-    stet test           # most page tests need Chromium
+    stet test           # most page tests need Chromium, and one test of the rules takes minutes
     stet prove
     stet release        # writes the site to site/dist
 
@@ -17,7 +17,7 @@ It's written in Stet, whose pages are experimental. It has only been tried in Ch
 
 ## Limits
 
-- **Advice within 30° of the head waiter's direction is only a guess,** unless your direction works at his speed. On The Banquet, 85° at 2.99 m/s is "Too leisurely", though only slower pulls set it from there.
+- **Advice within 30° of the head waiter's direction is only a guess,** unless one of its first three rules fits. On The Banquet, 85° at 2.99 m/s is "Too leisurely", though only slower pulls set it from there.
 - **A leaning dish swings round when it's knocked.** It leans along the way that it's moving, so its top moves at once, by about 5 cm on The Cannon at 253° and 1.69 m/s.
 - **Counts last only as long as the browser's storage.** If that's full, they're lost at a reload, as new stars are. A browser that crashes can lose the yank that it was showing, and its last minute of saves.
 
@@ -41,22 +41,27 @@ The rules are in site/src/rules, and move the dishes 500 times a second, in whol
 
 **An empty ring's remark is about its own dish,** which is the one that the head waiter's pull and snips leave in it. If that's in place in another ring, the remark is about that ring's own dish instead, and so on.
 - Proved: the remark follows that rule, given that a table lists its dishes in the order of their own rings. It's never about a dish that's in place, and no two empty rings speak of the same dish.
-- That order is checked on every call for a made-up table, and only tested for the twelve.
+- That order is checked on every call for a made-up table, and only tested for the eighteen.
 - Only tested: that the rule always comes to a dish, and what's said of it, such as how far short it is.
 
 **A yank is judged when it's over.**
 - Proved: a yank ends as soon as the cloth has gone two meters and every dish is at rest, with half a second for one that's down to land, or else after six seconds. The dishes that are judged are those of its last scene, with none added, lost or changed in kind. If it ends before the six seconds, and its cloth began within the table, nothing would have moved afterward.
-- Every cloth lies within the table. The build checks that for the twelve tables, it's proved for every surprise, and any other table would be checked as it's made.
+- Every cloth lies within the table. The build checks that for the eighteen tables, it's proved for every surprise, and any other table would be checked as it's made.
 - Only tested: that a yank at a real table never needs the six seconds.
 
+**A yank is played on the cloth that you saw: the table's own, less your snips.**
+- Proved: a snip takes away just the cloth within 10 cm of its middle, whatever it overlaps. A sitting never has more snips than its table allows, even from a save that does, and its yank is played on the table's cloth less just those. A surprise allows none.
+- Proved: cutting adds that one snip if any is left, and moving or mending changes just the one. Each lays the table and keeps the aim, or does nothing during a yank. Only those three and the second hint change a sitting's snips. A review is worked out from the pull and the snips that were kept with its yank.
+- Only tested: that the canvas, the gold strips and the list show those snips, that clicks, drags and keys cut, move and mend the right one and never yank, and that the twelve allow none.
+
 **You win, and earn stars, only by setting the table.**
-- Proved: in a sitting at a table, the yank that's played and judged is the one that was aimed, on that table's dishes and cloth. It's won exactly when it has been judged and left every place served, and its review is perfect exactly then.
+- Proved: in a sitting at a table, the yank that's played and judged is the one that was aimed, on that table's dishes and snipped cloth. It's won exactly when it has been judged and left every place served, and its review is perfect exactly then.
 - Proved: stars are recorded only for a yank that's won. The stars for a count of yanks and hints are as above, and at least one. A win raises its table's stars to what its whole count earns, never lowers them, and leaves every other table's alone.
 - Only tested: that the page judges every yank, even if you leave during it, that the controls set the aim and spend one yank or hint at a time, that a sitting is at the table that you chose, and that the report, the applause and the dishes on show follow the result.
 
 **Until you've set a table, nothing gives back a yank or a hint there.**
-- Proved: each yank that's judged, and each hint, adds one to its own table's count, and changes no other table's. Only a win at that table lowers its count, and a win always ends it. A new sitting starts with the table laid, and aimed as its last yank was.
-- Proved: nothing writes to the browser's storage but judging a yank, taking a hint and the mute button.
+- Proved: each yank that's judged, and each hint, adds one to its own table's count, and changes no other table's. Only a win at that table lowers its count, and a win always ends it. A new sitting starts with the table laid, and aimed and cut as its last yank was.
+- Proved: nothing writes to the browser's storage but judging a yank, taking a hint and the mute button. Only the first two change a count, so cutting, moving and mending are free, and change no other table.
 - Only tested: the lines in progress.stet that hand the stars and counts to that storage, that they come back after a reload or in another tab, and that the page shows them.
 
 **After a miss, the first of these that fits gives the head waiter's advice.** His pull and snips are the ones that the two hints give, whether or not you've taken them.
@@ -66,12 +71,13 @@ The rules are in site/src/rules, and move the dishes 500 times a second, in whol
 4. If your direction is more than 30° from his, the shorter way round, it's "Off the line".
 5. Otherwise it's only a guess from the commonest kind of miss, and can be wrong.
 
-- Proved: the hints give his direction and then his whole pull, and the advice follows these rules. If you keep his direction and miss at another speed, you're never told to turn, and "slower" or "faster" points toward a speed that sets the table, given that his own pull sets it (see below). If you're more than 30° off, you're never told to change speed unless that alone can set the table.
-- Only tested: what the guess is, and that the page shows the right hint and the right sentence.
+- Proved: the hints give his direction and then his whole pull and his snips, and the advice follows these rules. If you keep his direction and miss with another speed or other snips, you're never told to turn, and "slower" or "faster" points toward a speed that sets the table with your snips or his, given that his own answer sets it (see below). If you're more than 30° off, you're never told to change speed unless that can set the table, with your snips or his. You're only sent to the scissors at a table that has some, and when his snips would set it with your pull.
+- Only tested: what the guess is, and that the page shows the right hint, marks and sentence.
 
-**Every table can be set.**
+**Every table can be set, and none of the last six without a snip.**
 - Checked on every call: a made-up table is only offered once a pull has been found to set it. That the search ends is only tested, on the first 40.
-- Only tested: the twelve tables, both in the rules and by playing each in the browser.
+- Only tested: the eighteen tables, both in the rules and by playing each in the browser. At the last six, his answer still works with any one snip 2 cm off, or with the pull 1° and 0.03 m/s off, and fewer of the pulls near his work at each than at the one before.
+- Tested in full: none of the 108,360 pulls that there are sets any of those six uncut.
 
 The drawing is only tested. Tests say which sounds a pull makes, but nobody has listened to them.
 
@@ -86,4 +92,4 @@ The drawing is only tested. Tests say which sounds a pull makes, but nobody has 
 
 In site/src, rules/ has no vars or views, rules/proofs/ has the lemmas behind its claims, draw/ paints the canvas, game.stet keeps the `Sitting` (rules/sitting.stet) that's being played, progress.stet keeps the `Progress` (rules/score.stet) that's saved, and the other files are the page's parts.
 
-It uses Stet's look, icons, dialog, tooltips, shortcuts and data table. It leaves out extra/gestures, which is for panning and zooming where this needs one finger's start and end, and toasts, since a yank's result should stay until the next one.
+It uses Stet's look, icons, dialog, tooltips, shortcuts and data table. It leaves out extra/gestures, which is for panning and zooming where this needs one finger's start and end, and toasts, since a yank's result should stay until the next one. The snips are a plain list and not a data table, since there are three at most, with nothing to sort or filter.
