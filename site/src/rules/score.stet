@@ -1,5 +1,6 @@
 // Stars, and what a player has earned and spent at each table.
 import json { Json }
+import ./attempt { Attempt, could_be_listed, most_listed }
 import ./pull { Pull }
 import ./snip { Snip }
 
@@ -26,11 +27,35 @@ pub fn stars_for(yanks: Int, hints: Hints) -> Stars {
 pub data Tally {
   yanks: Size = 0,
   hints: Hints = 0,
+  // The last yank, whether or not it's listed. A tab that's still running a build from before the
+  // list can't read a save without it, and would save over the stars.
   last_pull: Pull? = none,
   last_snips: List<Snip> = [],
-} where (yanks == 0) == (last_pull is none)
+  // A save from before the list has none, so read this through `attempts`.
+  listed: List<Attempt>? = none,
+} where (yanks == 0) == (last_pull is none) and could_be_listed(listed else [], yanks)
 
 Tally is Json
+
+pub fn Tally.last_attempt(self) -> Attempt? {
+  Attempt { number: @yanks, pull: try @last_pull, snips: @last_snips }
+}
+
+// The table's list of yanks, newest first.
+pub fn Tally.attempts(self) -> List<Attempt> {
+  claim result.size <= 10
+  claim every i in 1..result.size { result[i - 1].number > result[i].number }
+
+  // In a save from before the list, it begins with the last yank.
+  claim if @listed is none and @last_pull is some(pull) {
+    result == [Attempt { number: @yanks, pull, snips: @last_snips }]
+  } else {
+    result == (@listed else [])
+  }
+
+  if @listed is some(listed) { return listed }
+  [@last_attempt() else return []]
+}
 
 pub type Progress {
   pub readonly best: Map<Text, Stars> = Map(),
@@ -41,6 +66,15 @@ pub type Progress {
     @best == old @best and every name: Text {
       @tally_at(name).yanks >= (old self).tally_at(name).yanks
         and @tally_at(name).hints >= (old self).tally_at(name).hints
+    }
+  }
+  // No row is ever altered, and none that has gone comes back: a new one is of a later yank.
+  claim every method {
+    every name: Text {
+      every attempt in @attempts_at(name) {
+        (old self).attempts_at(name).has(attempt)
+          or attempt.number > (old self).tally_at(name).yanks
+      }
     }
   }
 
@@ -58,6 +92,10 @@ pub fn Progress.tally_at(self, table_name: Str) -> Tally {
   @tallies.get(table_name) else Tally {}
 }
 
+pub fn Progress.attempts_at(self, table_name: Str) -> List<Attempt> {
+  @tally_at(table_name).attempts()
+}
+
 // Whether every other table has the stars and the tally that it had, if it had any.
 pub spec fn differs_only_at(table_name: Str, now: Progress, was: Progress) -> Bool {
   every name: Text {
@@ -69,11 +107,14 @@ pub spec fn differs_only_at(table_name: Str, now: Progress, was: Progress) -> Bo
 
 pub fn Progress.count_yank(edit self, table_name: Str, pull: Pull, snips: [Snip]) {
   tally = @tally_at(table_name)
+  attempt = Attempt { number: tally.yanks + 1, pull, snips }
+  earlier = tally.attempts()
   @tallies[table_name] = Tally {
     ..tally,
-    yanks: tally.yanks + 1,
+    yanks: attempt.number,
     last_pull: pull,
     last_snips: snips,
+    listed: [attempt] + earlier[..min(earlier.size, most_listed - 1)],
   }
 }
 

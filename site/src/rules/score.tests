@@ -7,3 +7,50 @@ test "a result changes just its own table's stars, and only if it's better" {
   progress.record("Moths!", 3)
   expect ["Moths!", "Valentine", "The Cannon"].map(name => progress.stars_at(name)) == [3, 1, 0]
 }
+
+fn numbers_at(progress: Progress, table_name: Str) -> List<Int> {
+  progress.attempts_at(table_name).map(attempt => Int(attempt.number))
+}
+
+test "a table lists its own latest ten yanks, newest first, until it's set" {
+  var progress = Progress()
+  progress.count_yank("Valentine", Pull { bearing: 7, speed: 200 }, [])
+  for yank in 1..=11 {
+    progress.count_yank("Moths!", Pull { bearing: yank, speed: 300 }, [])
+  }
+
+  expect numbers_at(progress, "Moths!") == [11, 10, 9, 8, 7, 6, 5, 4, 3, 2]
+  expect progress.attempts_at("Moths!").all(attempt => attempt.pull.bearing == attempt.number)
+  progress.record("Moths!", 1)
+  expect numbers_at(progress, "Moths!") == [] and numbers_at(progress, "Valentine") == [1]
+}
+
+const old_save = `{"tallies":{"First Cut":{"yanks":2,"hints":1,"last_pull":{"bearing":90,"speed":270},"last_snips":[{"x":-76,"y":30}]}}}`
+
+test "in a save from before the list, it begins with the last yank" {
+  var progress = json.decode_saved<Progress>(old_save)
+  last = Attempt {
+    number: 2,
+    pull: Pull { bearing: 90, speed: 270 },
+    snips: [Snip { x: -76, y: 30 }],
+  }
+
+  expect progress.attempts_at("First Cut") == [last]
+  pull = Pull { bearing: 91, speed: 300 }
+  progress.count_yank("First Cut", pull, [])
+  expect progress.attempts_at("First Cut") == [Attempt { number: 3, pull }, last]
+}
+
+fn is_readable(numbers: [Int]) -> Bool {
+  pull = `{"bearing":90,"speed":270}`
+  rows = numbers.map(number => `{"pull":` + pull + `,"number":` + "{number}}").join(",")
+  json.try_decode<Tally>(`{"yanks":20,"last_pull":` + pull + `,"listed":[` + rows + "]}")
+    is not none
+}
+
+test "a saved list that no play could have made isn't read" {
+  expect is_readable([]) and is_readable([20, 3, 1])
+  expect not is_readable([3, 3]) and not is_readable([1, 3])
+  expect not is_readable([21]) and not is_readable([0])
+  expect not is_readable([11, 10, 9, 8, 7, 6, 5, 4, 3, 2, 1])
+}

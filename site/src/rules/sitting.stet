@@ -1,5 +1,6 @@
 // One visit to a table: the aim, the snips, and the yank that's on it. Yanks and hints are counted
 // in the player's Progress, which outlasts the visit.
+import ./attempt { Attempt }
 import ./level { Level }
 import ./place { are_all_filled, is_properly_set }
 import ./pull { Pull, Yank }
@@ -203,6 +204,13 @@ pub fn Sitting.judge(edit self, edit progress: Progress) {
 
   claim if old @phase == :pulling and not has_set_the_table(self) {
     progress.best == old progress.best and progress.tally_at(name) == @judged_tally
+  }
+
+  // A miss goes to the top of the list, with the pull and snips that it had, above the newest nine.
+  claim if old @phase == :pulling and not has_set_the_table(self) {
+    progress.attempts_at(name)
+      == [Attempt { number: was.yanks + 1, pull: @aim, snips: @snips }]
+        + was.attempts()[..min(was.attempts().size, 9)]
   }
 
   if @phase != :pulling { return }

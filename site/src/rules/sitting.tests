@@ -1,4 +1,5 @@
 import ./menu { levels }
+import ./score { Hints }
 
 // Table for One is set by 90° at 2.60 m/s.
 const winning = Pull { bearing: 90, speed: 260 }
@@ -6,6 +7,13 @@ const too_fast = Pull { bearing: 90, speed: 400 }
 
 type Step = aim_well | aim_badly | hint | yank | judge | sit_again
 type Steps = List<Step> where it.size <= 24
+
+fn tally_of(pulls: [Pull], hints: Hints) -> Tally {
+  if pulls.is_empty() { return Tally { hints } }
+  var listed = List.filled_by(pulls.size, i => Attempt { number: i + 1, pull: pulls[i] }).reversed()
+  listed.truncate(10)
+  Tally { yanks: pulls.size, hints, last_pull: pulls.last(), listed }
+}
 
 test "a sitting agrees with a plain tally, whatever order things are done in" (steps: Steps) {
   var progress = Progress()
@@ -34,8 +42,7 @@ test "a sitting agrees with a plain tally, whatever order things are done in" (s
         sitting.judge(edit progress)
         if phase == :pulling {
           phase = :judged
-          expect sitting.reported_tally(progress)
-            == Tally { yanks: misses.size + 1, hints, last_pull: aim }
+          expect sitting.reported_tally(progress) == tally_of(misses + [aim], hints)
           if aim == winning {
             stars = max(stars, max(3 - misses.size / 3 - hints, 1))
             (misses, hints) = ([], 0)
@@ -50,7 +57,7 @@ test "a sitting agrees with a plain tally, whatever order things are done in" (s
       }
     }
 
-    tally = Tally { yanks: misses.size, hints, last_pull: misses.last() }
+    tally = tally_of(misses, hints)
     expect (sitting.phase, sitting.aim) == (phase, aim)
     expect progress.tally_at("Table for One") == tally
       and progress.stars_at("Table for One") == stars
