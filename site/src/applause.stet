@@ -8,16 +8,18 @@ import ./tables { StarRow }
 const petal_count = 28
 
 pub view Applause() {
+  spent = game.judged_tally else return
+
   <div class="petals" aria-hidden="true">
     for petal in 0..petal_count {
       <i style.left="{petal * 37 % 100}%" style.animation-delay="{petal * 53 % 900}ms"></i>
     }
   </div>
   <div class="applause">
-    <StarRow stars={stars_for(game.reported.yanks, game.reported.hints)}/>
+    <StarRow stars={stars_for(spent.yanks, spent.hints)}/>
     <p>
       <b>"Voilà!"</b>
-      " Set in {game.reported.yanks.with_noun("yank")}."
+      " Set in {spent.yanks.with_noun("yank")}."
       if progress.is_menu_done and game.number < levels.size {
         " Every table is set, with {progress.total} of {3 * levels.size} stars."
       }

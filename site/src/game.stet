@@ -5,7 +5,7 @@ import ./rules/menu { name_of, table_at }
 import ./rules/physics { ticks_per_second }
 import ./rules/pull { Bearing, Pull, Speed }
 import ./rules/scene { Scene }
-import ./rules/sitting { Sitting, last_review }
+import ./rules/sitting { Sitting, review_again }
 import ./rules/snip { Snip }
 import ./sound
 
@@ -33,9 +33,12 @@ pub live tally = progress.current.tally_at(@level.name)
 // The head waiter's snips, from the second hint until the table is set.
 pub live hinted_snips = if @tally.hints == 2 { @level.his_snips } else { [] }
 
-// What the report and the applause are about.
-pub live reported = @sitting.reported_tally(progress.current)
-pub live review = last_review(@level, @reported)
+// What the applause is about.
+pub live judged_tally = @sitting.judged_tally
+
+// What the report and the crosses are about.
+pub live reported = @sitting.reported(progress.current)
+pub live review = @reported.map(attempt => review_again(@level, attempt))
 
 // The tick of the latest yank that's on show.
 var playhead = 0.0

@@ -6,9 +6,9 @@ import ./words { advice_text, pull_text, remark_text, snips_text }
 pub view Report() {
   <section class="report">
     <div role="status">
-      if game.review is some(review) {
+      if game.reported is some(attempt) and game.review is some(review) {
         <p class="tally">
-          "Yank {game.reported.yanks}, {pull_text(review.pull)}: {review.served_count()} of {review.remarks.size} in place"
+          "Yank {attempt.number}, {pull_text(review.pull)}: {review.served_count()} of {review.remarks.size} in place"
         </p>
         // The cloth on show may have been cut differently since.
         if game.level.has_scissors() { <p class="had">"It had {snips_text(review.snips)}."</p> }

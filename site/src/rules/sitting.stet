@@ -22,6 +22,8 @@ pub type Sitting {
   pub readonly scenes: List<Scene> = [],
   // The table's tally as that yank left it. A win ends the one in Progress, but is still on show.
   pub readonly judged_tally: Tally? = none,
+  // The listed yank that the player has gone back to, until another is judged.
+  pub readonly recalled: Attempt? = none,
 }
   // What's played is this table's dishes and cloth, less no more snips than it allows, pulled the
   // way that the player aimed.
@@ -36,43 +38,58 @@ pub type Sitting {
   }
   claim every method { @level == old @level }
   // Aiming, yanking and judging leave the snips alone.
-  claim every method except [cut, move_snip, mend, take_hint] { @snips == old @snips }
+  claim every method except [cut, move_snip, mend, take_hint, recall] { @snips == old @snips }
+  // A yank that's been gone back to stays on show while the player aims, cuts and takes hints.
+  claim every method except [recall, judge] { @recalled == old @recalled }
 
-// The table is laid, and aimed and cut as its last yank was.
+// The table is laid, and aimed and cut as the newest yank in its list was.
 pub fn Sitting.new(take level: Level, progress: Progress) -> Sitting {
   claim result.level == level and result.phase == :aiming
-  claim result.aim == (progress.tally_at(level.name).last_pull else first_aim)
-  claim result.snips == level.allowed(progress.tally_at(level.name).last_snips)
+  claim result.reported(progress) == progress.attempts_at(level.name).first()
+  claim if progress.attempts_at(level.name).first() is some(newest) {
+    result.aim == newest.pull and result.snips == level.allowed(newest.snips)
+  } else {
+    result.aim == Pull { bearing: 45, speed: 300 } and result.snips == []
+  }
 
-  tally = progress.tally_at(level.name)
-  Sitting { aim: tally.last_pull else first_aim, snips: level.allowed(tally.last_snips), level }
+  attempts = progress.attempts_at(level.name)
+  newest = attempts.first() else return Sitting { aim: first_aim, snips: [], level }
+  Sitting { aim: newest.pull, snips: level.allowed(newest.snips), level }
 }
 
-// The tally whose last yank the report is on.
-pub fn Sitting.reported_tally(self, progress: Progress) -> Tally {
-  claim @phase == :judged or result == progress.tally_at(@level.name)
+// The yank that the report and the crosses are about.
+pub fn Sitting.reported(self, progress: Progress) -> Attempt? {
+  // Until a yank is judged, it's one that's listed: the one that was gone back to, or else the
+  // newest.
+  spec listed = progress.attempts_at(@level.name)
+  claim if @phase != :judged {
+    result
+      == if @recalled is some(attempt) and listed.has(attempt) { @recalled } else { listed.first() }
+  }
 
   // Once a yank is judged, the review is of that one, and is perfect just when it has won.
   claim if @phase == :judged {
-    result.last_pull == @aim
-      and result.last_snips == @snips
+    result?.number == @judged_tally?.yanks
+      and result?.pull == @aim
+      and result?.snips == @snips
       and if review_of(@level, @aim, @snips) returns review {
         review.dishes == @scenes[@scenes.size - 1].dishes
           and review.is_perfect() == has_set_the_table(self)
       }
   }
 
-  @judged_tally else progress.tally_at(@level.name)
+  if @judged_tally is some(tally) { return tally.last_attempt() }
+  attempts = progress.attempts_at(@level.name)
+  if @recalled is some(attempt) and attempts.has(attempt) { attempt } else { attempts.first() }
 }
 
-// The review goes by the pull and the snips that the tally's last yank had.
-pub fn last_review(level: Level, tally: Tally) -> Review? {
-  claim (result is none) == (tally.yanks == 0)
-  claim if tally.last_pull is some(pull) and tally.last_snips.size <= level.most_snips() {
-    result == review_of(level, pull, tally.last_snips)
+// The review goes by the pull and the snips that the yank had.
+pub fn review_again(level: Level, attempt: Attempt) -> Review {
+  claim if attempt.snips.size <= level.most_snips() {
+    result == review_of(level, attempt.pull, attempt.snips)
   }
 
-  review_of(level, try tally.last_pull, level.allowed(tally.last_snips))
+  review_of(level, attempt.pull, level.allowed(attempt.snips))
 }
 
 pub fn Sitting.is_won(self) -> Bool {
@@ -148,6 +165,26 @@ pub fn Sitting.mend(edit self, number: Int) {
   _ = @snips.remove(number)
 }
 
+// Goes back to a yank in the list. Nothing is pulled, spent or saved.
+pub fn Sitting.recall(edit self, attempt: Attempt) {
+  claim if old @phase == :pulling {
+    self == old self
+  } else {
+    @phase == :aiming and @aim == attempt.pull and @snips == @level.allowed(attempt.snips)
+  }
+
+  claim every progress: Progress {
+    if old @phase != :pulling and progress.attempts_at(@level.name).has(attempt) {
+      @reported(progress) == attempt
+    }
+  }
+
+  if @phase == :pulling { return }
+  @take_aim(attempt.pull)
+  @snips = @level.allowed(attempt.snips)
+  @recalled = attempt
+}
+
 pub fn Sitting.take_hint(edit self, edit progress: Progress) {
   spec was = (old progress).tally_at(old @level.name)
   claim differs_only_at(@level.name, progress, old progress) and progress.best == old progress.best
@@ -191,6 +228,7 @@ pub fn Sitting.judge(edit self, edit progress: Progress) {
     @phase == :judged
       and @judged_tally?.yanks == was.yanks + 1
       and @judged_tally?.hints == was.hints
+      and @recalled is none
   } else {
     self == old self and progress == old progress
   }
@@ -217,6 +255,7 @@ pub fn Sitting.judge(edit self, edit progress: Progress) {
   progress.count_yank(@level.name, @aim, @snips)
   tally = progress.tally_at(@level.name)
   @judged_tally = tally
+  @recalled = none
   @phase = :judged
   if @is_won() {
     progress.record(@level.name, stars_for(tally.yanks, tally.hints))

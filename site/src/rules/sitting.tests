@@ -1,4 +1,5 @@
 import ./menu { levels }
+import ./pull { Bearing }
 import ./score { Hints }
 
 // Table for One is set by 90° at 2.60 m/s.
@@ -42,7 +43,8 @@ test "a sitting agrees with a plain tally, whatever order things are done in" (s
         sitting.judge(edit progress)
         if phase == :pulling {
           phase = :judged
-          expect sitting.reported_tally(progress) == tally_of(misses + [aim], hints)
+          expect sitting.judged_tally == tally_of(misses + [aim], hints)
+          expect sitting.reported(progress) == Attempt { number: misses.size + 1, pull: aim }
           if aim == winning {
             stars = max(stars, max(3 - misses.size / 3 - hints, 1))
             (misses, hints) = ([], 0)
@@ -61,7 +63,7 @@ test "a sitting agrees with a plain tally, whatever order things are done in" (s
     expect (sitting.phase, sitting.aim) == (phase, aim)
     expect progress.tally_at("Table for One") == tally
       and progress.stars_at("Table for One") == stars
-    expect phase == :judged or sitting.reported_tally(progress) == tally
+    expect phase == :judged or sitting.reported(progress) == tally.listed?.first()
     expect sitting.is_won() == (phase == :judged and aim == winning)
   }
 }
@@ -130,7 +132,7 @@ test "snips agree with a plain list, whatever order things are done in" (moves: 
         if phase == :pulling {
           (phase, yanks, yanked) = (:judged, yanks + 1, snips)
           expect sitting.is_won() == (snips.has(spots[0]) and snips.has(spots[1]))
-          expect sitting.reported_tally(progress).last_snips == snips
+          expect sitting.reported(progress)?.snips == snips
           if sitting.is_won() { (yanks, hints, yanked) = (0, 0, []) }
         }
       }
@@ -156,4 +158,103 @@ test "a save with too many snips gives just as many as the table allows" {
   var progress = Progress()
   progress.count_yank("First Cut", winning, spots)
   expect Sitting(levels[12], progress).snips == [spots[0]]
+}
+
+test "going back to a yank with too many saved snips gives just as many as the table allows" {
+  var sitting = Sitting(levels[12], Progress())
+  sitting.recall(Attempt { number: 1, pull: winning, snips: spots })
+  expect sitting.snips == [spots[0]]
+}
+
+// A list as the ticket has it, with the table that it's at. No pull here is slow enough to win.
+data Model {
+  phase: Phase = :aiming,
+  aim: Pull = Pull { bearing: 45, speed: 300 },
+  snips: List<Snip> = [],
+  yanks: Size = 0,
+  rows: List<Attempt> = [],
+  shown: Attempt? = none,
+}
+
+fn Model.go_back_to(edit self, row: Attempt) {
+  (@phase, @aim, @snips, @shown) = (:aiming, row.pull, row.snips, row)
+}
+
+fn Model.miss(edit self) {
+  @yanks += 1
+  row = Attempt { number: @yanks, pull: @aim, snips: @snips }
+  @rows.insert(0, row)
+  @rows.truncate(10)
+  (@phase, @shown) = (:judged, row)
+}
+
+fn Model.sit_again(edit self) {
+  self = Model { yanks: @yanks, rows: @rows }
+  if @rows.first() is some(newest) { @go_back_to(copy newest) }
+}
+
+type Row = Int where 0 <= it <= 9
+type Errand = aim(Bearing) | cut(Spot) | yank | judge | press(Row) | sit_again
+type Errands = List<Errand> where it.size <= 24
+
+test "the list agrees with a plain one, whatever order things are done in" (
+  head_start: Row,
+  errands: Errands,
+) {
+  stand_easy = levels[13]
+  var progress = Progress(), model = Model {}
+  progress.count_yank("First Cut", too_fast, [spots[2]])
+  elsewhere = progress.tally_at("First Cut")
+  for bearing in 0..head_start {
+    model.aim = Pull { bearing, speed: 450 }
+    model.miss()
+    progress.count_yank("Stand Easy", model.aim, [])
+  }
+
+  var sitting = Sitting(stand_easy, progress)
+  model.sit_again()
+  for errand in errands + [:yank, :judge, :press(1), :sit_again] {
+    is_free = model.phase != :pulling
+    match errand {
+      :aim(bearing) => {
+        sitting.take_aim(Pull { bearing, speed: 450 })
+        if is_free {
+          (model.phase, model.aim) = (:aiming, Pull { bearing, speed: 450 })
+        }
+      }
+      :cut(spot) => {
+        sitting.cut(spots[spot])
+        if is_free and model.snips.size < 2 {
+          (model.phase, model.snips) = (:aiming, model.snips + [spots[spot]])
+        }
+      }
+      :yank => {
+        sitting.yank()
+        if model.phase == :aiming { model.phase = :pulling }
+      }
+      :judge => {
+        sitting.judge(edit progress)
+        if not is_free { model.miss() }
+      }
+      :press(row) => if row < model.rows.size {
+        sitting.recall(model.rows[row])
+        if is_free { model.go_back_to(copy model.rows[row]) }
+      }
+      :sit_again => {
+        sitting = Sitting(stand_easy, progress)
+        model.sit_again()
+      }
+    }
+
+    expect model == Model {
+      phase: sitting.phase,
+      aim: sitting.aim,
+      snips: sitting.snips,
+      yanks: progress.tally_at("Stand Easy").yanks,
+      rows: progress.attempts_at("Stand Easy"),
+      shown: sitting.reported(progress),
+    }
+
+    expect progress.tally_at("First Cut") == elsewhere
+  }
 }
