@@ -13,6 +13,7 @@ import ./rules/sitting { Sitting }
 import ./sound { SoundSwitch }
 import ./stage { Stage }
 import ./tables { Tables }
+import ./yanks { Yanks }
 
 // Sitting.judge records stars, and ends a count, only for a yank that has won. No handler goes
 // around it, or counts a yank or a hint anywhere but where it's saved.
@@ -46,6 +47,7 @@ view Page() {
         <Controls/>
         if not game.is_won { <Hints/> }
         <Report/>
+        if not game.attempts.is_empty() { <Yanks/> }
       </aside>
     </main>
     <tooltips.Tooltips/>

@@ -132,8 +132,8 @@ fn start_over(tab: BrowserTab, situation: Situation) {
 }
 
 // The second tap lands on the same spot, whatever is there by then.
-fn double_tap(tab: BrowserTab, label: Str) {
-  (button, panel) = (tab.bounding_box(label), tab.bounding_box(css("aside")))
+fn double_tap(tab: BrowserTab, target: Str) {
+  (button, panel) = (tab.bounding_box(target), tab.bounding_box(css("aside")))
   x = button.x + button.width / 2.0 - panel.x
   y = button.y + button.height / 2.0 - panel.y
   for _ in 0..2 {
@@ -150,10 +150,11 @@ test "a double click or tap on any button beside the table does just what a sing
   for situation in Situation.all {
     start_over(tab, situation)
     for label in tab.texts(css("aside button:not(.dial button)")) {
-      tab.click(label)
+      button = css("aside button", text: label)
+      tab.click(button)
       after_one = tab.texts(css("aside"))
       start_over(tab, situation)
-      if is_touch { double_tap(tab, label) } else { tab.double_click(label) }
+      if is_touch { double_tap(tab, button) } else { tab.double_click(button) }
       expect (label, tab.texts(css("aside"))) == (label, after_one)
       start_over(tab, situation)
     }

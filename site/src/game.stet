@@ -1,6 +1,7 @@
 // The state of the table that's being played.
 import ./cues { cues_in }
 import ./progress
+import ./rules/attempt { Attempt }
 import ./rules/menu { name_of, table_at }
 import ./rules/physics { ticks_per_second }
 import ./rules/pull { Bearing, Pull, Speed }
@@ -29,6 +30,8 @@ pub var is_cutting = false
 
 // What the next yank starts from, including whatever another tab has spent here.
 pub live tally = progress.current.tally_at(@level.name)
+
+pub live attempts = @tally.attempts()
 
 // The head waiter's snips, from the second hint until the table is set.
 pub live hinted_snips = if @tally.hints == 2 { @level.his_snips } else { [] }
@@ -77,6 +80,8 @@ pub fn toggle_cutting() {
 pub fn cut(snip: Snip) { @sitting.cut(snip) }
 pub fn move_snip(number: Int, to: Snip) { @sitting.move_snip(number, to) }
 pub fn mend(number: Int) { @sitting.mend(number) }
+
+pub fn recall(attempt: Attempt) { @sitting.recall(attempt) }
 
 pub fn take_hint() { @sitting = progress.take_hint(@sitting) }
 

@@ -79,3 +79,5 @@ pub fn cut(tab: BrowserTab, spots: [(Int, Int)]) {
   if not tab.is_visible("Cut a snip") { tab.click(css("#scissors")) }
   for (x, y) in spots { click_at(tab, F64(x), F64(y)) }
 }
+
+pub fn is_sky_blue(color: TestColor) -> Bool { color.b > 220 and color.r < 190 }

@@ -1,5 +1,5 @@
 import test_tabs { BrowserTab, TestColor, css }
-import ./helpers { color_on_table, cut_by_keys, open_at, open_game, set_pull, yank }
+import ./helpers { color_on_table, cut_by_keys, is_sky_blue, open_at, open_game, set_pull, yank }
 
 with test_tabs
 
@@ -49,8 +49,6 @@ test "the cloth that will pass under the plate is picked out in gold" {
   expect is_gilded(color_on_table(tab, 50.0, 26.0)) and is_cherry(color_on_table(tab, -60.0, 30.0))
   expect not is_gilded(color_on_table(tab, -60.0, 26.0))
 }
-
-fn is_sky_blue(color: TestColor) -> Bool { color.b > 220 and color.r < 190 }
 
 test "a cross marks where the latest yank left the plate" {
   tab = open_game()
