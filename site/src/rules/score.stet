@@ -118,6 +118,17 @@ pub fn Progress.count_yank(edit self, table_name: Str, pull: Pull, snips: [Snip]
   }
 }
 
+// The yank still counts, or forgetting would be a way to win back stars.
+pub fn Progress.forget(edit self, table_name: Str, dud: Attempt) {
+  claim @attempts_at(table_name) == (old self).attempts_at(table_name).filter(row => row != dud)
+  claim @tally_at(table_name).yanks == (old self).tally_at(table_name).yanks
+    and @tally_at(table_name).hints == (old self).tally_at(table_name).hints
+  claim differs_only_at(table_name, self, old self)
+
+  tally = @tally_at(table_name)
+  @tallies[table_name] = Tally { ..tally, listed: tally.attempts().filter(row => row != dud) }
+}
+
 // Returns false if both hints have been taken already.
 pub fn Progress.count_hint(edit self, table_name: Str) -> Bool {
   tally = @tally_at(table_name)

@@ -41,6 +41,13 @@ test "in a save from before the list, it begins with the last yank" {
   expect progress.attempts_at("First Cut") == [Attempt { number: 3, pull }, last]
 }
 
+test "an old save's last yank stays forgotten once that's been saved" {
+  var progress = json.decode_saved<Progress>(old_save)
+  progress.forget("First Cut", copy progress.attempts_at("First Cut")[0])
+  tally = json.decode_saved<Progress>(json.encode(progress)).tally_at("First Cut")
+  expect tally.attempts() == [] and (tally.yanks, tally.hints) == (2, 1)
+}
+
 fn is_readable(numbers: [Int]) -> Bool {
   pull = `{"bearing":90,"speed":270}`
   rows = numbers.map(number => `{"pull":` + pull + `,"number":` + "{number}}").join(",")

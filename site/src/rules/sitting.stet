@@ -22,7 +22,7 @@ pub type Sitting {
   pub readonly scenes: List<Scene> = [],
   // The table's tally as that yank left it. A win ends the one in Progress, but is still on show.
   pub readonly judged_tally: Tally? = none,
-  // The listed yank that the player has gone back to, until another is judged.
+  // The yank to keep on show for as long as it's listed, until another is judged.
   pub readonly recalled: Attempt? = none,
 }
   // What's played is this table's dishes and cloth, less no more snips than it allows, pulled the
@@ -40,7 +40,7 @@ pub type Sitting {
   // Aiming, yanking and judging leave the snips alone.
   claim every method except [cut, move_snip, mend, take_hint, recall] { @snips == old @snips }
   // A yank that's been gone back to stays on show while the player aims, cuts and takes hints.
-  claim every method except [recall, judge] { @recalled == old @recalled }
+  claim every method except [recall, forget, judge] { @recalled == old @recalled }
 
 // The table is laid, and aimed and cut as the newest yank in its list was.
 pub fn Sitting.new(take level: Level, progress: Progress) -> Sitting {
@@ -183,6 +183,40 @@ pub fn Sitting.recall(edit self, attempt: Attempt) {
   @take_aim(attempt.pull)
   @snips = @level.allowed(attempt.snips)
   @recalled = attempt
+}
+
+pub fn Sitting.forget(edit self, dud: Attempt, edit progress: Progress) {
+  spec name = old @level.name
+  spec was = (old progress).tally_at(name)
+  claim differs_only_at(name, progress, old progress) and progress.best == old progress.best
+
+  // It neither gives back nor spends a yank or a hint.
+  claim progress.tally_at(name).yanks == was.yanks and progress.tally_at(name).hints == was.hints
+
+  // Just that row goes, and the table is laid with the aim and the snips that it has.
+  claim if old @phase == :pulling {
+    self == old self and progress == old progress
+  } else {
+    progress.attempts_at(name) == was.attempts().filter(row => row != dud)
+      and is_recut(self, old self, old @snips)
+      and @reported(progress) != dud
+  }
+
+  // The yank on show stays if it's still listed, and otherwise the newest takes its place.
+  spec shown = (old self).reported(old progress)
+  claim if old @phase != :pulling {
+    @reported(progress)
+      == if shown is some(row) and row != dud and was.attempts().has(row) {
+        shown
+      } else {
+        progress.attempts_at(name).first()
+      }
+  }
+
+  if @phase == :pulling { return }
+  @recalled = @reported(progress)
+  @take_aim(@aim)
+  progress.forget(@level.name, dud)
 }
 
 pub fn Sitting.take_hint(edit self, edit progress: Progress) {

@@ -188,13 +188,18 @@ fn Model.miss(edit self) {
   (@phase, @shown) = (:judged, row)
 }
 
+fn Model.forget(edit self, row: Int) {
+  if @shown == @rows.remove(row) { @shown = @rows.first() }
+  @phase = :aiming
+}
+
 fn Model.sit_again(edit self) {
   self = Model { yanks: @yanks, rows: @rows }
   if @rows.first() is some(newest) { @go_back_to(copy newest) }
 }
 
 type Row = Int where 0 <= it <= 9
-type Errand = aim(Bearing) | cut(Spot) | yank | judge | press(Row) | sit_again
+type Errand = aim(Bearing) | cut(Spot) | yank | judge | press(Row) | forget(Row) | sit_again
 type Errands = List<Errand> where it.size <= 24
 
 test "the list agrees with a plain one, whatever order things are done in" (
@@ -213,7 +218,7 @@ test "the list agrees with a plain one, whatever order things are done in" (
 
   var sitting = Sitting(stand_easy, progress)
   model.sit_again()
-  for errand in errands + [:yank, :judge, :press(1), :sit_again] {
+  for errand in errands + [:yank, :judge, :press(1), :forget(0), :sit_again] {
     is_free = model.phase != :pulling
     match errand {
       :aim(bearing) => {
@@ -240,6 +245,10 @@ test "the list agrees with a plain one, whatever order things are done in" (
         sitting.recall(model.rows[row])
         if is_free { model.go_back_to(copy model.rows[row]) }
       }
+      :forget(row) => if row < model.rows.size {
+        sitting.forget(model.rows[row], edit progress)
+        if is_free { model.forget(row) }
+      }
       :sit_again => {
         sitting = Sitting(stand_easy, progress)
         model.sit_again()
@@ -257,4 +266,18 @@ test "the list agrees with a plain one, whatever order things are done in" (
 
     expect progress.tally_at("First Cut") == elsewhere
   }
+}
+
+test "a win on the fourth yank earns two stars, even if the other three were forgotten" {
+  var progress = Progress()
+  var sitting = Sitting(levels[0], progress)
+  for pull in [too_fast, too_fast, too_fast, winning] {
+    if sitting.reported(progress) is some(dud) { sitting.forget(dud, edit progress) }
+    expect progress.attempts_at("Table for One") == []
+    sitting.take_aim(pull)
+    sitting.yank()
+    sitting.judge(edit progress)
+  }
+
+  expect progress.stars_at("Table for One") == 2
 }
