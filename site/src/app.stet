@@ -16,13 +16,21 @@ import ./tables { Tables }
 import ./yanks { Yanks }
 
 // Sitting.judge records stars, and ends a count, only for a yank that has won. No handler goes
-// around it, or counts a yank or a hint anywhere but where it's saved.
-claim never uses Storage.set except [progress.judge, progress.take_hint, SoundSwitch]
+// around it, or counts a yank or a hint, or forgets a yank, anywhere but where it's saved.
+claim never uses Storage.set except [
+  progress.judge,
+  progress.take_hint,
+  progress.forget,
+  SoundSwitch,
+]
+
 claim never uses Progress.record except [Sitting.judge]
 claim never uses Progress.count_yank except [Sitting.judge]
 claim never uses Progress.count_hint except [Sitting.take_hint]
+claim never uses Progress.forget except [Sitting.forget]
 claim never uses Sitting.judge except [progress.judge]
 claim never uses Sitting.take_hint except [progress.take_hint]
+claim never uses Sitting.forget except [progress.forget]
 
 view Page() {
   <div class="dark game" on.keydown={keys.press(event)}>

@@ -1,5 +1,5 @@
 import test_tabs { BrowserTab, css, wait }
-import ./helpers { cut, open_game, readings, set_pull, watch_to_the_end, yank }
+import ./helpers { cut, double_tap, open_game, readings, set_pull, watch_to_the_end, yank }
 
 with test_tabs
 
@@ -129,17 +129,6 @@ fn start_over(tab: BrowserTab, situation: Situation) {
 
   // A tap that came any sooner would be the second half of that click.
   wait(600ms)
-}
-
-// The second tap lands on the same spot, whatever is there by then.
-fn double_tap(tab: BrowserTab, target: Str) {
-  (button, panel) = (tab.bounding_box(target), tab.bounding_box(css("aside")))
-  x = button.x + button.width / 2.0 - panel.x
-  y = button.y + button.height / 2.0 - panel.y
-  for _ in 0..2 {
-    tab.finger_down(css("aside"), x, y)
-    tab.finger_up()
-  }
 }
 
 // The buttons on the dials are left out, since each of their clicks is meant to count.

@@ -82,6 +82,7 @@ pub fn move_snip(number: Int, to: Snip) { @sitting.move_snip(number, to) }
 pub fn mend(number: Int) { @sitting.mend(number) }
 
 pub fn recall(attempt: Attempt) { @sitting.recall(attempt) }
+pub fn forget(dud: Attempt) { @sitting = progress.forget(@sitting, dud) }
 
 pub fn take_hint() { @sitting = progress.take_hint(@sitting) }
 

@@ -81,3 +81,17 @@ pub fn cut(tab: BrowserTab, spots: [(Int, Int)]) {
 }
 
 pub fn is_sky_blue(color: TestColor) -> Bool { color.b > 220 and color.r < 190 }
+
+// Both taps land on one spot of the screen, however the page has moved under it.
+pub fn double_tap(tab: BrowserTab, target: Str) {
+  box = tab.bounding_box(target)
+  for _ in 0..2 {
+    page = tab.bounding_box(css("body"))
+    tab.finger_down(
+      css("body"),
+      box.x + box.width / 2.0 - page.x,
+      box.y + box.height / 2.0 - page.y,
+    )
+    tab.finger_up()
+  }
+}

@@ -1,5 +1,6 @@
 // The stars, yanks and hints that are kept in this browser.
 import storage
+import ./rules/attempt { Attempt }
 import ./rules/menu { levels, name_of }
 import ./rules/score { Progress, Stars }
 import ./rules/sitting { Sitting }
@@ -12,7 +13,7 @@ pub live is_menu_done = levels.all(level => stars_at(level.name) > 0)
 
 pub fn stars_at(table_name: Str) -> Stars { @saved.value.stars_at(table_name) }
 
-// These two count on from the newest that any tab has saved, and return the sitting afterward.
+// These three go on from the newest that any tab has saved, and return the sitting afterward.
 pub fn take_hint(sitting: Sitting) -> Sitting {
   @saved.change(it => {
     var hinted = sitting
@@ -26,6 +27,14 @@ pub fn judge(sitting: Sitting) -> Sitting {
     var judged = sitting
     judged.judge(edit it)
     judged
+  })
+}
+
+pub fn forget(sitting: Sitting, dud: Attempt) -> Sitting {
+  @saved.change(it => {
+    var laid = sitting
+    laid.forget(dud, edit it)
+    laid
   })
 }
 

@@ -2,7 +2,7 @@
 h3 { margin: 0; font-size: 1.1rem }
 
 .yanks :global(tr) { --row-background: var(--panel); font-variant-numeric: tabular-nums }
-.yanks :global(tr:has([aria-current])) { --row-background: var(--line) }
+.yanks :global(tr:has([aria-current], .row-link:enabled:hover)) { --row-background: var(--line) }
 .yanks :global(th) { background: var(--panel) }
 
 /* The panel is narrow, so the cells are close, and the pull takes whatever room is left. */
@@ -12,3 +12,4 @@ h3 { margin: 0; font-size: 1.1rem }
 .row-link[aria-current] { color: var(--gold); font-weight: 700 }
 small { display: block; color: var(--faded); font-size: 0.75rem; font-weight: 400 }
 small b { color: var(--snip); font-weight: 400; white-space: nowrap }
+.forget { padding-inline: 0.45rem }

@@ -1,4 +1,4 @@
-// The table's latest yanks, to go back to.
+// The table's latest yanks, to go back to or forget.
 import fields
 import extra/data_table { column }
 import ./cutting
@@ -18,11 +18,19 @@ fn go_back_to(yank: Attempt) {
   game.recall(yank)
 }
 
+fn forget(dud: Attempt) {
+  game.forget(dud)
+
+  // Until the list goes, the focus falls back to it.
+  if game.attempts.is_empty() { drag.focus_main_button() }
+}
+
 pub view Yanks() {
   live columns = [
     column("yank.number", "Yank", sortable: false),
     column("pull", "Pull", cell_class: "wrap", has_data: false),
     column("in_place", "In place", numeric: true, has_data: false),
+    data_table.actions_column("Forget", width: 64),
   ]
   live rows = game.attempts.map(yank => Row { yank })
   live table = data_table.table(@rows, row => "{row.yank.number}", @columns)
@@ -34,6 +42,7 @@ pub view Yanks() {
         match field {
           "pull" => <GoBack yank={row.yank}/>
           "in_place" => <InPlace yank={row.yank}/>
+          "actions" => <Forget dud={row.yank}/>
           else => "{row.yank.number}"
         }
       }
@@ -67,4 +76,16 @@ view InPlace(yank: Attempt) {
   live review = review_again(game.level, yank)
 
   "{@review.served_count()} of {@review.remarks.size}"
+}
+
+// Each row has a button of its own, so the page drops the rest of a double click or tap.
+view Forget(dud: Attempt) {
+  <button
+    class="small forget"
+    aria-label="Forget yank {dud.number}"
+    disabled={game.phase == :pulling}
+    on.click={forget(dud)}
+  >
+    "Forget"
+  </button>
 }

@@ -1,6 +1,10 @@
+import json
 import test_tabs { BrowserTab, css, open_blank_tab, wait }
+import ./rules/pull { Pull }
+import ./rules/score { Progress }
+import ./rules/snip { Snip }
 import ./helpers {
-  color_on_table, cut_by_keys, is_sky_blue, on_screen, open_at, open_game, point_at, readings,
+  color_on_table, cut, cut_by_keys, double_tap, is_sky_blue, open_at, open_game, point_at, readings,
   snips, watch_to_the_end, yank,
 }
 
@@ -10,7 +14,9 @@ const first_cut = "Table 13: First Cut, 0 stars"
 const stand_easy = "Table 14: Stand Easy, 0 stars"
 
 // Each row's number, pull, snips and dishes in place.
-fn rows(tab: BrowserTab) -> List<Text> { tab.texts(css(".yanks tbody tr")) }
+fn rows(tab: BrowserTab) -> List<Text> {
+  tab.texts(css(".yanks tbody tr")).map(text => text.replace(" Forget", ""))
+}
 
 fn marked(tab: BrowserTab) -> List<Text> {
   tab.texts(css(".yanks tr:has([aria-current=true]) td:first-child"))
@@ -137,6 +143,8 @@ test "the list holds the latest ten, fits a phone, and works by keyboard" {
     tab.press(if i % 2 == 0 { "enter" } else { "space" })
     expect tab.texts(css(".tally")) == ["Yank {11 - i}, {pull}: 0 of 4 in place"]
     expect readings(tab).join(" at ") == pull and is_laid(tab)
+    tab.press("tab")
+    expect tab.is_focused("Forget yank {11 - i}")
   }
 }
 
@@ -145,8 +153,12 @@ test "the list does nothing during a yank, and a win empties it" {
   yank(tab, 90, 270)
   cut_by_keys(tab, [(-50, 30)])
   tab.click("Yank!")
-  press_the_middle(tab, row(1))
-  expect tab.is_disabled(row(1)) and snips(tab) == ["(−50, 30)"]
+  for control in [row(1), "Forget yank 1"] {
+    press_the_middle(tab, control)
+    expect tab.is_disabled(control)
+  }
+
+  expect tab.is_visible("Whoosh…") and snips(tab) == ["(−50, 30)"]
   expect rows(tab) == ["1 90° at 2.70 m/s no snip 3 of 4"]
 
   watch_to_the_end(tab)
@@ -178,4 +190,104 @@ test "pressing a row calls off a drag of the cloth or a snip" {
   point_at(tab, 30.0, 0.0)
   tab.pointer_up()
   expect is_laid(tab) and snips(tab) == ["(−76, 30)"] and readings(tab) == ["90°", "2.70 m/s"]
+}
+
+test "a double click on Forget forgets one yank for good, and shows the newest that's left" {
+  tab = miss_twice_at_first_cut()
+  tab.double_click("Forget yank 2")
+  expect rows(tab) == [first_row] and marked(tab) == ["1"] and crosses(tab) == [1]
+  expect tab.texts(css(".tally")) == ["Yank 1, 90° at 2.70 m/s: 3 of 4 in place"]
+  expect is_laid(tab) and snips(tab) == [] and readings(tab) == ["90°", "3.30 m/s"]
+
+  tab.reload()
+  tab.click(first_cut)
+  expect rows(tab) == [first_row]
+  expect snips(tab) == ["(−76, 30)"] and readings(tab) == ["90°", "2.70 m/s"]
+}
+
+test "forgetting a table's only yank leaves no report or cross, and no other table changed" {
+  tab = open_game()
+  yank(tab, 45, 300)
+  tab.click(stand_easy)
+  on_arrival = tab.texts(css(".report"))
+  cut_by_keys(tab, [(50, 32), (66, 0)])
+  tab.click(css("#scissors"))
+  yank(tab, 270, 250)
+  tab.click("Lay it again")
+  expect is_sky_blue(color_on_table(tab, -41.3, 32.0))
+
+  press(tab, "Forget yank 1")
+  expect has_no_list(tab) and tab.texts(css(".report")) == on_arrival
+  expect not is_sky_blue(color_on_table(tab, -41.3, 32.0))
+  expect snips(tab) == ["(50, 32)", "(66, 0)"] and readings(tab) == ["270°", "2.50 m/s"]
+
+  tab.click("Table 1: Table for One, 0 stars")
+  expect rows(tab) == ["1 45° at 3.00 m/s 0 of 4"]
+  tab.click(stand_easy)
+  expect has_no_list(tab) and snips(tab) == [] and readings(tab) == ["45°", "3.00 m/s"]
+}
+
+test "the keyboard can forget every yank, which gives back neither a yank nor a hint" {
+  tab = open_game()
+  for speed in [400, 410, 420] { yank(tab, 90, speed) }
+  tab.click("Hint: direction")
+  press(tab, row(1))
+  tab.press_in("Forget yank 2", "enter")
+  expect marked(tab) == ["1"] and tab.is_focused(css(".yanks .data-table"))
+  for _ in 0..2 {
+    for key in ["tab", "tab", "space"] { tab.press(key) }
+  }
+
+  expect has_no_list(tab) and tab.is_focused("Yank!")
+  tab.reload()
+  expect tab.count(css(".stake .earned")) == 1 and tab.texts(css(".whisper b")) == ["90°"]
+  yank(tab, 90, 430)
+  expect rows(tab) == ["4 90° at 4.30 m/s 0 of 4"]
+  yank(tab, 90, 260)
+  expect tab.texts(css(".applause p")) == ["Voilà! Set in 5 yanks."]
+  expect tab.is_visible("Table 1: Table for One, 1 star")
+}
+
+// The odd yanks have all three snips, so going from one row to the next moves the whole list.
+fn open_with_misses(count: Int) -> BrowserTab {
+  var progress = Progress()
+  spots = [Snip { x: -76, y: -30 }, Snip { x: -50, y: -32 }, Snip { x: -66, y: -10 }]
+  for number in 1..=count {
+    pull = Pull { bearing: 200 + number, speed: 300 }
+    progress.count_yank("The Tailor's Wedding", pull, spots[..3 * (number % 2)])
+  }
+
+  tab = open_game()
+  tab.store(:local, "tablecloth-stars", json.encode(progress))
+  tab.click(css("nav button:nth-child(18)"))
+  wait(600ms)
+  tab
+}
+
+fn numbers(tab: BrowserTab) -> List<Text> { tab.texts(css(".yanks td:first-child")) }
+
+test "on a phone, a double tap in the list does just what a single one does" {
+  set_time_limit(3m)
+  (count, number) = each((1, 1), (2, 1), (10, 10), (10, 5), (10, 1))
+  tab = open_with_misses(count)
+  tab.resize(360, 640)
+  listed = numbers(tab)
+  tab.hover(row(number))
+  double_tap(tab, row(number))
+  expect marked(tab) == ["{number}"] and numbers(tab) == listed
+  aim = (readings(tab), snips(tab))
+
+  wait(600ms)
+  tab.hover("Forget yank {number}")
+  double_tap(tab, "Forget yank {number}")
+  expect numbers(tab) == listed.filter(other => other != "{number}")
+  expect (readings(tab), snips(tab)) == aim and is_laid(tab) and tab.count(css(".whisper")) == 0
+}
+
+test "ten rows with three snips fit the panel, upright or sideways" {
+  (width, height) = each((360, 640), (640, 360), (1366, 700))
+  tab = open_with_misses(111)
+  tab.resize(width, height)
+  expect numbers(tab).size == 10
+  expect not tab.overflows_horizontally(css("html, .yanks .data-table"))
 }
