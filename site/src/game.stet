@@ -141,4 +141,10 @@ task judge_on_leaving {
   judge()
 }
 
+task follow_other_tabs {
+  run while @sitting.shows_a_forgotten_yank(progress.current)
+
+  take_aim(@aim)
+}
+
 fn judge() { @sitting = progress.judge(@sitting) }

@@ -291,3 +291,38 @@ test "ten rows with three snips fit the panel, upright or sideways" {
   expect numbers(tab).size == 10
   expect not tab.overflows_horizontally(css("html, .yanks .data-table"))
 }
+
+test "a yank that's forgotten in one tab is gone from another that's showing it" {
+  was_pressed = each(false, true)
+  (one, other) = (miss_twice_at_first_cut(), open_at(13))
+  if was_pressed { press(one, row(2)) }
+  press(other, "Forget yank 2")
+  wait(200ms)
+  expect rows(one) == [first_row] and marked(one) == ["1"] and crosses(one) == [1]
+  expect is_laid(one) and snips(one) == [] and readings(one) == ["90°", "3.30 m/s"]
+}
+
+test "one tab can forget a yank while another makes one, and neither is undone" {
+  (one, other) = (miss_twice_at_first_cut(), open_at(13))
+  press(one, row(1))
+  press(one, "Yank!")
+  other.click("Forget yank 1")
+  watch_to_the_end(one)
+  for tab in [one, other] { expect numbers(tab) == ["3", "2"] }
+
+  // The replay is only taken away by forgetting the yank that it's of.
+  press(other, "Forget yank 2")
+  wait(200ms)
+  expect numbers(one) == ["3"] and marked(one) == ["3"] and one.is_visible("Lay it again")
+}
+
+test "a win in one tab empties the other's list, and outlasts the other's next miss" {
+  (one, other) = (open_game(), open_game())
+  yank(one, 45, 300)
+  yank(other, 90, 260)
+  wait(200ms)
+  expect has_no_list(one) and one.is_visible("Lay it again")
+  for _ in 0..2 { yank(one, 45, 300) }
+  wait(200ms)
+  expect other.texts(css(".applause p")) == ["Voilà! Set in 2 yanks."] and marked(other) == []
+}

@@ -83,6 +83,14 @@ pub fn Sitting.reported(self, progress: Progress) -> Attempt? {
   if @recalled is some(attempt) and attempts.has(attempt) { attempt } else { attempts.first() }
 }
 
+// Whether the dishes on show are those of a miss that another tab has since taken off the list.
+// Setting the table there doesn't count: that starts the numbers again.
+pub fn Sitting.shows_a_forgotten_yank(self, progress: Progress) -> Bool {
+  judged = @judged_tally?.last_attempt() else return false
+  tally = progress.tally_at(@level.name)
+  not @is_won() and judged.number <= tally.yanks and not tally.attempts().has(judged)
+}
+
 // The review goes by the pull and the snips that the yank had.
 pub fn review_again(level: Level, attempt: Attempt) -> Review {
   claim if attempt.snips.size <= level.most_snips() {
