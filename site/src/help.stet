@@ -5,6 +5,7 @@ import extra/data_table { column }
 import widgets/dialog
 import widgets/shortcuts
 import ./keys
+import ./rules/attempt { most_listed }
 import ./rules/crockery { Kind }
 import ./rules/place { leeway }
 import ./rules/score { three_star_yanks, two_star_yanks }
@@ -39,6 +40,8 @@ pub view Help() {
         </button>
       </header>
       <Rules/>
+      <h3>"Your yanks"</h3>
+      <Listing/>
       <h3>"The scissors"</h3>
       <Cutting/>
       <h3>"The crockery"</h3>
@@ -63,11 +66,20 @@ view Rules() {
     <li>
       "Each ring takes exactly one upright dish of its own kind, within {leeway / centimeter} cm of its middle."
     </li>
-    <li>"Blue crosses show where your last yank left the dishes."</li>
+    <li>"Blue crosses show where the yank in the report left the dishes."</li>
     <li>
       "Set a table within {three_star_yanks} yanks for three stars, or {two_star_yanks} for two. A hint costs a star, but never your last."
     </li>
     <li>"A table keeps your yanks and hints until you set it, even if you leave."</li>
+  </ul>
+}
+
+view Listing() {
+  <ul>
+    <li>
+      "Your latest {most_listed} yanks at a table are listed under the report, until you set it. Press one to bring back its pull, snips, report and crosses. That's free, and nothing is pulled until you yank."
+    </li>
+    <li>"“Forget” takes a dud off the list for good. It still counts toward your stars."</li>
   </ul>
 }
 

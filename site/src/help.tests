@@ -24,6 +24,14 @@ test "the help explains the scissors" {
   expect tab.has_text(role(:dialog), "A snip is a round hole, 20 cm across.")
 }
 
+test "the help explains the list of yanks" {
+  tab = open_game()
+  tab.click("How to play")
+  expect tab.is_visible("Your yanks")
+  expect tab.has_text(role(:dialog), "Your latest 10 yanks at a table are listed under the report")
+  expect tab.has_text(role(:dialog), "It still counts toward your stars.")
+}
+
 test "keys don't reach the game while the help is open" {
   tab = open_game()
   tab.click("How to play")
