@@ -5,7 +5,7 @@ import ./cutting
 import ./drag
 import ./game
 import ./rules/attempt { Attempt }
-import ./rules/sitting { review_again }
+import ./rules/sitting { count_in_place }
 import ./words { pull_text, snip_text, snips_text }
 
 data Row { yank: Attempt }
@@ -73,9 +73,9 @@ view GoBack(yank: Attempt) {
 }
 
 view InPlace(yank: Attempt) {
-  live review = review_again(game.level, yank)
+  live count = count_in_place(game.level, yank)
 
-  "{@review.served_count()} of {@review.remarks.size}"
+  "{@count} of {game.level.places.size}"
 }
 
 // Each row has a button of its own, so the page drops the rest of a double click or tap.

@@ -5,7 +5,7 @@ import ./level { Level }
 import ./place { are_all_filled, is_properly_set }
 import ./pull { Pull, Yank }
 import ./review { Review, review_of }
-import ./scene { Scene, film }
+import ./scene { Scene, film, outcome }
 import ./score { Progress, Tally, differs_only_at, stars_for }
 import ./snip { Snip, snipped }
 
@@ -98,6 +98,14 @@ pub fn review_again(level: Level, attempt: Attempt) -> Review {
   }
 
   review_of(level, attempt.pull, level.allowed(attempt.snips))
+}
+
+// A row needs just this. A whole review plays up to three more yanks to find its advice.
+pub fn count_in_place(level: Level, attempt: Attempt) -> Int {
+  claim if review_again(level, attempt) returns review { result == review.served_count() }
+
+  dishes = outcome(level.dishes, level.yank(attempt.pull, level.allowed(attempt.snips)))
+  level.places.count(place => place.verdict(dishes) == :served)
 }
 
 pub fn Sitting.is_won(self) -> Bool {
