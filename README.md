@@ -8,7 +8,7 @@ The waiter has laid every dish in the wrong place. You get one yank of the cloth
 
 **Each table keeps its own yanks and hints until you set it,** however you leave it or the page. They're kept in the browser with your stars, and all its tabs share them. You come back to the table laid again, with your hints, the report, sliders and snips of the newest yank in its list, and the scissors off, but no replay. If the list is empty, you come back to 45° at 3.00 m/s and an uncut cloth. Setting a table ends its count and empties its list, so a later go can still earn three stars.
 
-**"Your yanks" lists the latest ten at the table, newest first,** each with its number, its pull, how many were in place, and its snips if the table has scissors. In a save from before the list, it begins with the last yank.
+**"Your yanks" lists the latest ten at the table, newest first,** each with its number, its pull, how many were in place, and its snips if the table has scissors. It isn't shown while it's empty. In a save from before the list, it begins with the last yank.
 - Pressing a row lays the table with that yank's pull and snips, and shows its report and blue crosses. They stay on show, and the row stays marked, until your next yank is judged, you press another row or you leave.
 - "Forget" removes a yank's row, report and crosses for good, in every tab. If it was on show, the newest that's left is shown instead. Forgetting lays the table again, and leaves the sliders and snips alone. A double click or tap forgets just one.
 - **A forgotten yank still counts toward your stars,** as does one that an eleventh has pushed off the list. Neither comes back, and their numbers aren't used again until the table is set.
@@ -26,6 +26,7 @@ It's written in Stet, whose pages are experimental. It has only been tried in Ch
 - **Advice within 30° of the head waiter's direction is only a guess,** unless one of its first three rules fits. On The Banquet, 85° at 2.99 m/s is "Too leisurely", though only slower pulls set it from there.
 - **A leaning dish swings round when it's knocked.** It leans along the way that it's moving, so its top moves at once, by about 5 cm on The Cannon at 253° and 1.69 m/s.
 - **Counts last only as long as the browser's storage.** If that's full, they're lost at a reload, as new stars are. A browser that crashes can lose the yank that it was showing, and its last minute of saves.
+- **A build from before the list cuts every list back to its last yank** when it saves, as in a tab that was left open. That yank is then listed even if it was forgotten. Stars and counts are kept.
 
 ## The rules, and what's proved
 
@@ -57,7 +58,7 @@ The rules are in site/src/rules, and move the dishes 500 times a second, in whol
 
 **A yank is played on the cloth that you saw: the table's own, less your snips.**
 - Proved: a snip takes away just the cloth within 10 cm of its middle, whatever it overlaps. A sitting never has more snips than its table allows, even from a save that does, and its yank is played on the table's cloth less just those. A surprise allows none.
-- Proved: cutting adds that one snip if any is left, and moving or mending changes just the one. Each lays the table and keeps the aim, or does nothing during a yank. Only those three and the second hint change a sitting's snips. A review is worked out from the pull and the snips that were kept with its yank.
+- Proved: cutting adds that one snip if any is left, and moving or mending changes just the one. Each lays the table and keeps the aim, or does nothing during a yank. Only those three, the second hint and going back to a yank change a sitting's snips. A review is worked out from the pull and the snips that were kept with its yank.
 - Only tested: that the canvas, the gold strips and the list show those snips, that clicks, drags and keys cut, move and mend the right one and never yank, and that the twelve allow none.
 
 **You win, and earn stars, only by setting the table.**
@@ -66,9 +67,18 @@ The rules are in site/src/rules, and move the dishes 500 times a second, in whol
 - Only tested: that the page judges every yank, even if you leave during it, that the controls set the aim and spend one yank or hint at a time, that a sitting is at the table that you chose, and that the report, the applause and the dishes on show follow the result.
 
 **Until you've set a table, nothing gives back a yank or a hint there.**
-- Proved: each yank that's judged, and each hint, adds one to its own table's count, and changes no other table's. Only a win at that table lowers its count, and a win always ends it. A new sitting starts with the table laid, and aimed and cut as its last yank was.
-- Proved: nothing writes to the browser's storage but judging a yank, taking a hint and the mute button. Only the first two change a count, so cutting, moving and mending are free, and change no other table.
+- Proved: each yank that's judged, and each hint, adds one to its own table's count, and changes no other table's. Only a win at that table lowers its count, and a win always ends it. Forgetting a yank changes no count and no stars.
+- Proved: nothing writes to the browser's storage but judging a yank, taking a hint, forgetting a yank and the mute button. Only the first two change a count, so cutting, moving, mending and going back to a yank are free, and change no other table.
 - Only tested: the lines in progress.stet that hand the stars and counts to that storage, that they come back after a reload or in another tab, and that the page shows them.
+
+**A row brings back just the pull, snips and report that its yank had.**
+- Proved: a miss goes to the top of its table's list, with its number and the pull and snips that were played, above the newest nine. A win empties the list. No row is ever altered, and none that has gone comes back. A save from before the list begins it with the last yank.
+- Proved: going back to a listed yank lays the table with its pull and snips, and makes it the one that's reported. Its report is worked out from just the table and those, as it was the first time, and its row counts as many in place. A new sitting is laid as the newest yank was, or at 45° and 3.00 m/s, uncut, if there's none.
+- Proved: forgetting removes just that row, lays the table, and keeps the aim and the snips. The yank on show stays if it's still listed, and otherwise the newest takes its place, if there is one. Neither going back nor forgetting does anything during a yank.
+- Only tested: that the page draws those rows, marks the right one and passes on the one that you pressed, that a double click or tap forgets just one, the keyboard, the fit on a phone, and that another tab lets go of a forgotten yank.
+
+**Nothing that you do in one table's list changes another table.**
+- Proved: going back saves nothing, and forgetting leaves every other table's stars, count and list as they were.
 
 **After a miss, the first of these that fits gives the head waiter's advice.** His pull and snips are the ones that the two hints give, whether or not you've taken them.
 1. If your direction and snips would set the table at his speed, it's "Too brisk" for a yank that's faster than his, and "Too leisurely" for a slower one.
@@ -98,4 +108,4 @@ The drawing is only tested. Tests say which sounds a pull makes, but nobody has 
 
 In site/src, rules/ has no vars or views, rules/proofs/ has the lemmas behind its claims, draw/ paints the canvas, game.stet keeps the `Sitting` (rules/sitting.stet) that's being played, progress.stet keeps the `Progress` (rules/score.stet) that's saved, and the other files are the page's parts.
 
-It uses Stet's look, icons, dialog, tooltips, shortcuts and data table. It leaves out extra/gestures, which is for panning and zooming where this needs one finger's start and end, and toasts, since a yank's result should stay until the next one. The snips are a plain list and not a data table, since there are three at most, with nothing to sort or filter.
+It uses Stet's look, icons, dialog, tooltips, shortcuts and data table, which has the crockery and the list of yanks. It leaves out extra/gestures, which is for panning and zooming where this needs one finger's start and end, and toasts, since a yank's result should stay until the next one. The snips are a plain list and not a data table, since there are three at most, with nothing to sort or filter.
