@@ -26,15 +26,19 @@ It's written in Stet, whose pages are experimental. It has only been tried in Ch
 - **Advice within 30° of the head waiter's direction is only a guess,** unless one of its first three rules fits. On The Banquet, 85° at 2.99 m/s is "Too leisurely", though only slower pulls set it from there.
 - **A leaning dish swings round when it's knocked.** It leans along the way that it's moving, so its top moves at once, by about 5 cm on The Cannon at 253° and 1.69 m/s.
 - **Counts last only as long as the browser's storage.** If that's full, they're lost at a reload, as new stars are. A browser that crashes can lose the yank that it was showing, and its last minute of saves.
-- **A build from before the list cuts every list back to its last yank** when it saves, as in a tab that was left open. That yank is then listed even if it was forgotten. Stars and counts are kept.
+- **A tab that's left open on an older build stops saving** once a newer build has been opened. It says that it couldn't save, and the stars and counts that it earns are lost at a reload.
+- **Going back to a build from before the list cuts every list back to its last yank** when it saves. That yank is then listed even if it was forgotten. Stars and counts are kept.
 
 ## The rules, and what's proved
 
-The rules are in site/src/rules, and move the dishes 500 times a second, in whole micrometers. The proofs are about calls that return. They don't rule out a panic, such as from a number that's too large. Those about the page's handlers also rest on Stet's experimental model of a page.
+The rules are in site/src/rules, and move the dishes 500 times a second, in whole micrometers. Three gaps apply to all that follows:
+- **The proofs cover the rules, and the page around them is only tested.** So it's only tested that each click, drag and key uses the right rule and no other, that the page shows what the rules say, and that stars, counts and lists come back after a reload or in another tab. The limits above say when a save can be lost.
+- No proof rules out an error that stops a move partway, such as from a number that's too large.
+- The proof of which actions write to storage also rests on Stet's experimental model of a page.
 
 **A dish feels the cloth's pull only while it's standing on cloth.** That means that it's upright and its middle is over cloth.
-- Proved: at any other tick it moves just as it would with no cloth, gains no speed from what's under it, and stays put if it has stopped. On cloth, its velocity moves toward the cloth's and never past it. Friction is its whole grip on cloth, and three quarters of that on wood. While it slips, its velocity changes by at least what that friction is worth, and by no more than that along or across the table. The cloth and its holes move together, at a steady velocity.
-- Proved: the only other thing that acts on a dish is a knock, which changes just its velocity. That takes two dishes that touch and are closing, so a dish at rest off the cloth stays at rest until another runs into it. A knock sends it straight away from the other, at 85% of the speed at which they closed, and the other gets the opposite.
+- Proved: at any other moment it moves just as it would with no cloth, gains no speed from what's under it, and stays put if it has stopped. On cloth, its velocity moves toward the cloth's and never past it. Friction is its whole grip on cloth, and three quarters of that on wood. While it slips, its velocity changes by at least what that friction is worth, and by no more than that along or across the table. The cloth and its holes move together, at a steady velocity.
+- Proved: the only other thing that acts on a dish is a knock, which changes just its velocity. A knock takes two dishes that touch and are closing, so a dish at rest off the cloth stays at rest until another runs into it. A knock sends it straight away from the other, at 85% of the speed at which they closed, and the other gets the opposite.
 - Only tested: which points a shape contains, that a bearing and a speed give the cloth the right velocity, and that whole trips agree with school mechanics.
 
 **Toppling is decided by a dish's height, base and grip.**
@@ -42,43 +46,42 @@ The rules are in site/src/rules, and move the dishes 500 times a second, in whol
 - Only tested: how much sooner it topples, that it goes over forward as it does backward, and how it rocks and settles after a short drag.
 
 **Each place setting accepts exactly one upright dish of the right kind.**
-- Proved: a place is served exactly when one dish is within 5 cm of it, and that dish is upright and of its kind. No dish can serve two places. The review of a yank marks a place as served exactly when it is, and is perfect exactly when they all are.
-- Proved: the review counts just the places that are served. A ring is called crowded exactly when it holds two dishes or more. If it holds just one, the remark names that dish if it's of the wrong kind, and otherwise says whether it has toppled.
-- Only tested: the words in which the page gives a remark, and that its "N of M in place" shows that count.
+- Proved: a ring is filled exactly when just one dish is within 5 cm of its middle, and that dish is upright and of its kind. No dish can fill two rings.
+- Proved: a yank's report marks and counts just the filled rings as "in place", and calls the table set exactly when they're all filled. A ring is called crowded exactly when it holds two dishes or more. If it holds just one, the remark names that dish if it's of the wrong kind, and otherwise says whether it has toppled.
 
 **An empty ring's remark is about its own dish,** which is the one that the head waiter's pull and snips leave in it. If that's in place in another ring, the remark is about that ring's own dish instead, and so on.
 - Proved: the remark follows that rule, given that a table lists its dishes in the order of their own rings. It's never about a dish that's in place, and no two empty rings speak of the same dish.
-- That order is checked on every call for a made-up table, and only tested for the eighteen.
+- That order is checked each time that a Chef's Surprise is made, and only tested for the eighteen tables.
 - Only tested: that the rule always comes to a dish, and what's said of it, such as how far short it is.
 
 **A yank is judged when it's over.**
-- Proved: a yank ends as soon as the cloth has gone two meters and every dish is at rest, with half a second for one that's down to land, or else after six seconds. The dishes that are judged are those of its last scene, with none added, lost or changed in kind. If it ends before the six seconds, and its cloth began within the table, nothing would have moved afterward.
-- Every cloth lies within the table. The build checks that for the eighteen tables, it's proved for every surprise, and any other table would be checked as it's made.
+- Proved: a yank ends as soon as the cloth has gone two meters and every dish is at rest, with half a second for one that's down to land, or else after six seconds. The dishes are judged as it leaves them, with none added, lost or changed in kind. If it ends before the six seconds, and its cloth began within the table, nothing would have moved afterward.
+- Every cloth lies within the table. The build checks that for the eighteen tables, and it's proved for every surprise.
 - Only tested: that a yank at a real table never needs the six seconds.
 
 **A yank is played on the cloth that you saw: the table's own, less your snips.**
-- Proved: a snip takes away just the cloth within 10 cm of its middle, whatever it overlaps. A sitting never has more snips than its table allows, even from a save that does, and its yank is played on the table's cloth less just those. A surprise allows none.
-- Proved: cutting adds that one snip if any is left, and moving or mending changes just the one. Each lays the table and keeps the aim, or does nothing during a yank. Only those three, the second hint and going back to a yank change a sitting's snips. A review is worked out from the pull and the snips that were kept with its yank.
-- Only tested: that the canvas, the gold strips and the list show those snips, that clicks, drags and keys cut, move and mend the right one and never yank, and that the twelve allow none.
+- Proved: a snip takes away just the cloth within 10 cm of its middle, whatever it overlaps. You never have more snips than the table allows, even if a save holds more, and your yank is played on the table's cloth less just those. A surprise allows none.
+- Proved: cutting adds that one snip if any is left, and moving or mending changes just the one. Each lays the table and keeps the aim, or does nothing during a yank. While you stay at a table, only those three, the second hint and going back to a yank change your snips.
+- Only tested: that cutting never yanks, that the first twelve tables allow no snip, and that a double click or tap cuts just one. REVIEWS.md has a case where it cuts two.
 
 **You win, and earn stars, only by setting the table.**
-- Proved: in a sitting at a table, the yank that's played and judged is the one that was aimed, on that table's dishes and snipped cloth. It's won exactly when it has been judged and left every place served, and its review is perfect exactly then.
-- Proved: stars are recorded only for a yank that's won. The stars for a count of yanks and hints are as above, and at least one. A win raises its table's stars to what its whole count earns, never lowers them, and leaves every other table's alone.
-- Only tested: that the page judges every yank, even if you leave during it, that the controls set the aim and spend one yank or hint at a time, that a sitting is at the table that you chose, and that the report, the applause and the dishes on show follow the result.
+- Proved: the yank that's played and judged is the one that you aimed, on that table's dishes and snipped cloth. It wins exactly when it has been judged and left every ring filled, and its report calls the table set exactly then.
+- Proved: stars are recorded only for a yank that wins. The stars for a count of yanks and hints are as above, and at least one. A win raises its table's stars to what its whole count earns, never lowers them, and leaves every other table's alone.
+- Only tested: that every yank is judged, even if you leave during it, that a press spends one yank or hint at a time, and that you're at the table that you chose.
 
 **Until you've set a table, nothing gives back a yank or a hint there.**
 - Proved: each yank that's judged, and each hint, adds one to its own table's count, and changes no other table's. Only a win at that table lowers its count, and a win always ends it. Forgetting a yank changes no count and no stars.
-- Proved: nothing writes to the browser's storage but judging a yank, taking a hint, forgetting a yank and the mute button. Only the first two change a count, so cutting, moving, mending and going back to a yank are free, and change no other table.
-- Only tested: the lines in progress.stet that hand the stars and counts to that storage, that they come back after a reload or in another tab, and that the page shows them.
+- Proved: nothing writes to the browser's storage but judging a yank, taking a hint, forgetting a yank and the mute button. The rules for cutting, moving, mending and going back to a yank can't touch a count.
+- Only tested: that the controls for those four spend no yank or hint, so that they're free.
 
 **A row brings back just the pull, snips and report that its yank had.**
-- Proved: a miss goes to the top of its table's list, with its number and the pull and snips that were played, above the newest nine. A win empties the list. No row is ever altered, and none that has gone comes back. A save from before the list begins it with the last yank.
-- Proved: going back to a listed yank lays the table with its pull and snips, and makes it the one that's reported. Its report is worked out from just the table and those, as it was the first time, and its row counts as many in place. A new sitting is laid as the newest yank was, or at 45° and 3.00 m/s, uncut, if there's none.
+- Proved: a miss goes to the top of its table's list, with its number and the pull and snips that were played, and the newest nine rows stay below it. A win empties the list. No row is ever altered, and none that has gone comes back. A save from before the list begins it with the last yank.
+- Proved: going back to a listed yank lays the table with its pull and snips, and makes it the one that's reported. Its report is worked out from just the table, that pull and those snips, as it was the first time, and its row gives the same number in place. You arrive at a table with its newest yank's pull and snips, or at 45° and 3.00 m/s, uncut, if it has none.
 - Proved: forgetting removes just that row, lays the table, and keeps the aim and the snips. The yank on show stays if it's still listed, and otherwise the newest takes its place, if there is one. Neither going back nor forgetting does anything during a yank.
-- Only tested: that the page draws those rows, marks the right one and passes on the one that you pressed, that a double click or tap forgets just one, the keyboard, the fit on a phone, and that another tab lets go of a forgotten yank.
+- Only tested: that the right row is marked, that a double click or tap forgets just one, that the list fits a phone, and that another tab stops showing a forgotten yank.
 
 **Nothing that you do in one table's list changes another table.**
-- Proved: going back saves nothing, and forgetting leaves every other table's stars, count and list as they were.
+- Proved: the rule for going back can't touch what's saved, and the rule for forgetting leaves every other table's stars, count and list as they were.
 
 **After a miss, the first of these that fits gives the head waiter's advice.** His pull and snips are the ones that the two hints give, whether or not you've taken them.
 1. If your direction and snips would set the table at his speed, it's "Too brisk" for a yank that's faster than his, and "Too leisurely" for a slower one.
@@ -87,15 +90,17 @@ The rules are in site/src/rules, and move the dishes 500 times a second, in whol
 4. If your direction is more than 30° from his, the shorter way round, it's "Off the line".
 5. Otherwise it's only a guess from the commonest kind of miss, and can be wrong.
 
-- Proved: the hints give his direction and then his whole pull and his snips, and the advice follows these rules. If you keep his direction and miss with another speed or other snips, you're never told to turn, and "slower" or "faster" points toward a speed that sets the table with your snips or his, given that his own answer sets it (see below). If you're more than 30° off, you're never told to change speed unless that can set the table, with your snips or his. You're only sent to the scissors at a table that has some, and when his snips would set it with your pull.
-- Only tested: what the guess is, and that the page shows the right hint, marks and sentence.
+- Proved: the hints give his direction and then his whole pull and his snips, and the advice follows these rules.
+- Proved: if you keep his direction and miss with another speed or other snips, you're never told to turn, and "slower" or "faster" points toward a speed that sets the table with your snips or his, given that his own answer sets it (see below).
+- Proved: if you're more than 30° off, you're never told to change speed unless that can set the table, with your snips or his. You're only sent to the scissors at a table that has some, and when his snips would set it with your pull.
+- Only tested: what the guess is.
 
 **Every table can be set, and none of the last six without a snip.**
-- Checked on every call: a made-up table is only offered once a pull has been found to set it. That the search ends is only tested, on the first 40.
+- Checked each time that one is made: a Chef's Surprise is only offered once a pull has been found to set it. That the search ends is only tested, on the first 40.
 - Only tested: the eighteen tables, both in the rules and by playing each in the browser. At the last six, his answer still works with any one snip 2 cm off, or with the pull 1° and 0.03 m/s off, and fewer of the pulls near his work at each than at the one before.
 - Tested in full: none of the 108,360 pulls that there are sets any of those six uncut.
 
-The drawing is only tested. Tests say which sounds a pull makes, but nobody has listened to them.
+Tests say which sounds a pull makes, but nobody has listened to them.
 
 ## What the brief left open
 
