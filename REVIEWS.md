@@ -33,3 +33,45 @@ Each of these was seen. README.md gives most of them as limits.
 - **The rules:** 334,800 pulls, at every bearing, over the eighteen tables and twelve surprises, with his snips or random ones. None panicked, lasted over 2.3 s, or asked for a speed beyond the slider's ends. The first 1,000 surprises can all be made.
 
 Not tried: other browsers, a real phone, a browser that crashes, and the sound.
+
+## 2027-01-09, at b21a1d0
+
+Three bugs, worst first. This review used the released build in Chromium, and looked where the last one didn't: at small and slow phones, crashes, sound and the surprises. The phones were emulated.
+
+### On a small phone that's held sideways, trying to scroll spends yanks
+
+- **Input.** In a new browser, with touch and a page area of 592 × 336, swipe up from the table buttons to see the rest of the table. Then swipe up by 160 px in the middle of the screen, three times, to reach the sliders.
+- **Right answer.** The sliders, "Yank!" and the report can be reached without spending a yank. At 609 × 336 and 640 × 360, the whole table and "Yank!" are in sight together.
+- **What it did.** The picture is 576 × 384, which is taller than the screen, and all of those are below it. The first swipe scrolled 108 px, and a flick only 143, which leaves the picture over nearly the whole screen. Each later swipe scrolled nothing, and yanked at 0° and 4.43 m/s. After three, Table for One was playing for two stars, and its report had never been in sight. A swipe on the 8 px margin beside the picture does get past it.
+- **Where else.** 568 × 320 and 608 × 336.
+
+### On a slow phone, a double tap on "Next table" spends a yank at a Chef's Surprise
+
+- **Input.** In a new browser, with touch at 390 × 844, go to table 18, miss once, take both hints and yank. Slow the processor six times (`Emulation.setCPUThrottlingRate`), and double-tap "Next table", with 0.12 s between the taps.
+- **Right answer.** Chef's Surprise No. 1, with no yank spent. README.md says "A double click or tap never spends an extra yank or hint."
+- **What it did.** It yanked at once, and saved "Yank 1, 45° at 3.00 m/s: 0 of 5 in place", five times out of five. That count can't be given back, and a surprise can't be played again once it's set.
+- **Where else.** Slowed four times, it happened in 3 of 6 tries at No. 1, 4 of 4 at No. 41, and the one try at No. 5. Each time, the page was busy for about half a second or more after the first tap. It didn't happen at full or half speed, with a mouse, or on the way to tables 2 and 18 when slowed six times.
+
+### After the browser's graphics restart, the table and its cloth aren't drawn
+
+- **Input.** Start Chromium with an accelerated canvas (`--enable-gpu --ignore-gpu-blocklist --enable-gpu-rasterization --use-angle=swiftshader --enable-unsafe-swiftshader`), and go to Moths! Restart its graphics process with `Browser.crashGpuProcess`, which stands in for a driver that resets. Wait five seconds, and press the right arrow key.
+- **Right answer.** The picture comes back, since the page is still running and the browser has restored the canvas.
+- **What it did.** The canvas was blank until the key. Then the dishes, rings and gold strips were drawn on black, with no room, table, cloth or holes, and no notice. It stayed so through a yank, which counted, and after laying the table again. Going to another table brought it back. Table for One did the same, until a reload.
+
+### For the owner to decide
+
+- **A surprise can't be played again once it's set.** After No. 1 was set with two hints, "Next table" and the chef's hat both led to No. 2. README.md says that "a later go can still earn three stars", and gives no exception.
+- **A crash loses stars,** as README.md's limits say. A tab that crashed during a winning yank lost the win. A browser that was killed 2 s after two tables were set lost both, and one that was killed 12 s after kept them.
+- **A fruit stand can hide most of its own ring.** It does at Surprises No. 140 and No. 166, though the ghost and some of the tag still show.
+- **The guessed advice can send you off a direction that wins.** Twenty pulls at After You, and 46 at Surprise No. 6, are "Off the line" though another speed sets the table from there. Valentine, Stand Easy and A Soft Touch have under ten each. I worked that out from the rules, and Grandmother's Doily took too long to count.
+
+### What else was tried, with nothing found
+
+- **The page:**
+  - 1,000 random steps by mouse, touch and keys, with resizes and keys in the middle of a drag. The sliders always matched their readings, no count fell without a win, and nothing panicked.
+  - Leaving the page and pressing Back: during a yank, after another tab had played, and without the back-forward cache.
+  - Storage that's blocked, the keys after a yank from ten different controls, a held Enter on "Forget", and double clicks outside "How to play".
+  - Slowed double taps on a hint, "Forget", "Mend" and "Lay it again".
+- **The sound,** measured over five yanks: a win and a miss end with their own tunes, the loudest peak was 0.37 of full scale, and Mute is silent. Nobody listened to it.
+- **The surprises:** the first 80 each open in under 0.2 s, and no fruit stand is just in front of another dish in the first 300.
+- **The rules:** over 200,880 pulls at the eighteen tables, no two dishes came to rest overlapping by as much as 1 mm.
