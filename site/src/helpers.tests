@@ -1,8 +1,19 @@
-import test_tabs { BrowserTab, TestColor, becomes_true, css, open_tab, wait }
+import test_tabs { BrowserTab, TestColor, becomes_true, css, open_blank_tab, open_tab, wait }
 
 // Few frames keep the tests quick.
 pub fn open_game(address: Str = "/") -> BrowserTab {
   tab = open_tab(address)
+  tab.set_frame_rate(10)
+  wait(200ms)
+  tab
+}
+
+// With a touch screen, the buttons are larger.
+pub fn open_on_phone(width: Int, height: Int) -> BrowserTab {
+  tab = open_blank_tab()
+  tab.add_touch_screen()
+  tab.resize(width, height)
+  tab.visit("/")
   tab.set_frame_rate(10)
   wait(200ms)
   tab

@@ -1,0 +1,45 @@
+// How the page fits a phone, and how it's scrolled there.
+import test_tabs { BrowserTab, css }
+import ./helpers { open_on_phone, watch_to_the_end }
+
+with test_tabs
+
+const stage = css("#stage")
+
+fn is_in_sight(tab: BrowserTab, target: Str, width: Int, height: Int) -> Bool {
+  box = tab.bounding_box(target)
+  0.0 <= box.x <= F64(width) - box.width and 0.0 <= box.y <= F64(height) - box.height
+}
+
+test "a small phone on its side shows the whole picture and the button together" {
+  set_time_limit(2m)
+  (width, height) = each((568, 320), (592, 336), (608, 336))
+  tab = open_on_phone(width, height)
+  for table_button in [
+    "Table 1: Table for One, 0 stars",
+    "Table 18: The Tailor's Wedding, 0 stars",
+  ] {
+    tab.tap(table_button)
+    expect is_in_sight(tab, stage, width, height) and is_in_sight(tab, "Yank!", width, height)
+    expect not tab.overflows_horizontally(css("html"))
+  }
+}
+
+// The two heights are on the screen, wherever the page has been scrolled to.
+fn swipe(tab: BrowserTab, x: F64, from: F64, to: F64) {
+  body = css("body")
+  top = tab.bounding_box(body).y
+  tab.finger_down(body, x, from - top)
+  tab.finger_move(body, x, to - top)
+  tab.finger_up()
+}
+
+test "swiping beside the picture reaches the list, and spends nothing" {
+  tab = open_on_phone(592, 336)
+  tab.tap("Yank!")
+  watch_to_the_end(tab)
+  for _ in 0..5 { swipe(tab, 440.0, 300.0, 140.0) }
+  expect is_in_sight(tab, css(".yanks"), 592, 336) and tab.is_visible("Lay it again")
+  expect tab.texts(css(".yanks tbody tr")) == ["1 45° at 3.00 m/s 0 of 4 Forget"]
+  expect tab.count(css(".stake .earned")) == 3
+}
