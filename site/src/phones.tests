@@ -25,6 +25,47 @@ test "a small phone on its side shows the whole picture and the button together"
   }
 }
 
+// These include each side of every width at which the styles change.
+const widths: List<Int> = [320, 360, 480, 567, 568, 608, 609, 667, 736, 844, 960, 961, 1120, 1121]
+
+fn go_to_table(tab: BrowserTab, number: Int) { tab.tap(css("nav button:nth-child({number})")) }
+
+test "any sideways phone from 568 by 320 up shows the whole picture and the button together" {
+  set_time_limit(3m)
+  tab = open_on_phone(568, 320)
+  go_to_table(tab, each(1, 18))
+  for width in widths.filter(width => width >= 568) {
+    for height in [320, 360, 390, 430, 512] {
+      tab.resize(width, height)
+      hidden = [stage, "Yank!"].filter(target => not is_in_sight(tab, target, width, height))
+      expect (width, height, hidden) == (width, height, [])
+      expect not tab.overflows_horizontally(css("html"))
+    }
+  }
+}
+
+test "the smallest of those phones does so at every table, however long its note" {
+  set_time_limit(2m)
+  tab = open_on_phone(568, 320)
+  for number in 1..=19 {
+    go_to_table(tab, number)
+    expect is_in_sight(tab, stage, 568, 320) and is_in_sight(tab, "Yank!", 568, 320)
+  }
+}
+
+// A swipe on the picture is a yank, so there always has to be somewhere else for a thumb.
+test "on any screen, the picture leaves room to scroll by" {
+  set_time_limit(3m)
+  tab = open_on_phone(360, 640)
+  for width in widths {
+    for height in [200, 260, 320, 400, 512, 513, 640] {
+      tab.resize(width, height)
+      spare_height = F64(height) - tab.bounding_box(stage).height
+      expect (width, height, spare_height >= 48.0) == (width, height, true)
+    }
+  }
+}
+
 // The two heights are on the screen, wherever the page has been scrolled to.
 fn swipe(tab: BrowserTab, x: F64, from: F64, to: F64) {
   body = css("body")
