@@ -4,6 +4,8 @@ The waiter has laid every dish in the wrong place. You get one yank of the cloth
 
 **Drag the cloth and let go.** The drag's direction is the pull's, and a longer drag is a faster pull, which moves the dishes *less*. Or use the sliders, or the arrow keys and Y. While you aim, gold strips show the cloth that will pass under each dish. Afterward you're told how each one missed, and can scrub back through the yank. Three yanks or fewer earn three stars, six earn two, and a hint costs one. A double click or tap never spends an extra yank or hint. If you leave the table or the page during a yank, or hide the page, the yank is judged at once.
 
+**On a sideways phone, from 568 × 320 up, the whole picture and "Yank!" are in sight together.** A swipe on the picture is a drag, so scroll by swiping beside it. On a smaller screen, the picture is still never taller than the screen.
+
 **Tables 13 to 18 can't be set until you've cut the cloth.** Each allows one to three snips. A snip is a round hole, 20 cm across, whose middle is at whole centimeters anywhere on the table, written (right of the table's middle, toward you). While "Scissors" is on, a click or tap on the table cuts a snip, dragging a snip moves it, and no drag yanks. A double click or tap cuts just one. With the keyboard, "Cut a snip" cuts one in the middle, and the arrow keys move the one that has the focus in the list. "Mend" removes one. All this is free, can't be done during a yank, and lays the table again after one, as turning the scissors on does. Snips stay after a yank, and the report, which names them, and the blue crosses are about the snips that it had. The second hint puts the head waiter's snips in place of yours, and they stay named and marked until you set the table.
 
 **Each table keeps its own yanks and hints until you set it,** however you leave it or the page. They're kept in the browser with your stars, and all its tabs share them. You come back to the table laid again, with your hints, the report, sliders and snips of the newest yank in its list, and the scissors off, but no replay. If the list is empty, you come back to 45° at 3.00 m/s and an uncut cloth. Setting a table ends its count and empties its list, so a later go can still earn three stars.
@@ -25,6 +27,7 @@ It's written in Stet, whose pages are experimental. It has only been tried in Ch
 
 - **Advice within 30° of the head waiter's direction is only a guess,** unless one of its first three rules fits. On The Banquet, 85° at 2.99 m/s is "Too leisurely", though only slower pulls set it from there.
 - **A leaning dish swings round when it's knocked.** It leans along the way that it's moving, so its top moves at once, by about 5 cm on The Cannon at 253° and 1.69 m/s.
+- **A swipe that starts on a slider moves it,** as well as scrolling. That changes your aim and lays the table again, but spends nothing.
 - **Counts last only as long as the browser's storage.** If that's full, they're lost at a reload, as new stars are. A browser that crashes can lose the yank that it was showing, and its last minute of saves.
 - **A tab that's left open on an older build stops saving** once a newer build has been opened. It says that it couldn't save, and the stars and counts that it earns are lost at a reload.
 - **Going back to a build from before the list cuts every list back to its last yank** when it saves. That yank is then listed even if it was forgotten. Stars and counts are kept.

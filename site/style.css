@@ -63,19 +63,26 @@ h2, h3 { font-family: var(--font-heading) }
 aside h2 { font-size: 1.6rem }
 aside hgroup p { color: var(--faded) }
 
-/* A phone on its side has room for the whole picture only if that narrows. */
-@media (max-height: 32rem) and (orientation: landscape) {
-  .game { padding: 0.25rem 0.5rem }
-  .game > header { row-gap: 0; margin-bottom: 0.4rem }
-  main { grid-template-columns: minmax(0, calc((100dvh - 5.5rem) * 1.5)) minmax(17rem, 1fr); gap: 0.5rem }
-  h1, aside h2 { font-size: 1.35rem }
-  aside { gap: 0.6rem; padding: 0.8rem }
-}
-
 @media (max-width: 38rem), (max-width: 60rem) and (orientation: portrait) {
   .game { padding: 0.5rem }
   main { grid-template-columns: minmax(0, 1fr); gap: 0.5rem }
   main > div { position: static }
   h1 { font-size: 1.35rem }
   aside { gap: 0.6rem; padding: 0.8rem }
+}
+
+/* A phone on its side has room for the whole picture only if that narrows. A swipe on it is a yank,
+   so it must never fill the screen. With a touch screen, the header takes nearly 6rem. */
+@media (max-height: 32rem) and (orientation: landscape) {
+  .game { --widest-picture: calc((100dvh - 6rem) * 1.5); padding: 0.25rem 0.5rem }
+  .game > header { row-gap: 0; margin-bottom: 0.4rem }
+  main > div { justify-self: center; width: min(100%, var(--widest-picture)) }
+  h1, aside h2 { font-size: 1.35rem }
+  aside { gap: 0.6rem; padding: 0.8rem }
+}
+
+/* From 568 pixels wide, the panel fits beside it. */
+@media (min-width: 35.5rem) and (max-height: 32rem) {
+  main { grid-template-columns: minmax(0, var(--widest-picture)) minmax(17rem, 1fr); gap: 0.5rem }
+  main > div { position: sticky }
 }

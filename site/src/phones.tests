@@ -66,6 +66,14 @@ test "on any screen, the picture leaves room to scroll by" {
   }
 }
 
+test "an upright phone has the panel below the picture, and a wider screen has it alongside" {
+  (width, height, picture_width) = each((360, 640, 344.0), (640, 360, 344.0), (1366, 768, 936.0))
+  tab = open_on_phone(width, height)
+  (picture, panel) = (tab.bounding_box(stage), tab.bounding_box(css("aside")))
+  expect picture.width == picture_width
+  expect if width < height { panel.x == picture.x } else { panel.y == picture.y }
+}
+
 // The two heights are on the screen, wherever the page has been scrolled to.
 fn swipe(tab: BrowserTab, x: F64, from: F64, to: F64) {
   body = css("body")
@@ -80,7 +88,7 @@ test "swiping beside the picture reaches the list, and spends nothing" {
   tab.tap("Yank!")
   watch_to_the_end(tab)
   for _ in 0..5 { swipe(tab, 440.0, 300.0, 140.0) }
-  expect is_in_sight(tab, css(".yanks"), 592, 336) and tab.is_visible("Lay it again")
+  expect is_in_sight(tab, css(".yanks"), 592, 336) and not tab.is_visible("Whoosh…")
   expect tab.texts(css(".yanks tbody tr")) == ["1 45° at 3.00 m/s 0 of 4 Forget"]
   expect tab.count(css(".stake .earned")) == 3
 }

@@ -29,3 +29,9 @@ nav .stars { font-size: 0.62rem }
   nav { grid-template-columns: repeat(10, minmax(0, 1fr)); gap: 0.15rem }
   nav button:last-child { grid-column: span 2 }
 }
+
+/* A phone on its side has no height for a second row. */
+@media (min-width: 35.5rem) and (max-height: 32rem) and (max-width: 38rem) {
+  nav { grid-template-columns: repeat(19, minmax(0, 1fr)) }
+  nav button:last-child { grid-column: auto }
+}
