@@ -107,13 +107,14 @@ class Page:
         return self.run(f"""[...document.querySelectorAll({json.dumps(selector)})]
             .map(element => element.innerText.replace(/\\s+/g, ' ').trim())""")
 
-    def box(self, selector):
-        return self.run(f"document.querySelector({json.dumps(selector)}).getBoundingClientRect().toJSON()")
+    def box(self, selector, number=0):
+        return self.run(f"{element(selector, number)}.getBoundingClientRect().toJSON()")
 
-    def middle(self, selector):
-        self.run(f"document.querySelector({json.dumps(selector)}).scrollIntoView({{block: 'nearest'}})")
+    def middle(self, selector, number=0):
+        """Where an element is, once it has been scrolled into sight."""
+        self.run(f"{element(selector, number)}.scrollIntoView({{block: 'nearest'}})")
         self.settle()
-        box = self.box(selector)
+        box = self.box(selector, number)
         return box["x"] + box["width"] / 2, box["y"] + box["height"] / 2
 
     def press_at(self, *spots):
@@ -150,6 +151,10 @@ class Page:
 
     def go_to_table(self, number):
         self.press(f"nav button:nth-child({number})")
+
+
+def element(selector, number=0):
+    return f"document.querySelectorAll({json.dumps(selector)})[{number}]"
 
 
 def pause():
