@@ -2,7 +2,7 @@
 
 The waiter has laid every dish in the wrong place. You get one yank of the cloth to drag them all to their rings. There are twelve tables with holes, odd cloths, things that topple and dishes that have to be knocked into place, six more where you cut the holes yourself, and then an endless run of tables that are made up on the spot.
 
-**Drag the cloth and let go.** The drag's direction is the pull's, and a longer drag is a faster pull, which moves the dishes *less*. Or use the sliders, or the arrow keys and Y. While you aim, gold strips show the cloth that will pass under each dish. Afterward you're told how each one missed, and can scrub back through the yank. Three yanks or fewer earn three stars, six earn two, and a hint costs one. A double click or tap never spends an extra yank or hint. If you leave the table or the page during a yank, or hide the page, the yank is judged at once.
+**Drag the cloth and let go.** The drag's direction is the pull's, and a longer drag is a faster pull, which moves the dishes *less*. Or use the sliders, or the arrow keys and Y. While you aim, gold strips show the cloth that will pass under each dish. Afterward you're told how each one missed, and can scrub back through the yank. Three yanks or fewer earn three stars, six earn two, and a hint costs one. A double click or tap never spends an extra yank or hint, however long the page takes over its first half. A second tap is such a half if it lands within 32 pixels of the first, before the page has answered or in the half second after. If you leave the table or the page during a yank, or hide the page, the yank is judged at once.
 
 **On a sideways phone, from 568 × 320 up, the whole picture and "Yank!" are in sight together.** A swipe on the picture is a drag, so scroll by swiping beside it. On a smaller screen, the picture is still never taller than the screen.
 

@@ -13,6 +13,7 @@ import ./rules/sitting { Sitting }
 import ./sound { SoundSwitch }
 import ./stage { Stage }
 import ./tables { Tables }
+import ./taps
 import ./yanks { Yanks }
 
 // Sitting.judge records stars, and ends a count, only for a yank that has won. No handler goes
@@ -47,7 +48,7 @@ view Page() {
         </div>
         <Replay/>
       </div>
-      <aside>
+      <aside on.pointerdown={taps.note_landing(event)} on.mount={taps.drop_second_halves()}>
         <hgroup>
           <h2>{game.level.name}</h2>
           <p>{game.level.note}</p>

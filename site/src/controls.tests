@@ -1,5 +1,5 @@
-import test_tabs { css }
-import ./helpers { open_game, watch_to_the_end, yank }
+import test_tabs { css, wait }
+import ./helpers { double_tap, open_game, watch_to_the_end, yank }
 
 with test_tabs
 
@@ -21,4 +21,20 @@ test "the main button keeps the focus, so one key goes from yank to yank" {
   tab.press(key)
   watch_to_the_end(tab)
   expect tab.is_focused("Lay it again") and tab.has_text(css(".tally"), "Yank 2,")
+}
+
+test "after a double tap, a key yanks at once, and so does a tap that comes later" {
+  is_key = each(false, true)
+  tab = open_game()
+  yank(tab, 90, 400)
+  double_tap(tab, "Lay it again")
+  expect tab.is_focused("Yank!")
+  if is_key {
+    tab.press("enter")
+  } else {
+    wait(600ms)
+    tab.tap("Yank!")
+  }
+
+  expect tab.is_visible("Whoosh…")
 }

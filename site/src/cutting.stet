@@ -4,9 +4,7 @@ import ./drag { focus_main_button, spot_of }
 import ./draw/camera { Point, in_cm, point }
 import ./game
 import ./rules/snip { Snip, snip_at, snip_radius }
-
-// The second half of a double click or tap comes within this many milliseconds.
-const double_press_time = 500.0
+import ./taps { double_press_time }
 
 data Held { number: Int, was: Snip }
 data Press { start: PointerEvent, held: Held?, is_drag: Bool = false }
