@@ -117,6 +117,13 @@ class Page:
         box = self.box(selector, number)
         return box["x"] + box["width"] / 2, box["y"] + box["height"] / 2
 
+    def on_table(self, x, y):
+        """Where a point of the table's top, which is given in centimeters, is on the screen."""
+        self.middle("#stage")
+        box = self.box("#stage")
+        scale = box["width"] / 186
+        return box["x"] + (x + 93) * scale, box["y"] + (y * 0.8 + 66) * scale
+
     def press_at(self, *spots):
         """Clicks or taps each spot, 0.12 s apart. Like a hand, it doesn't wait for the page."""
         start = time.time()

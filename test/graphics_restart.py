@@ -1,0 +1,48 @@
+#!/usr/bin/env -S python3 -B
+"""After the browser's graphics restart, the whole picture comes back by itself."""
+from chromium import Page, expect
+
+# Only a canvas that the GPU draws is lost. This GPU is made of software, so any machine has it.
+ACCELERATED = ["--enable-gpu", "--ignore-gpu-blocklist", "--enable-gpu-rasterization",
+               "--use-angle=swiftshader", "--enable-unsafe-swiftshader"]
+
+
+def open_game():
+    return Page(800, 600, flags=ACCELERATED)
+
+
+def picture(page):
+    """This is from the screen, since reading a canvas's own pixels can take it off the GPU."""
+    page.settle()
+    box = page.box("#stage")
+    area = {name: box[name] for name in ("x", "y", "width", "height")}
+    return page.call("Page.captureScreenshot", clip={**area, "scale": 1})["data"]
+
+
+def restart_graphics(page):
+    page.run("""window.was_lost = false
+        addEventListener('contextlost', () => was_lost = true, {capture: true})""")
+    page.call("Browser.crashGpuProcess")
+    page.wait_until(lambda: page.run("was_lost"))
+
+
+def expect_all_to_come_back(page):
+    before, words = picture(page), page.texts("aside")
+    restart_graphics(page)
+    page.wait_until(lambda: picture(page) == before, seconds=5)
+    expect(page.texts("aside"), words)
+
+
+with open_game() as page:
+    page.go_to_table(5)
+    expect_all_to_come_back(page)
+
+with open_game() as page:
+    page.go_to_table(13)
+    page.press("#scissors")
+    page.press_at(page.on_table(-76, 30))
+    page.set_pull(90, 270)
+    page.yank()
+    page.press("#go")
+    expect_all_to_come_back(page)
+    expect(page.texts(".yanks tbody tr"), ["1 90° at 2.70 m/s (−76, 30) 3 of 4 Forget"])
