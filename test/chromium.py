@@ -34,8 +34,7 @@ class Page:
         self.start_browser()
         target = self.call("Target.createTarget", url="about:blank")["targetId"]
         self.session = self.call("Target.attachToTarget", targetId=target, flatten=True)["sessionId"]
-        self.call("Emulation.setDeviceMetricsOverride", width=self.width, height=self.height,
-                  deviceScaleFactor=1, mobile=self.touch)
+        self.resize(self.width, self.height)
         self.call("Emulation.setTouchEmulationEnabled", enabled=self.touch)
         self.load()
         return self
@@ -97,6 +96,10 @@ class Page:
 
     def settle(self):
         self.run("new Promise(done => requestAnimationFrame(() => requestAnimationFrame(done)))")
+
+    def resize(self, width, height):
+        self.call("Emulation.setDeviceMetricsOverride", width=width, height=height,
+                  deviceScaleFactor=1, mobile=self.touch)
 
     def load(self):
         self.call("Page.navigate", url=f"http://127.0.0.1:{self.server.server_port}/")

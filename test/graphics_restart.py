@@ -4,7 +4,8 @@ from chromium import Page, expect
 
 # Only a canvas that the GPU draws is lost. This GPU is made of software, so any machine has it.
 ACCELERATED = ["--enable-gpu", "--ignore-gpu-blocklist", "--enable-gpu-rasterization",
-               "--use-angle=swiftshader", "--enable-unsafe-swiftshader"]
+               "--use-angle=swiftshader", "--enable-unsafe-swiftshader",
+               "--disable-gpu-process-crash-limit"]
 
 
 def open_game():
@@ -46,3 +47,62 @@ with open_game() as page:
     page.press("#go")
     expect_all_to_come_back(page)
     expect(page.texts(".yanks tbody tr"), ["1 90° at 2.70 m/s (−76, 30) 3 of 4 Forget"])
+
+
+def change_table(page):
+    page.go_to_table(7)
+
+
+def resize(page):
+    page.resize(1000, 600)
+
+
+def miss(page):
+    page.yank()
+
+
+def start_afresh(page):
+    page.run("localStorage.clear()")
+    page.resize(800, 600)
+    page.load()
+
+
+# Whatever happens while the browser can't draw, the picture ends up as it would have anyway.
+with open_game() as page:
+    for step in change_table, resize, miss:
+        start_afresh(page)
+        step(page)
+        wanted = picture(page), page.texts("aside")
+        start_afresh(page)
+        restart_graphics(page)
+        step(page)
+        page.wait_until(lambda: (picture(page), page.texts("aside")) == wanted, seconds=5)
+
+        # It does so again and again.
+        expect_all_to_come_back(page)
+
+# A browser may lose any one canvas alone, even one that isn't on the page. Chromium can't be made
+# to, so this wipes each that the picture is made from, and tells the page as a browser would.
+with Page(800, 600) as page:
+    page.run("""window.sources = new Set()
+        const draw = CanvasRenderingContext2D.prototype.drawImage
+        CanvasRenderingContext2D.prototype.drawImage = function (source, ...rest) {
+            sources.add(this.canvas).add(source)
+            draw.call(this, source, ...rest)
+        }""")
+    change_table(page)
+    before = picture(page)
+    count = page.run("sources.size")
+    assert count > 0
+    for number in range(count):
+        page.run(f"""{{
+            const canvas = [...sources][{number}]
+            sources.clear()
+            canvas.getContext('2d').reset()
+            canvas.dispatchEvent(new Event('contextrestored'))
+        }}""")
+
+        # The page paints again when the aim changes.
+        page.set_pull(90, 300)
+        page.set_pull(45, 300)
+        page.wait_until(lambda: picture(page) == before, seconds=5)
