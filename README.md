@@ -16,6 +16,8 @@ The waiter has laid every dish in the wrong place. You get one yank of the cloth
 - **A forgotten yank still counts toward your stars,** as does one that an eleventh has pushed off the list. Neither comes back, and their numbers aren't used again until the table is set.
 - The list does nothing during a yank.
 
+**If the browser's graphics restart, the whole picture comes back by itself** once it can draw again. Your aim, snips, report and counts stay as they were.
+
     stet run --watch    # serves it at http://127.0.0.1:8080
     stet test           # most page tests need Chromium, and one test of the rules takes minutes
     stet prove

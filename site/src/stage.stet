@@ -14,6 +14,9 @@ const most_pixels_wide = 2100
 var pixels_wide = 900
 var layers: Layers? = none
 
+// When a browser's graphics restart, it gives back each canvas that it lost, in any order, blank.
+var times_wiped = 0
+
 live arrow = drag.grip.map(from => Arrow {
   from,
   to: from + stretch_for(game.aim),
@@ -39,10 +42,15 @@ fn follow_size(canvas: HTMLCanvasElement) {
   }).observe(canvas)
 }
 
-task prepare_layers {
-  restart on @pixels_wide, game.level
+fn follow_wipes(canvas: HTMLCanvasElement) { canvas.on_contextrestored(_ => @times_wiped += 1) }
 
-  @layers = Layers(game.level, @pixels_wide)
+task prepare_layers {
+  restart on @pixels_wide, game.level, @times_wiped
+
+  fresh = Layers(game.level, @pixels_wide)
+  follow_wipes(fresh.room)
+  follow_wipes(fresh.cloth)
+  @layers = fresh
 }
 
 task repaint {
@@ -69,6 +77,9 @@ pub view Stage() {
     on.pointercancel={
       if game.is_cutting { cutting.interrupt(event) } else { drag.interrupt(event) }
     }
-    on.mount={follow_size(element)}
+    on.mount={
+      follow_size(element)
+      follow_wipes(element)
+    }
   ></canvas>
 }
