@@ -1,6 +1,7 @@
 import test_tabs { BrowserTab, css, wait }
 import ./helpers {
-  click_at, cut, on_screen, open_at, point_at, readings, snips, watch_to_the_end, yank,
+  click_at, cut, on_screen, open_at, open_on_phone, point_at, readings, snips, watch_to_the_end,
+  yank,
 }
 
 with test_tabs
@@ -60,6 +61,28 @@ test "a tap cuts one snip, even if it's unsteady or doubled" {
   wait(600ms)
   click_at(tab, 50.0, 32.0)
   expect snips(tab) == ["(50, 32)", "(50, 32)"]
+}
+
+fn tap_at(tab: BrowserTab, x: F64, y: F64) {
+  (across, down) = on_screen(tab, x, y)
+  tab.finger_down(stage, across, down)
+  tab.finger_up()
+}
+
+test "a shaky double tap cuts one snip, but taps that are slow or far apart cut two" {
+  set_time_limit(2m)
+  (x, y, delay, expected) = each(
+    (56.0, 0.0, 120ms, "(50, 0)"),
+    (56.0, 0.0, 1s, "(50, 0) (56, 0)"),
+    (50.0, 32.0, 120ms, "(50, 0) (50, 32)"),
+  )
+  tab = open_on_phone(390, 844)
+  tab.tap("Table 14: Stand Easy, 0 stars")
+  tab.tap(scissors)
+  tap_at(tab, 50.0, 0.0)
+  wait(delay)
+  tap_at(tab, x, y)
+  expect snips(tab).join(" ") == expected
 }
 
 test "a snip is dragged as far as the table's edge, and the same drag yanks with the scissors off" {
