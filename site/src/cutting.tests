@@ -1,3 +1,4 @@
+import random
 import test_tabs { BrowserTab, css, wait }
 import ./helpers {
   click_at, cut, on_screen, open_at, open_on_phone, point_at, readings, snips, watch_to_the_end,
@@ -83,6 +84,34 @@ test "a shaky double tap cuts one snip, but taps that are slow or far apart cut 
   wait(delay)
   tap_at(tab, x, y)
   expect snips(tab).join(" ") == expected
+}
+
+data TimedCut { x: Int, y: Int, ms: Int }
+
+// The spots are 3 cm apart and the times 120 ms, so none is on the very edge of the rule.
+test "a click or tap cuts, unless it's within half a second and 10 cm of one that did" {
+  set_time_limit(3m)
+  (width, height) = each((390, 844), (1366, 768))
+  tab = open_on_phone(width, height)
+  var dice = random.new(width)
+  for _ in 0..12 {
+    for target in [css("nav button:nth-child(17)"), css("nav button:nth-child(18)"), scissors] {
+      tab.click(target)
+    }
+
+    var cuts = List<TimedCut>(), ms = 0
+    while cuts.size < 3 {
+      (x, y, delay) = (3 * dice.below(7), 3 * dice.below(4), 120 * dice.below(4))
+      wait(Duration.from_ms(delay))
+      ms += delay
+      if dice.below(2) == 0 { click_at(tab, F64(x), F64(y)) } else { tap_at(tab, F64(x), F64(y)) }
+      if cuts.all(made => ms - made.ms > 500 or (x - made.x).pow(2) + (y - made.y).pow(2) > 100) {
+        cuts.push(TimedCut { x, y, ms })
+      }
+
+      expect snips(tab) == cuts.map(made => "({made.x}, {made.y})")
+    }
+  }
 }
 
 test "a snip is dragged as far as the table's edge, and the same drag yanks with the scissors off" {
