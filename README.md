@@ -6,7 +6,7 @@ The waiter has laid every dish in the wrong place. You get one yank of the cloth
 
 **On a sideways phone, from 568 × 320 up, the whole picture and "Yank!" are in sight together.** A swipe on the picture is a drag, so scroll by swiping beside it. On a smaller screen, the picture is still never taller than the screen.
 
-**Tables 13 to 18 can't be set until you've cut the cloth.** Each allows one to three snips. A snip is a round hole, 20 cm across, whose middle is at whole centimeters anywhere on the table, written (right of the table's middle, toward you). While "Scissors" is on, a click or tap on the table cuts a snip, dragging a snip moves it, and no drag yanks. A double click or tap cuts just one. With the keyboard, "Cut a snip" cuts one in the middle, and the arrow keys move the one that has the focus in the list. "Mend" removes one. All this is free, can't be done during a yank, and lays the table again after one, as turning the scissors on does. Snips stay after a yank, and the report, which names them, and the blue crosses are about the snips that it had. The second hint puts the head waiter's snips in place of yours, and they stay named and marked until you set the table.
+**Tables 13 to 18 can't be set until you've cut the cloth.** Each allows one to three snips. A snip is a round hole, 20 cm across, whose middle is at whole centimeters anywhere on the table, written (right of the table's middle, toward you). While "Scissors" is on, a click or tap on the table cuts a snip, dragging a snip moves it, and no drag yanks. A click or tap that comes within half a second of the one that cut a snip, and lands within 10 cm of that snip's middle, cuts nothing. One that's later, or further away, cuts as usual. With the keyboard, "Cut a snip" cuts one in the middle, and the arrow keys move the one that has the focus in the list. "Mend" removes one. All this is free, can't be done during a yank, and lays the table again after one, as turning the scissors on does. Snips stay after a yank, and the report, which names them, and the blue crosses are about the snips that it had. The second hint puts the head waiter's snips in place of yours, and they stay named and marked until you set the table.
 
 **Each table keeps its own yanks and hints until you set it,** however you leave it or the page. They're kept in the browser with your stars, and all its tabs share them. You come back to the table laid again, with your hints, the report, sliders and snips of the newest yank in its list, and the scissors off, but no replay. If the list is empty, you come back to 45° at 3.00 m/s and an uncut cloth. Setting a table ends its count and empties its list, so a later go can still earn three stars.
 
@@ -67,7 +67,7 @@ The rules are in site/src/rules, and move the dishes 500 times a second, in whol
 **A yank is played on the cloth that you saw: the table's own, less your snips.**
 - Proved: a snip takes away just the cloth within 10 cm of its middle, whatever it overlaps. You never have more snips than the table allows, even if a save holds more, and your yank is played on the table's cloth less just those. A surprise allows none.
 - Proved: cutting adds that one snip if any is left, and moving or mending changes just the one. Each lays the table and keeps the aim, or does nothing during a yank. While you stay at a table, only those three, the second hint and going back to a yank change your snips.
-- Only tested: that cutting never yanks, that the first twelve tables allow no snip, and that a double click or tap cuts just one. REVIEWS.md has a case where it cuts two.
+- Only tested: that cutting never yanks, that the first twelve tables allow no snip, and which clicks and taps come too soon and too near to cut.
 
 **You win, and earn stars, only by setting the table.**
 - Proved: the yank that's played and judged is the one that you aimed, on that table's dishes and snipped cloth. It wins exactly when it has been judged and left every ring filled, and its report calls the table set exactly then.

@@ -10,7 +10,9 @@ data Held { number: Int, was: Snip }
 data Press { start: PointerEvent, held: Held?, is_drag: Bool = false }
 
 var press: Press? = none
-var last_cut: PointerEvent? = none
+
+// When a click or tap last cut each snip, by its number.
+var cut_times = Map<Int, F64>()
 
 pub live is_holding = @press is some(press) and press.is_drag and press.held is not none
 
@@ -21,9 +23,11 @@ fn has_strayed(event: PointerEvent, start: PointerEvent) -> Bool {
 
 fn whole(centimeters: F64) -> Int { centimeters.round().to_int_clamped() }
 
+fn gap_to(snip: Snip, spot: Point) -> F64 { (point(snip.middle()) - spot).length() }
+
 // Of the snips that a spot is in, the one whose middle is nearest.
 fn snip_under(spot: Point) -> Held? {
-  gaps = game.snips.map(snip => (point(snip.middle()) - spot).length())
+  gaps = game.snips.map(snip => gap_to(snip, spot))
   number = try gaps.find_where(gap => gap <= in_cm(snip_radius) and gaps.all(other => gap <= other))
   Held { number, was: game.snips[number] }
 }
@@ -46,26 +50,31 @@ pub fn move(event: PointerEvent) {
 }
 
 pub fn release(event: PointerEvent) {
-  Press { start, held, is_drag } = @press else return
+  Press { start, is_drag, .. } = @press else return
   if start.id != event.id { return }
   @press = none
-
-  // A double click would otherwise hide one snip under another.
-  is_doubled = held is not none and is_second_half(start)
-  if not is_drag and not is_doubled { cut_at(start) }
+  if not is_drag and not is_second_half(start) { cut_at(start) }
   focus_main_button()
 }
 
+// A double click would otherwise hide one snip under another. This is measured on the table, since
+// a finger shakes, and the first half can bring a scroll bar that moves the picture.
 fn is_second_half(click: PointerEvent) -> Bool {
-  @last_cut is some(first)
-    and click.time_stamp - first.time_stamp < double_press_time
-    and not has_strayed(click, first)
+  @cut_times.any((number, time) => {
+    snip = game.snips.get(number) else return false
+    click.time_stamp - time <= double_press_time
+      and gap_to(snip, spot_of(click)) <= in_cm(snip_radius)
+  })
 }
 
 fn cut_at(click: PointerEvent) {
   spot = spot_of(click)
-  game.cut(snip_at(whole(spot.x), whole(spot.y)) else return)
-  @last_cut = click
+  cut_by_click(snip_at(whole(spot.x), whole(spot.y)) else return, click)
+}
+
+pub fn cut_by_click(snip: Snip, click: PointerEvent) {
+  @cut_times[game.snips.size] = click.time_stamp
+  game.cut(snip)
 }
 
 pub fn interrupt(event: PointerEvent) {

@@ -43,7 +43,9 @@ test "a click cuts anywhere on the table, even on a snip, but only with the scis
   tab = open_at(14)
   click_at(tab, 20.0, 20.0)
   tab.click(scissors)
-  for (x, y) in [(82.0, 0.0), (0.0, -52.0), (79.8, -49.8), (75.3, -46.4)] { click_at(tab, x, y) }
+  for (x, y) in [(82.0, 0.0), (0.0, -52.0), (79.8, -49.8)] { click_at(tab, x, y) }
+  wait(600ms)
+  click_at(tab, 75.3, -46.4)
   expect snips(tab) == ["(80, −50)", "(75, −46)"]
   expect_no_yank(tab)
 }
@@ -84,6 +86,18 @@ test "a shaky double tap cuts one snip, but taps that are slow or far apart cut 
   wait(delay)
   tap_at(tab, x, y)
   expect snips(tab).join(" ") == expected
+}
+
+test "the half second also follows a click on Cut a snip, and a snip that's moved" {
+  tab = open_at(18)
+  tab.click(scissors)
+  tab.click("Cut a snip")
+  click_at(tab, 9.6, 0.0)
+  expect snips(tab) == ["(0, 0)"]
+  start_drag(tab, (0.0, 0.0), (30.0, 0.0))
+  tab.pointer_up()
+  for x in [39.6, 40.4] { click_at(tab, x, 0.0) }
+  expect snips(tab) == ["(30, 0)", "(40, 0)"]
 }
 
 data TimedCut { x: Int, y: Int, ms: Int }

@@ -1,6 +1,7 @@
 // The button that turns cutting on, and the list of snips.
 import icons { Icon }
 import widgets/shortcuts { Command }
+import ./cutting
 import ./game
 import ./rules/snip { Snip }
 import ./words { snip_text }
@@ -26,8 +27,11 @@ fn nudge(number: Int, event: KeyEvent) {
   game.move_snip(number, game.snips[number].moved(right, nearer))
 }
 
-fn cut_in_the_middle() {
-  game.cut(Snip { x: 0, y: 0 })
+fn cut_in_the_middle(press: PointerEvent) {
+  middle = Snip { x: 0, y: 0 }
+
+  // A key has a count of 0.
+  if press.click_count == 0 { game.cut(middle) } else { cutting.cut_by_click(middle, press) }
   Window.focus("snip-{game.snips.size}")
 }
 
@@ -61,7 +65,12 @@ pub view Snips() {
         }
       </p>
       if game.is_cutting and game.snips_left > 0 {
-        <button key={game.snips.size} type="button" class="small" on.click={cut_in_the_middle()}>
+        <button
+          key={game.snips.size}
+          type="button"
+          class="small"
+          on.click={cut_in_the_middle(event)}
+        >
           "Cut a snip"
         </button>
       }
