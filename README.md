@@ -8,7 +8,7 @@ The waiter has laid every dish in the wrong place. You get one yank of the cloth
 
 **Tables 13 to 18 can't be set until you've cut the cloth.** Each allows one to three snips. A snip is a round hole, 20 cm across, whose middle is at whole centimeters anywhere on the table, written (right of the table's middle, toward you). While "Scissors" is on, a click or tap on the table cuts a snip, dragging a snip moves it, and no drag yanks. A click or tap that comes within half a second of the one that cut a snip, and lands within 10 cm of that snip's middle, cuts nothing. One that's later, or further away, cuts as usual. With the keyboard, "Cut a snip" cuts one in the middle, and the arrow keys move the one that has the focus in the list. "Mend" removes one. All this is free, can't be done during a yank, and lays the table again after one, as turning the scissors on does. Snips stay after a yank, and the report, which names them, and the blue crosses are about the snips that it had. The second hint puts the head waiter's snips in place of yours, and they stay named and marked until you set the table.
 
-**Each table keeps its own yanks and hints until you set it,** however you leave it or the page. They're kept in the browser with your stars, and all its tabs share them. You come back to the table laid again, with your hints, the report, sliders and snips of the newest yank in its list, and the scissors off, but no replay. If the list is empty, you come back to 45° at 3.00 m/s and an uncut cloth. Setting a table ends its count and empties its list, so a later go can still earn three stars.
+**Each table keeps its own yanks and hints until you set it,** however you leave it or the page. They're kept in the browser with your stars, and all its tabs share them. You come back to the table laid again, with your hints, the report, sliders and snips of the newest yank in its list, and the scissors off, but no replay. If the list is empty, you come back to 45° at 3.00 m/s and an uncut cloth. Setting a table ends its count and empties its list, so a later go can still earn three stars. A Chef's Surprise can be played again while you stay at it, but you can't come back to one that you've set.
 
 **"Your yanks" lists the latest ten at the table, newest first,** each with its number, its pull, how many were in place, and its snips if the table has scissors. It isn't shown while it's empty. In a save from before the list, it begins with the last yank.
 - Pressing a row lays the table with that yank's pull and snips, and shows its report and blue crosses. They stay on show, and the row stays marked, until your next yank is judged, you press another row or you leave.

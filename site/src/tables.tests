@@ -1,6 +1,6 @@
 import test_tabs { BrowserTab, css, open_blank_tab, wait }
 import ./rules/surprise { surprise }
-import ./helpers { cut, cut_by_keys, open_game, set_pull, yank }
+import ./helpers { cut, cut_by_keys, open_game, set_pull, watch_to_the_end, yank }
 
 with test_tabs
 
@@ -177,6 +177,28 @@ test "the chef's surprises follow one another, and the browser makes the same on
   expect table_name(tab) == "Table for One"
   tab.click("Chef's Surprise")
   expect table_name(tab) == "Chef's Surprise No. 3"
+}
+
+test "a surprise can be played again while I stay at it, but not once I've set it and left" {
+  set_time_limit(120s)
+  tab = open_game()
+  tab.click("Chef's Surprise")
+  yank(tab, 45, 300)
+  for hint in ["Hint: direction", "Hint: speed"] {
+    tab.click(hint)
+    wait(600ms)
+  }
+
+  tab.click("Yank!")
+  watch_to_the_end(tab)
+  expect tab.count(css(".applause .earned")) == 1
+
+  set_pull(tab, 146, 221)
+  yank(tab, 146, 219)
+  expect tab.texts(css(".applause p")) == ["Voilà! Set in 1 yank."]
+  expect tab.count(css(".applause .earned")) == 3
+  tab.click("Chef's Surprise")
+  expect table_name(tab) == "Chef's Surprise No. 2"
 }
 
 test "a save from before the scissors opens at First Cut, and keeps its stars and counts" {
