@@ -20,6 +20,7 @@ The waiter has laid every dish in the wrong place. You get one yank of the cloth
 
     stet run --watch    # serves it at http://127.0.0.1:8080
     stet test           # most page tests need Chromium, and one test of the rules takes minutes
+    stet test --scripts # also drives the built page in Chromium, with Python 3
     stet prove
     stet release        # writes the site to site/dist
 
@@ -105,6 +106,12 @@ The rules are in site/src/rules, and move the dishes 500 times a second, in whol
 - Only tested: the eighteen tables, both in the rules and by playing each in the browser. At the last six, his answer still works with any one snip 2 cm off, or with the pull 1° and 0.03 m/s off, and fewer of the pulls near his work at each than at the one before.
 - Tested in full: none of the 108,360 pulls that there are sets any of those six uncut.
 
+**Neither the second half of a double press, nor scrolling to a control, costs a yank or a hint.**
+- Only tested: double taps on the panel's buttons while the page is kept busy or the processor is slowed, and double clicks likewise on the two that spend. The picture's size is tested on screens from 320 × 200 up, and swiping beside it on one. The phones are emulated.
+
+**The table is drawn whole whenever the browser can draw.**
+- Only tested: by crashing Chromium's graphics process, also just before a change of table, a resize or a yank, and by wiping each canvas alone.
+
 Tests say which sounds a pull makes, but nobody has listened to them.
 
 ## What the brief left open
@@ -116,6 +123,6 @@ Tests say which sounds a pull makes, but nobody has listened to them.
 
 ## The code
 
-In site/src, rules/ has no vars or views, rules/proofs/ has the lemmas behind its claims, draw/ paints the canvas, game.stet keeps the `Sitting` (rules/sitting.stet) that's being played, progress.stet keeps the `Progress` (rules/score.stet) that's saved, and the other files are the page's parts.
+In site/src, rules/ has no vars or views, rules/proofs/ has the lemmas behind its claims, draw/ paints the canvas, game.stet keeps the `Sitting` (rules/sitting.stet) that's being played, progress.stet keeps the `Progress` (rules/score.stet) that's saved, and the other files are the page's parts. The scripts in test/ try what a page test can't: a slow processor, a graphics restart, and scroll bars that take up room.
 
 It uses Stet's look, icons, dialog, tooltips, shortcuts and data table, which has the crockery and the list of yanks. It leaves out extra/gestures, which is for panning and zooming where this needs one finger's start and end, and toasts, since a yank's result should stay until the next one. The snips are a plain list and not a data table, since there are three at most, with nothing to sort or filter.
