@@ -1,5 +1,7 @@
 import test_tabs { BrowserTab, css, wait }
-import ./helpers { cut, double_tap, open_game, readings, set_pull, watch_to_the_end, yank }
+import ./helpers {
+  double_tap, open_game, outwait_double_press, readings, save_key, set_pull, watch_to_the_end, yank,
+}
 
 with test_tabs
 
@@ -88,47 +90,18 @@ test "a pull that's exactly backward is told to turn, even when it sweeps dishes
   expect tab.texts(css(".advice")) == ["Off the line. Try another direction."]
 }
 
-test "the table and the button both fit the screen of a phone or a laptop" {
-  (width, height) = each((360, 740), (1366, 700))
-  tab = open_game()
-  tab.resize(width, height)
-  expect not tab.overflows_horizontally(css("html"))
-  for target in [css("#stage"), "Yank!", "Chef's Surprise"] {
-    box = tab.bounding_box(target)
-    expect box.x + box.width <= F64(width) and box.y + box.height <= F64(height)
-  }
-}
-
-test "the whole table, the scissors and the button are in sight together, upright or sideways" {
-  set_time_limit(2m)
-  (width, height) = each((360, 640), (844, 390), (1366, 700))
-  tab = open_game()
-  tab.resize(width, height)
-  for number in 13..=18 {
-    tab.click(css("nav button:nth-child({number})"))
-    cut(tab, [(-40, 0), (0, 0), (40, 0)])
-    expect not tab.overflows_horizontally(css("html"))
-    for target in [css("h1"), css("#stage"), css("#scissors"), "Yank!", css(".prompt")] {
-      box = tab.bounding_box(target)
-      expect box.y >= 0.0 and box.x + box.width <= F64(width) and box.y + box.height <= F64(height)
-    }
-  }
-}
-
 type Situation = fresh | missed | hinted | won
 
 fn start_over(tab: BrowserTab, situation: Situation) {
   tab.click(css("nav button:nth-child(2)"))
-  tab.store(:local, "tablecloth-stars", none)
+  tab.store(:local, save_key, none)
   tab.click(css("nav button:nth-child(1)"))
   if situation != :fresh {
     yank(tab, 90, if situation == :won { 260 } else { 450 })
   }
 
   if situation == :hinted { tab.click("Hint: direction") }
-
-  // A tap that came any sooner would be the second half of that click.
-  wait(600ms)
+  outwait_double_press()
 }
 
 // The buttons on the dials are left out, since each of their clicks is meant to count.

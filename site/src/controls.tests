@@ -1,5 +1,5 @@
-import test_tabs { css, wait }
-import ./helpers { double_tap, open_game, watch_to_the_end, yank }
+import test_tabs { css }
+import ./helpers { double_tap, open_game, outwait_double_press, watch_to_the_end, yank }
 
 with test_tabs
 
@@ -32,7 +32,7 @@ test "after a double tap, a key yanks at once, and so does a tap that comes late
   if is_key {
     tab.press("enter")
   } else {
-    wait(600ms)
+    outwait_double_press()
     tab.tap("Yank!")
   }
 

@@ -1,8 +1,8 @@
 import random
 import test_tabs { BrowserTab, css, wait }
 import ./helpers {
-  click_at, cut, on_screen, open_at, open_on_phone, point_at, readings, snips, watch_to_the_end,
-  yank,
+  click_at, cut, on_screen, open_at, open_on_phone, outwait_double_press, point_at, readings, snips,
+  watch_to_the_end, yank,
 }
 
 with test_tabs
@@ -44,7 +44,7 @@ test "a click cuts anywhere on the table, even on a snip, but only with the scis
   click_at(tab, 20.0, 20.0)
   tab.click(scissors)
   for (x, y) in [(82.0, 0.0), (0.0, -52.0), (79.8, -49.8)] { click_at(tab, x, y) }
-  wait(600ms)
+  outwait_double_press()
   click_at(tab, 75.3, -46.4)
   expect snips(tab) == ["(80, −50)", "(75, −46)"]
   expect_no_yank(tab)
@@ -61,7 +61,7 @@ test "a tap cuts one snip, even if it's unsteady or doubled" {
   }
 
   expect snips(tab) == ["(50, 32)"]
-  wait(600ms)
+  outwait_double_press()
   click_at(tab, 50.0, 32.0)
   expect snips(tab) == ["(50, 32)", "(50, 32)"]
 }

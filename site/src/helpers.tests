@@ -1,11 +1,22 @@
-import test_tabs { BrowserTab, TestColor, becomes_true, css, open_blank_tab, open_tab, wait }
+import test_tabs { BrowserTab, TestColor, becomes_true, css, open_blank_tab, wait }
 
-// Few frames keep the tests quick.
-pub fn open_game(address: Str = "/") -> BrowserTab {
-  tab = open_tab(address)
+pub const save_key = "tablecloth-stars"
+
+fn load_game(tab: BrowserTab) -> BrowserTab {
+  tab.visit("/")
+
+  // Few frames keep the tests quick.
   tab.set_frame_rate(10)
   wait(200ms)
   tab
+}
+
+pub fn open_game() -> BrowserTab { load_game(open_blank_tab()) }
+
+pub fn open_with_save(text: Str) -> BrowserTab {
+  tab = open_blank_tab()
+  tab.store(:local, save_key, text)
+  load_game(tab)
 }
 
 // With a touch screen, the buttons are larger.
@@ -13,10 +24,7 @@ pub fn open_on_phone(width: Int, height: Int) -> BrowserTab {
   tab = open_blank_tab()
   tab.add_touch_screen()
   tab.resize(width, height)
-  tab.visit("/")
-  tab.set_frame_rate(10)
-  wait(200ms)
-  tab
+  load_game(tab)
 }
 
 // Tables are numbered from 1 here, as they are on the page.
@@ -24,6 +32,17 @@ pub fn open_at(number: Int) -> BrowserTab {
   tab = open_game()
   tab.click(css("nav button:nth-child({number})"))
   tab
+}
+
+// A test's steps take no time, so without this the page could take a click or tap for the second
+// half of the one before, and drop it.
+pub fn outwait_double_press() { wait(600ms) }
+
+pub fn take_both_hints(tab: BrowserTab) {
+  second = if tab.is_visible(css("#scissors")) { "Hint: speed and snips" } else { "Hint: speed" }
+  tab.click("Hint: direction")
+  outwait_double_press()
+  tab.click(second)
 }
 
 pub fn snips(tab: BrowserTab) -> List<Text> { tab.texts(css(".snip b")) }

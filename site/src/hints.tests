@@ -1,6 +1,7 @@
-import test_tabs { BrowserTab, css, wait }
+import test_tabs { BrowserTab, css }
 import ./helpers {
-  color_on_table, cut, open_at, open_game, readings, snips, watch_to_the_end, yank,
+  color_on_table, cut, open_at, open_game, outwait_double_press, readings, snips, take_both_hints,
+  watch_to_the_end, yank,
 }
 
 with test_tabs
@@ -62,14 +63,6 @@ fn is_marked(tab: BrowserTab) -> Bool {
   color.r > 240 and 190 < color.g < 220 and color.b < 110
 }
 
-fn take_both_hints(tab: BrowserTab) {
-  tab.click("Hint: direction")
-
-  // A click that came any sooner would be the second half of that one.
-  wait(600ms)
-  tab.click("Hint: speed and snips")
-}
-
 const first_cut_answer = "The head waiter would pull 90° at 2.70 m/s, with a snip at (−50, 30)."
 
 test "the second hint puts his snips in place of mine, and a win clears them away" {
@@ -80,7 +73,7 @@ test "the second hint puts his snips in place of mine, and a win clears them awa
   expect snips(tab) == ["(60, 30)"] and not is_marked(tab)
   expect tab.texts(css(".whisper")) == ["The head waiter would pull 90°."]
 
-  wait(600ms)
+  outwait_double_press()
   tab.click("Hint: speed and snips")
   expect snips(tab) == ["(−50, 30)"] and is_marked(tab)
   expect tab.texts(css(".whisper")) == [first_cut_answer]

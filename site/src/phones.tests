@@ -1,6 +1,6 @@
-// How the page fits a phone, and how it's scrolled there.
+// How the page fits a phone or a laptop, and how it's scrolled on a phone.
 import test_tabs { BrowserTab, css }
-import ./helpers { open_on_phone, watch_to_the_end }
+import ./helpers { cut, open_game, open_on_phone, watch_to_the_end }
 
 with test_tabs
 
@@ -9,6 +9,31 @@ const stage = css("#stage")
 fn is_in_sight(tab: BrowserTab, target: Str, width: Int, height: Int) -> Bool {
   box = tab.bounding_box(target)
   0.0 <= box.x <= F64(width) - box.width and 0.0 <= box.y <= F64(height) - box.height
+}
+
+test "the table and the button both fit the screen of a phone or a laptop" {
+  (width, height) = each((360, 740), (1366, 700))
+  tab = open_game()
+  tab.resize(width, height)
+  expect not tab.overflows_horizontally(css("html"))
+  for target in [stage, "Yank!", "Chef's Surprise"] {
+    expect is_in_sight(tab, target, width, height)
+  }
+}
+
+test "the whole table, the scissors and the button are in sight together, upright or sideways" {
+  set_time_limit(2m)
+  (width, height) = each((360, 640), (844, 390), (1366, 700))
+  tab = open_game()
+  tab.resize(width, height)
+  for number in 13..=18 {
+    tab.click(css("nav button:nth-child({number})"))
+    cut(tab, [(-40, 0), (0, 0), (40, 0)])
+    expect not tab.overflows_horizontally(css("html"))
+    for target in [css("h1"), stage, css("#scissors"), "Yank!", css(".prompt")] {
+      expect is_in_sight(tab, target, width, height)
+    }
+  }
 }
 
 test "a small phone on its side shows the whole picture and the button together" {

@@ -1,9 +1,12 @@
 import random { Rng }
-import test_tabs { BrowserTab, css, open_blank_tab, wait }
+import test_tabs { BrowserTab, css, wait }
 import ./rules/menu { table_at }
 import ./rules/pull { Pull }
 import ./words { bearing_text, pull_text, speed_text }
-import ./helpers { open_game, readings, set_pull, watch_to_the_end, yank }
+import ./helpers {
+  open_game, open_with_save, outwait_double_press, readings, set_pull, take_both_hints,
+  watch_to_the_end, yank,
+}
 
 with test_tabs
 
@@ -15,11 +18,7 @@ fn expect_a_fresh_table(tab: BrowserTab) {
 
 fn miss_and_take_both_hints(tab: BrowserTab) {
   yank(tab, 45, 300)
-  tab.click("Hint: direction")
-
-  // A click that came any sooner would be the second half of that one.
-  wait(600ms)
-  tab.click("Hint: speed")
+  take_both_hints(tab)
 }
 
 test "a table keeps its yanks and hints when it's left, and when the page is reloaded" {
@@ -82,7 +81,7 @@ test "a yank that's still being shown at a reload is counted" {
   tab = open_game()
   for _ in 0..2 { yank(tab, 45, 300) }
   tab.click("Lay it again")
-  wait(600ms)
+  outwait_double_press()
   tab.click("Yank!")
   wait(500ms)
   expect tab.is_visible("Whoosh…")
@@ -160,8 +159,7 @@ test "in any order of play, in two tabs, each table keeps its own count until it
   var tab = open_game(), number = 0
   var other_tab = open_game(), other_number = 0
   for _ in 0..16 {
-    // A click that came any sooner would be the second half of the last one.
-    wait(600ms)
+    outwait_double_press()
     play(tab, table_at(number).solution, edit ledgers[number], edit dice)
 
     does_leave = dice.below(2) == 0
@@ -206,10 +204,7 @@ test "yanks and hints are still counted, until a reload, if the browser can't sa
 }
 
 test "stars that were saved before yanks and hints were are kept" {
-  tab = open_blank_tab()
-  tab.store(:local, "tablecloth-stars", `{"best":{"Table for One":2,"Moths!":3}}`)
-  tab.visit("/")
-  tab.set_frame_rate(10)
+  tab = open_with_save(`{"best":{"Table for One":2,"Moths!":3}}`)
   expect_a_fresh_table(tab)
   yank(tab, 45, 300)
   tab.reload()

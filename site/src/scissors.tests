@@ -1,6 +1,6 @@
 import test_tabs { BrowserTab, css, wait }
 import ./helpers {
-  cut_by_keys, open_at, open_game, readings, set_pull, snips, watch_to_the_end, yank,
+  cut_by_keys, open_at, open_game, readings, save_key, set_pull, snips, watch_to_the_end, yank,
 }
 
 with test_tabs
@@ -76,7 +76,7 @@ test "after a yank, the scissors lay the table again, and cost nothing" {
   cut_by_keys(tab, [(50, 0)])
   if change == :take_up { tab.click(scissors) }
   yank(tab, 270, 250)
-  (report, saved) = (tab.texts(css(".report")), tab.stored(:local, "tablecloth-stars"))
+  (report, saved) = (tab.texts(css(".report")), tab.stored(:local, save_key))
   match change {
     :cut => tab.click("Cut a snip")
     :move => tab.press_in("Snip 1 at (50, 0)", "shift+up")
@@ -85,7 +85,7 @@ test "after a yank, the scissors lay the table again, and cost nothing" {
   }
 
   expect tab.is_visible("Yank!") and readings(tab) == ["270°", "2.50 m/s"]
-  expect tab.texts(css(".report")) == report and tab.stored(:local, "tablecloth-stars") == saved
+  expect tab.texts(css(".report")) == report and tab.stored(:local, save_key) == saved
 }
 
 test "putting the scissors down after a win leaves the applause" {
@@ -127,7 +127,7 @@ test "two tabs each yank their own snips, and a report is about the yank that it
 test "saved snips that a table doesn't allow are never played" {
   tab = open_game()
   tally = `{"yanks":1,"last_pull":{"bearing":90,"speed":270},"last_snips":[{"x":60,"y":30},{"x":-50,"y":30}]}`
-  tab.store(:local, "tablecloth-stars", `{"tallies":{"First Cut":` + tally + "}}")
+  tab.store(:local, save_key, `{"tallies":{"First Cut":` + tally + "}}")
   tab.click("Table 13: First Cut, 0 stars")
   expect snips(tab) == ["(60, 30)"] and tab.has_text(css(".tally"), "3 of 4 in place")
 }

@@ -1,6 +1,8 @@
-import test_tabs { BrowserTab, css, open_blank_tab, wait }
+import test_tabs { BrowserTab, css, wait }
 import ./rules/surprise { surprise }
-import ./helpers { cut, cut_by_keys, open_game, set_pull, watch_to_the_end, yank }
+import ./helpers {
+  cut, cut_by_keys, open_game, open_with_save, set_pull, take_both_hints, watch_to_the_end, yank,
+}
 
 with test_tabs
 
@@ -141,9 +143,7 @@ test "two tabs that play at once keep each other's stars" {
 }
 
 test "saved stars that make no sense are ignored" {
-  tab = open_blank_tab()
-  tab.store(:local, "tablecloth-stars", `{"best": {"Table for One": 99}}`)
-  tab.visit("/")
+  tab = open_with_save(`{"best": {"Table for One": 99}}`)
   expect tab.is_visible("Table 1: Table for One, 0 stars")
 }
 
@@ -184,11 +184,7 @@ test "a surprise can be played again while I stay at it, but not once I've set i
   tab = open_game()
   tab.click("Chef's Surprise")
   yank(tab, 45, 300)
-  for hint in ["Hint: direction", "Hint: speed"] {
-    tab.click(hint)
-    wait(600ms)
-  }
-
+  take_both_hints(tab)
   tab.click("Yank!")
   watch_to_the_end(tab)
   expect tab.count(css(".applause .earned")) == 1
@@ -205,9 +201,7 @@ test "a save from before the scissors opens at First Cut, and keeps its stars an
   set_time_limit(3m)
   best = levels[..12].map(level => "\"{level.name}\":3").join(",") + `,"Chef's Surprise No. 1":2`
   tally = `"Chef's Surprise No. 2":{"yanks":2,"hints":0,"last_pull":{"bearing":200,"speed":410}}`
-  tab = open_blank_tab()
-  tab.store(:local, "tablecloth-stars", `{"best":{` + best + `},"tallies":{` + tally + "}}")
-  tab.visit("/")
+  tab = open_with_save(`{"best":{` + best + `},"tallies":{` + tally + "}}")
   tab.set_frame_rate(4)
   expect table_name(tab) == "First Cut" and tab.count(css("nav .earned")) == 36
 

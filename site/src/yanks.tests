@@ -1,11 +1,11 @@
 import json
-import test_tabs { BrowserTab, css, open_blank_tab, wait }
+import test_tabs { BrowserTab, css, wait }
 import ./rules/pull { Pull }
 import ./rules/score { Progress }
 import ./rules/snip { Snip }
 import ./helpers {
-  color_on_table, cut, cut_by_keys, double_tap, is_sky_blue, open_at, open_game, point_at, readings,
-  snips, watch_to_the_end, yank,
+  color_on_table, cut_by_keys, double_tap, is_sky_blue, open_at, open_game, open_with_save,
+  outwait_double_press, point_at, readings, save_key, snips, watch_to_the_end, yank,
 }
 
 with test_tabs
@@ -24,9 +24,8 @@ fn marked(tab: BrowserTab) -> List<Text> {
 
 fn row(number: Int) -> Text { css(".yanks [aria-label^='Yank {number},']") }
 
-// A click that came any sooner could be the second half of the last one.
 fn press(tab: BrowserTab, target: Str) {
-  wait(600ms)
+  outwait_double_press()
   tab.click(target)
 }
 
@@ -52,7 +51,7 @@ test "pressing a row brings back its pull and its report" {
   listed: List<Text> = ["2 90° at 3.30 m/s 0 of 4", "1 45° at 3.00 m/s 0 of 4"]
   expect tab.is_visible("Your yanks") and rows(tab) == listed and marked(tab) == ["2"]
 
-  saved = tab.stored(:local, "tablecloth-stars")
+  saved = tab.stored(:local, save_key)
   press(tab, "Yank 1, 45° at 3.00 m/s")
   wait(5s)
   expect is_laid(tab) and readings(tab) == ["45°", "3.00 m/s"]
@@ -64,7 +63,7 @@ test "pressing a row brings back its pull and its report" {
   press_the_middle(tab, css(".yanks td", text: "2"))
   expect tab.texts(css(".advice")) == ["Too brisk. A slower pull drags them further."]
   expect tab.texts(css(".remarks b")) == [14, 12, 7, 14].map(gap => "{gap} cm short")
-  expect marked(tab) == ["2"] and tab.stored(:local, "tablecloth-stars") == saved
+  expect marked(tab) == ["2"] and tab.stored(:local, save_key) == saved
 }
 
 const first_row = "1 90° at 2.70 m/s (−76, 30) 3 of 4"
@@ -75,7 +74,7 @@ fn miss_twice_at_first_cut() -> BrowserTab {
   cut_by_keys(tab, [(-76, 30)])
   yank(tab, 90, 270)
   tab.click("Mend snip 1")
-  wait(600ms)
+  outwait_double_press()
   yank(tab, 90, 330)
   tab
 }
@@ -170,10 +169,8 @@ test "the list does nothing during a yank, and a win empties it" {
 }
 
 test "a save from before the list begins it with the last yank" {
-  tab = open_blank_tab()
   tally = `{"yanks":2,"hints":0,"last_pull":{"bearing":261,"speed":300},"last_snips":[]}`
-  tab.store(:local, "tablecloth-stars", `{"best":{},"tallies":{"The Cannon":` + tally + "}}")
-  tab.visit("/")
+  tab = open_with_save(`{"best":{},"tallies":{"The Cannon":` + tally + "}}")
   tab.click(css("nav [data-tip='The Cannon']"))
   expect rows(tab) == ["2 261° at 3.00 m/s 1 of 5"] and marked(tab) == ["2"]
 }
@@ -258,9 +255,9 @@ fn open_with_misses(count: Int) -> BrowserTab {
   }
 
   tab = open_game()
-  tab.store(:local, "tablecloth-stars", json.encode(progress))
+  tab.store(:local, save_key, json.encode(progress))
   tab.click(css("nav button:nth-child(18)"))
-  wait(600ms)
+  outwait_double_press()
   tab
 }
 
@@ -277,7 +274,7 @@ test "on a phone, a double tap in the list does just what a single one does" {
   expect marked(tab) == ["{number}"] and numbers(tab) == listed
   aim = (readings(tab), snips(tab))
 
-  wait(600ms)
+  outwait_double_press()
   tab.hover("Forget yank {number}")
   double_tap(tab, "Forget yank {number}")
   expect numbers(tab) == listed.filter(other => other != "{number}")
