@@ -1,6 +1,7 @@
 import test_tabs { BrowserTab, css, wait }
 import ./helpers {
-  double_tap, open_game, outwait_double_press, readings, save_key, set_pull, watch_to_the_end, yank,
+  double_tap, open_at, open_game, outwait_double_press, readings, save_key, set_pull, table_button,
+  watch_to_the_end, yank,
 }
 
 with test_tabs
@@ -70,8 +71,7 @@ test "a miss to one side is told from a miss along the pull" {
 }
 
 test "the report doesn't mix up dishes of a kind" {
-  tab = open_game()
-  tab.click("Table 8: Musical Bowls, 0 stars")
+  tab = open_at(8)
   yank(tab, 121, 450)
   expect tab.texts(css(".remarks b")) == [14, 30, 31, 11, 10, 11].map(gap => "{gap} cm short")
   expect tab.texts(css(".advice")) == ["Too brisk. A slower pull drags them further."]
@@ -84,8 +84,7 @@ test "the report names a dish that has come to the wrong ring" {
 }
 
 test "a pull that's exactly backward is told to turn, even when it sweeps dishes to the floor" {
-  tab = open_game()
-  tab.click("Table 3: The Centerpiece, 0 stars")
+  tab = open_at(3)
   yank(tab, 279, 300)
   expect tab.texts(css(".advice")) == ["Off the line. Try another direction."]
 }
@@ -93,9 +92,9 @@ test "a pull that's exactly backward is told to turn, even when it sweeps dishes
 type Situation = fresh | missed | hinted | won
 
 fn start_over(tab: BrowserTab, situation: Situation) {
-  tab.click(css("nav button:nth-child(2)"))
+  tab.click(table_button(2))
   tab.store(:local, save_key, none)
-  tab.click(css("nav button:nth-child(1)"))
+  tab.click(table_button(1))
   if situation != :fresh {
     yank(tab, 90, if situation == :won { 260 } else { 450 })
   }

@@ -2,7 +2,7 @@ import random
 import test_tabs { BrowserTab, css, wait }
 import ./helpers {
   click_at, cut, on_screen, open_at, open_on_phone, outwait_double_press, point_at, readings, snips,
-  watch_to_the_end, yank,
+  table_button, watch_to_the_end, yank,
 }
 
 with test_tabs
@@ -80,7 +80,7 @@ test "a shaky double tap cuts one snip, but taps that are slow or far apart cut 
     (50.0, 32.0, 120ms, "(50, 0) (50, 32)"),
   )
   tab = open_on_phone(390, 844)
-  tab.tap("Table 14: Stand Easy, 0 stars")
+  tab.tap(table_button(14))
   tab.tap(scissors)
   tap_at(tab, 50.0, 0.0)
   wait(delay)
@@ -109,9 +109,7 @@ test "a click or tap cuts, unless it's within half a second and 10 cm of one tha
   tab = open_on_phone(width, height)
   var dice = random.new(width)
   for _ in 0..12 {
-    for target in [css("nav button:nth-child(17)"), css("nav button:nth-child(18)"), scissors] {
-      tab.click(target)
-    }
+    for target in [table_button(17), table_button(18), scissors] { tab.click(target) }
 
     var cuts = List<TimedCut>(), ms = 0
     while cuts.size < 3 {
@@ -194,7 +192,7 @@ test "a drag lets go of its snip when the keyboard changes things under it" {
     :mend => ("Mend snip 1", "(20, 10)")
     :scissors_off => (scissors, "(−50, 0) (20, 10)")
     :hint => (css(".hints button"), "(50, 0) (50, 32)")
-    :other_table => ("Table 13: First Cut, 0 stars", "")
+    :other_table => (table_button(13), "")
   }
 
   tab.press_in(control, "enter")

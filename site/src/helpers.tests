@@ -27,10 +27,39 @@ pub fn open_on_phone(width: Int, height: Int) -> BrowserTab {
   load_game(tab)
 }
 
-// Tables are numbered from 1 here, as they are on the page.
+// Stars are saved under these names, so they're written out and not taken from the menu.
+const table_names: List<Text> = [
+  "Table for One",
+  "Tea for Two",
+  "The Centerpiece",
+  "The Pennant",
+  "Moths!",
+  "After You",
+  "Grandmother's Doily",
+  "Musical Bowls",
+  "Valentine",
+  "The Cannon",
+  "The Third Star",
+  "The Banquet",
+  "First Cut",
+  "Stand Easy",
+  "Two Birds",
+  "The Fish Course",
+  "A Soft Touch",
+  "The Tailor's Wedding",
+]
+
+// Tables are numbered from 1 here, as they are on the page. The button is only found if it has the
+// right name and says that its table has this many stars.
+pub fn table_button(number: Int, stars: Int = 0) -> Text {
+  name = table_names[number - 1]
+  label = "Table {number}: {name}, {stars.with_noun("star")}"
+  css("nav button:nth-child({number})[aria-label=\"{label}\"][data-tip=\"{name}\"]")
+}
+
 pub fn open_at(number: Int) -> BrowserTab {
   tab = open_game()
-  tab.click(css("nav button:nth-child({number})"))
+  tab.click(table_button(number))
   tab
 }
 

@@ -1,7 +1,7 @@
 import test_tabs { BrowserTab, css }
 import ./helpers {
-  color_on_table, cut, open_at, open_game, outwait_double_press, readings, snips, take_both_hints,
-  watch_to_the_end, yank,
+  color_on_table, cut, open_at, open_game, outwait_double_press, readings, snips, table_button,
+  take_both_hints, watch_to_the_end, yank,
 }
 
 with test_tabs
@@ -36,8 +36,7 @@ test "a double click buys one hint" {
 }
 
 test "the advice agrees with the hinted direction, even when a knock sends dishes astray" {
-  tab = open_game()
-  tab.click("Table 10: The Cannon, 0 stars")
+  tab = open_at(10)
   yank(tab, 45, 300)
   tab.click("Hint: direction")
   tab.click("Yank!")
@@ -83,7 +82,7 @@ test "the second hint puts his snips in place of mine, and a win clears them awa
   watch_to_the_end(tab)
   expect tab.texts(css(".applause p")) == ["Voilà! Set in 2 yanks."] and not is_marked(tab)
   tab.click("Next table")
-  tab.click("Table 13: First Cut, 1 star")
+  tab.click(table_button(13, stars: 1))
   expect snips(tab) == [] and tab.count(css(".whisper, .tally")) == 0 and not is_marked(tab)
 }
 
@@ -96,7 +95,7 @@ test "his snips stay named and marked through a mend, a miss and a reload" {
   yank(tab, 90, 270)
   expect is_marked(tab) and tab.texts(css(".had")) == ["It had no snip."]
   tab.reload()
-  tab.click("Table 13: First Cut, 0 stars")
+  tab.click(table_button(13))
   expect snips(tab) == [] and is_marked(tab) and tab.texts(css(".whisper")) == [first_cut_answer]
 }
 

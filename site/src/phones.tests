@@ -1,6 +1,6 @@
 // How the page fits a phone or a laptop, and how it's scrolled on a phone.
 import test_tabs { BrowserTab, css }
-import ./helpers { cut, open_game, open_on_phone, watch_to_the_end }
+import ./helpers { cut, open_game, open_on_phone, table_button, watch_to_the_end }
 
 with test_tabs
 
@@ -27,7 +27,7 @@ test "the whole table, the scissors and the button are in sight together, uprigh
   tab = open_game()
   tab.resize(width, height)
   for number in 13..=18 {
-    tab.click(css("nav button:nth-child({number})"))
+    tab.click(table_button(number))
     cut(tab, [(-40, 0), (0, 0), (40, 0)])
     expect not tab.overflows_horizontally(css("html"))
     for target in [css("h1"), stage, css("#scissors"), "Yank!", css(".prompt")] {
@@ -40,11 +40,8 @@ test "a small phone on its side shows the whole picture and the button together"
   set_time_limit(2m)
   (width, height) = each((568, 320), (592, 336), (608, 336))
   tab = open_on_phone(width, height)
-  for table_button in [
-    "Table 1: Table for One, 0 stars",
-    "Table 18: The Tailor's Wedding, 0 stars",
-  ] {
-    tab.tap(table_button)
+  for number in [1, 18] {
+    tab.tap(table_button(number))
     expect is_in_sight(tab, stage, width, height) and is_in_sight(tab, "Yank!", width, height)
     expect not tab.overflows_horizontally(css("html"))
   }
@@ -53,12 +50,10 @@ test "a small phone on its side shows the whole picture and the button together"
 // These include each side of every width at which the styles change.
 const widths: List<Int> = [320, 360, 480, 567, 568, 608, 609, 667, 736, 844, 960, 961, 1120, 1121]
 
-fn go_to_table(tab: BrowserTab, number: Int) { tab.tap(css("nav button:nth-child({number})")) }
-
 test "any sideways phone from 568 by 320 up shows the whole picture and the button together" {
   set_time_limit(3m)
   tab = open_on_phone(568, 320)
-  go_to_table(tab, each(1, 18))
+  tab.tap(table_button(each(1, 18)))
   for width in widths.filter(width => width >= 568) {
     for height in [320, 360, 390, 430, 512] {
       tab.resize(width, height)
@@ -73,7 +68,7 @@ test "the smallest of those phones does so at every table, however long its note
   set_time_limit(2m)
   tab = open_on_phone(568, 320)
   for number in 1..=19 {
-    go_to_table(tab, number)
+    tab.tap(if number == 19 { "Chef's Surprise" } else { table_button(number) })
     expect is_in_sight(tab, stage, 568, 320) and is_in_sight(tab, "Yank!", 568, 320)
   }
 }

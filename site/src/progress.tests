@@ -4,8 +4,8 @@ import ./rules/menu { table_at }
 import ./rules/pull { Pull }
 import ./words { bearing_text, pull_text, speed_text }
 import ./helpers {
-  open_game, open_with_save, outwait_double_press, readings, set_pull, take_both_hints,
-  watch_to_the_end, yank,
+  open_game, open_with_save, outwait_double_press, readings, set_pull, table_button,
+  take_both_hints, watch_to_the_end, yank,
 }
 
 with test_tabs
@@ -25,10 +25,10 @@ test "a table keeps its yanks and hints when it's left, and when the page is rel
   tab = open_game()
   miss_and_take_both_hints(tab)
   report = tab.texts(css(".report"))
-  tab.click("Table 2: Tea for Two, 0 stars")
+  tab.click(table_button(2))
   expect_a_fresh_table(tab)
 
-  tab.click("Table 1: Table for One, 0 stars")
+  tab.click(table_button(1))
   for does_reload in [false, true] {
     if does_reload { tab.reload() }
     expect tab.texts(css(".whisper")) == ["The head waiter would pull 90° at 2.60 m/s."]
@@ -69,7 +69,7 @@ test "setting a table ends its count, so a later go can earn three stars" {
   way = each(Return.all)
   if way == :other_table { tab.click("Next table") }
   if way == :reload { tab.reload() }
-  if way == :slider { set_pull(tab, 91, 260) } else { tab.click("Table 1: Table for One, 1 star") }
+  if way == :slider { set_pull(tab, 91, 260) } else { tab.click(table_button(1, stars: 1)) }
   expect_a_fresh_table(tab)
 
   yank(tab, 90, 260)
@@ -148,7 +148,7 @@ fn leave(tab: BrowserTab, number: Int, ledgers: [Ledger], edit dice: Rng) -> Int
   }
 
   next = if number == 0 { 1 } else { 0 }
-  tab.click(css("nav button:nth-child({next + 1})"))
+  tab.click(table_button(next + 1, stars: ledgers[next].stars))
   next
 }
 
@@ -196,8 +196,8 @@ test "yanks and hints are still counted, until a reload, if the browser can't sa
   tab = open_game()
   tab.set_storage_full(true)
   miss_and_take_both_hints(tab)
-  tab.click("Table 2: Tea for Two, 0 stars")
-  tab.click("Table 1: Table for One, 0 stars")
+  tab.click(table_button(2))
+  tab.click(table_button(1))
   yank(tab, 90, 260)
   expect tab.texts(css(".applause p")) == ["Voilà! Set in 2 yanks."]
   expect tab.is_visible("Table 1: Table for One, 1 star")

@@ -1,6 +1,7 @@
 import test_tabs { BrowserTab, css, wait }
 import ./helpers {
-  cut_by_keys, open_at, open_game, readings, save_key, set_pull, snips, watch_to_the_end, yank,
+  cut_by_keys, open_at, open_game, readings, save_key, set_pull, snips, table_button,
+  watch_to_the_end, yank,
 }
 
 with test_tabs
@@ -14,9 +15,9 @@ test "only the tables with snips have scissors, which are off on arrival" {
   expect tab.texts(scissors) == ["Scissors 1 left"] and not is_cutting(tab)
   tab.click(scissors)
   expect is_cutting(tab)
-  tab.click("Table 14: Stand Easy, 0 stars")
+  tab.click(table_button(14))
   expect tab.texts(scissors) == ["Scissors 2 left"] and not is_cutting(tab)
-  for other in ["Table 12: The Banquet, 0 stars", "Chef's Surprise"] {
+  for other in [table_button(12), "Chef's Surprise"] {
     tab.click(other)
     expect tab.count(css("#scissors, .snips")) == 0
   }
@@ -101,11 +102,11 @@ test "a player who leaves comes back to their last yank's snips" {
   cut_by_keys(tab, [(-50, -30)])
   yank(tab, 90, 270)
   tab.click("Mend snip 1")
-  tab.click("Table 14: Stand Easy, 0 stars")
+  tab.click(table_button(14))
   expect snips(tab) == [] and tab.texts(scissors) == ["Scissors 2 left"]
   for does_reload in [false, true] {
     if does_reload { tab.reload() }
-    tab.click("Table 13: First Cut, 0 stars")
+    tab.click(table_button(13))
     expect snips(tab) == ["(−50, −30)"] and not is_cutting(tab)
     expect tab.texts(css(".tally")) == ["Yank 1, 90° at 2.70 m/s: 2 of 4 in place"]
   }
@@ -128,6 +129,6 @@ test "saved snips that a table doesn't allow are never played" {
   tab = open_game()
   tally = `{"yanks":1,"last_pull":{"bearing":90,"speed":270},"last_snips":[{"x":60,"y":30},{"x":-50,"y":30}]}`
   tab.store(:local, save_key, `{"tallies":{"First Cut":` + tally + "}}")
-  tab.click("Table 13: First Cut, 0 stars")
+  tab.click(table_button(13))
   expect snips(tab) == ["(60, 30)"] and tab.has_text(css(".tally"), "3 of 4 in place")
 }

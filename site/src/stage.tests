@@ -1,5 +1,7 @@
 import test_tabs { BrowserTab, TestColor, css }
-import ./helpers { color_on_table, cut_by_keys, is_sky_blue, open_at, open_game, set_pull, yank }
+import ./helpers {
+  color_on_table, cut_by_keys, is_sky_blue, open_at, open_game, set_pull, table_button, yank,
+}
 
 with test_tabs
 
@@ -35,7 +37,7 @@ test "a yank takes the cloth away and moves the plate, and laying it again undoe
   tab = open_game()
   yank(tab, 90, 260)
   expect is_china(color_on_table(tab, 21.0, 26.0)) and is_wood(color_on_table(tab, -6.0, 26.0))
-  tab.click("Table 1: Table for One, 3 stars")
+  tab.click(table_button(1, stars: 3))
   expect is_china(color_on_table(tab, -6.0, 26.0)) and is_cherry(color_on_table(tab, -20.0, 31.0))
 }
 
@@ -61,8 +63,7 @@ test "a cross marks where the latest yank left the plate" {
 fn is_tag(color: TestColor) -> Bool { color.r < 60 and color.g < 60 and color.b < 60 }
 
 test "a place's tag moves off the near edge of its ring when a dish would hide it" {
-  tab = open_game()
-  tab.click("Table 3: The Centerpiece, 0 stars")
+  tab = open_at(3)
 
   // Of the two glasses' rings, the fruit stand hides the near edge of the one at (-23, -27).
   expect is_tag(color_on_table(tab, -23.0, 43.0))
@@ -97,8 +98,7 @@ test "the replay shows any moment of the latest yank, and doesn't count as anoth
 }
 
 test "a hole shows the wood, and breaks the gold strip that crosses it" {
-  tab = open_game()
-  tab.click("Table 5: Moths!, 0 stars")
+  tab = open_at(5)
   set_pull(tab, 74, 300)
 
   // The strip behind the bowl at (17, 0) passes through the hole around (-24, 9).
@@ -130,8 +130,7 @@ test "a ring turns green only when its dish is in it" {
 fn is_silver(color: TestColor) -> Bool { color.b >= color.r and color.r > 90 }
 
 test "a fruit stand that topples as it skids is drawn lying forward" {
-  tab = open_game()
-  tab.click("Table 3: The Centerpiece, 0 stars")
+  tab = open_at(3)
   yank(tab, 90, 255)
   expect tab.texts(css(".remarks li"))[0] == "fruit stand toppled"
 
@@ -192,7 +191,7 @@ test "a ring's edge is cream, a hole's is dark, and a snip's is pink, even under
   expect ring.any(is_china) and not ring.any(is_pink)
   expect hole.any(is_tag) and not hole.any(is_china) and not hole.any(is_pink)
 
-  tab.click("Table 13: First Cut, 0 stars")
+  tab.click(table_button(13))
   cut_by_keys(tab, [(10, 30)])
   expect across_edge(tab, 20.0, 30.0).any(is_pink)
 }

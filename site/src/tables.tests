@@ -1,7 +1,8 @@
 import test_tabs { BrowserTab, css, wait }
 import ./rules/surprise { surprise }
 import ./helpers {
-  cut, cut_by_keys, open_game, open_with_save, set_pull, take_both_hints, watch_to_the_end, yank,
+  cut, cut_by_keys, open_game, open_with_save, set_pull, table_button, take_both_hints,
+  watch_to_the_end, yank,
 }
 
 with test_tabs
@@ -38,7 +39,7 @@ test "a fourth yank earns two stars, and a worse round doesn't replace a better 
 test "choosing the table that's being played doesn't wipe its count of yanks" {
   tab = open_game()
   miss(tab, 1)
-  tab.click("Table 1: Table for One, 0 stars")
+  tab.click(table_button(1))
   expect tab.has_text(css(".tally"), "Yank 1,")
 }
 
@@ -47,7 +48,7 @@ test "leaving in the middle of a winning yank keeps its stars, and doesn't touch
   set_pull(tab, 90, 260)
   tab.click("Yank!")
   wait(500ms)
-  tab.click("Table 5: Moths!, 0 stars")
+  tab.click(table_button(5))
   wait(5s)
   expect table_name(tab) == "Moths!" and tab.is_visible("Yank!") and tab.count(css(".tally")) == 0
   expect tab.is_visible("Table 1: Table for One, 3 stars")
@@ -78,7 +79,7 @@ test "however a player leaves during a yank, it earns what it would if they had 
   wait(delay)
   expect tab.is_visible("Whoosh…")
   match exit {
-    :other_table => tab.click("Table 5: Moths!, 0 stars")
+    :other_table => tab.click(table_button(5))
     :surprise => tab.click("Chef's Surprise")
     :reload => tab.reload()
     :other_address => tab.visit("/?again")
@@ -92,7 +93,7 @@ test "however a player leaves during a yank, it earns what it would if they had 
   expect later.count(css("nav .earned")) == stars
 
   // A miss is counted, and a win has ended the count.
-  later.click("Table 1: Table for One, {stars} stars")
+  later.click(table_button(1, stars: stars))
   expect later.texts(css(".tally")).join("")
     == if stars == 0 { "Yank 1, 90° at 2.76 m/s: 3 of 4 in place" } else { "" }
 }
@@ -122,7 +123,7 @@ test "leaving in the middle of a yank that misses earns nothing, even for the ta
   set_pull(tab, 257, 298)
   tab.click("Yank!")
   wait(500ms)
-  tab.click("Table 2: Tea for Two, 0 stars")
+  tab.click(table_button(2))
   wait(5s)
   expect tab.is_visible("Table 1: Table for One, 0 stars")
     and tab.is_visible("Table 2: Tea for Two, 0 stars")
@@ -131,7 +132,7 @@ test "leaving in the middle of a yank that misses earns nothing, even for the ta
 
 test "two tabs that play at once keep each other's stars" {
   (one, other) = (open_game(), open_game())
-  other.click("Table 2: Tea for Two, 0 stars")
+  other.click(table_button(2))
   set_pull(one, 90, 260)
   one.click("Yank!")
   yank(other, 257, 298)
@@ -209,7 +210,7 @@ test "a save from before the scissors opens at First Cut, and keeps its stars an
   expect table_name(tab) == "Chef's Surprise No. 2" and tab.count(css("#scissors")) == 0
   expect tab.has_text(css(".tally"), "Yank 2, 200° at 4.10 m/s")
 
-  tab.click("Table 13: First Cut, 0 stars")
+  tab.click(table_button(13))
   for level in levels[12..] {
     expect table_name(tab) == level.name
     cut(tab, level.his_snips.map(snip => (snip.x, snip.y)))

@@ -5,13 +5,10 @@ import ./rules/score { Progress }
 import ./rules/snip { Snip }
 import ./helpers {
   color_on_table, cut_by_keys, double_tap, is_sky_blue, open_at, open_game, open_with_save,
-  outwait_double_press, point_at, readings, save_key, snips, watch_to_the_end, yank,
+  outwait_double_press, point_at, readings, save_key, snips, table_button, watch_to_the_end, yank,
 }
 
 with test_tabs
-
-const first_cut = "Table 13: First Cut, 0 stars"
-const stand_easy = "Table 14: Stand Easy, 0 stars"
 
 // Each row's number, pull, snips and dishes in place.
 fn rows(tab: BrowserTab) -> List<Text> {
@@ -117,9 +114,9 @@ test "a player who leaves or reloads comes back to the list, at its newest yank"
   tab = miss_twice_at_first_cut()
   for does_reload in [false, true] {
     press(tab, row(1))
-    if does_reload { tab.reload() } else { tab.click(stand_easy) }
+    if does_reload { tab.reload() } else { tab.click(table_button(14)) }
     expect has_no_list(tab)
-    tab.click(first_cut)
+    tab.click(table_button(13))
     expect rows(tab) == [second_row, first_row] and marked(tab) == ["2"]
     expect snips(tab) == [] and readings(tab) == ["90°", "3.30 m/s"]
   }
@@ -163,15 +160,15 @@ test "the list does nothing during a yank, and a win empties it" {
   watch_to_the_end(tab)
   expect tab.texts(css(".applause p")) == ["Voilà! Set in 2 yanks."] and has_no_list(tab)
   expect tab.texts(css(".tally")) == ["Yank 2, 90° at 2.70 m/s: 4 of 4 in place"]
-  tab.click(stand_easy)
-  tab.click("Table 13: First Cut, 3 stars")
+  tab.click(table_button(14))
+  tab.click(table_button(13, stars: 3))
   expect has_no_list(tab)
 }
 
 test "a save from before the list begins it with the last yank" {
   tally = `{"yanks":2,"hints":0,"last_pull":{"bearing":261,"speed":300},"last_snips":[]}`
   tab = open_with_save(`{"best":{},"tallies":{"The Cannon":` + tally + "}}")
-  tab.click(css("nav [data-tip='The Cannon']"))
+  tab.click(table_button(10))
   expect rows(tab) == ["2 261° at 3.00 m/s 1 of 5"] and marked(tab) == ["2"]
 }
 
@@ -197,7 +194,7 @@ test "a double click on Forget forgets one yank for good, and shows the newest t
   expect is_laid(tab) and snips(tab) == [] and readings(tab) == ["90°", "3.30 m/s"]
 
   tab.reload()
-  tab.click(first_cut)
+  tab.click(table_button(13))
   expect rows(tab) == [first_row]
   expect snips(tab) == ["(−76, 30)"] and readings(tab) == ["90°", "2.70 m/s"]
 }
@@ -205,7 +202,7 @@ test "a double click on Forget forgets one yank for good, and shows the newest t
 test "forgetting a table's only yank leaves no report or cross, and no other table changed" {
   tab = open_game()
   yank(tab, 45, 300)
-  tab.click(stand_easy)
+  tab.click(table_button(14))
   on_arrival = tab.texts(css(".report"))
   cut_by_keys(tab, [(50, 32), (66, 0)])
   tab.click(css("#scissors"))
@@ -218,9 +215,9 @@ test "forgetting a table's only yank leaves no report or cross, and no other tab
   expect not is_sky_blue(color_on_table(tab, -41.3, 32.0))
   expect snips(tab) == ["(50, 32)", "(66, 0)"] and readings(tab) == ["270°", "2.50 m/s"]
 
-  tab.click("Table 1: Table for One, 0 stars")
+  tab.click(table_button(1))
   expect rows(tab) == ["1 45° at 3.00 m/s 0 of 4"]
-  tab.click(stand_easy)
+  tab.click(table_button(14))
   expect has_no_list(tab) and snips(tab) == [] and readings(tab) == ["45°", "3.00 m/s"]
 }
 
@@ -256,7 +253,7 @@ fn open_with_misses(count: Int) -> BrowserTab {
 
   tab = open_game()
   tab.store(:local, save_key, json.encode(progress))
-  tab.click(css("nav button:nth-child(18)"))
+  tab.click(table_button(18))
   outwait_double_press()
   tab
 }
