@@ -1,5 +1,8 @@
-import test_tabs { css }
-import ./helpers { double_tap, open_game, outwait_double_press, watch_to_the_end, yank }
+import test_tabs { css, wait }
+import ./helpers {
+  double_tap, open_game, open_on_phone, outwait_double_press, readings, table_button,
+  watch_to_the_end, yank,
+}
 
 with test_tabs
 
@@ -37,4 +40,23 @@ test "after a double tap, a key yanks at once, and so does a tap that comes late
   }
 
   expect tab.is_visible("Whoosh…")
+}
+
+test "quick taps all count if they're on one button, or on two that are far apart" {
+  tab = open_on_phone(390, 844)
+  for _ in 0..5 {
+    tab.tap("Faster")
+    wait(120ms)
+  }
+
+  expect readings(tab) == ["45°", "3.10 m/s"]
+
+  tab.tap(table_button(13))
+  wait(1s)
+  tab.tap(css("#scissors"))
+  wait(120ms)
+  tab.tap("Yank!")
+  watch_to_the_end(tab)
+  expect tab.attribute(css("#scissors"), "aria-pressed") == "true"
+  expect tab.texts(css(".tally")) == ["Yank 1, 45° at 3.00 m/s: 0 of 4 in place"]
 }

@@ -1,8 +1,8 @@
 import random
 import test_tabs { BrowserTab, css, wait }
 import ./helpers {
-  click_at, cut, on_screen, open_at, open_on_phone, outwait_double_press, point_at, readings, snips,
-  table_button, watch_to_the_end, yank,
+  click_at, cut, expect_no_yank, leave_the_window, on_screen, open_at, open_on_laptop,
+  open_on_phone, outwait_double_press, point_at, snips, table_button, watch_to_the_end, yank,
 }
 
 with test_tabs
@@ -14,10 +14,6 @@ fn start_drag(tab: BrowserTab, from: (F64, F64), to: (F64, F64)) {
   point_at(tab, from.0, from.1)
   tab.pointer_down()
   point_at(tab, to.0, to.1)
-}
-
-fn expect_no_yank(tab: BrowserTab) {
-  expect tab.is_visible("Yank!") and readings(tab) == ["45°", "3.00 m/s"]
 }
 
 test "a snip is cut after a miss, for nothing, and the same pull then sets the table" {
@@ -163,6 +159,18 @@ test "Escape puts a snip back where its drag began" {
   point_at(tab, 0.0, 0.0)
   tab.pointer_up()
   expect snips(tab) == ["(50, 0)"]
+}
+
+test "a snip goes back where its drag began when the window loses the focus" {
+  tab = open_on_laptop()
+  tab.click(table_button(14))
+  cut(tab, [(50, 0)])
+  start_drag(tab, (50.0, 0.0), (20.0, 10.0))
+  expect snips(tab) == ["(20, 10)"]
+  leave_the_window(tab)
+  tab.pointer_up()
+  expect snips(tab) == ["(50, 0)"]
+  expect_no_yank(tab)
 }
 
 test "a second finger cuts and moves nothing, and an interrupted touch puts its snip back" {

@@ -1,5 +1,8 @@
 import test_tabs { BrowserTab, css, role, wait }
-import ./helpers { open_game, point_at, readings, watch_to_the_end }
+import ./helpers {
+  cut_by_keys, expect_no_yank, leave_the_window, open_at, open_game, open_on_laptop, point_at,
+  readings, table_button, watch_to_the_end, yank,
+}
 
 with test_tabs
 
@@ -51,6 +54,36 @@ test "Escape calls a drag off" {
   point_at(tab, 30.0, 10.0)
   tab.pointer_up()
   expect readings(tab) == first_aim and tab.is_visible("Yank!")
+}
+
+test "a drag is called off when the window loses the focus" {
+  tab = open_on_laptop()
+  start_winning_drag(tab)
+  leave_the_window(tab)
+  expect readings(tab) == first_aim
+  tab.pointer_up()
+  expect_no_yank(tab)
+}
+
+test "a drag is dropped when the keyboard lays another table" {
+  tab = open_on_laptop()
+  start_winning_drag(tab)
+  tab.press_in(table_button(2), "enter")
+  point_at(tab, 30.0, 10.0)
+  tab.pointer_up()
+  expect tab.texts(css("h2")) == ["Tea for Two"]
+  expect_no_yank(tab)
+}
+
+test "a drag of the cloth outlasts a mend or a hint from the keyboard" {
+  tab = open_at(13)
+  cut_by_keys(tab, [(0, 0)])
+  tab.click(css("#scissors"))
+  yank(tab, 45, 300)
+  start_winning_drag(tab)
+  tab.press_in(each("Mend snip 1", "Hint: direction"), "enter")
+  tab.pointer_up()
+  expect tab.is_visible("Whoosh…") and readings(tab) == ["90°", "2.60 m/s"]
 }
 
 test "a second finger is ignored, and an interrupted touch doesn't yank" {

@@ -19,6 +19,12 @@ pub fn open_with_save(text: Str) -> BrowserTab {
   load_game(tab)
 }
 
+pub fn open_on_laptop() -> BrowserTab {
+  tab = open_blank_tab()
+  tab.resize(1366, 768)
+  load_game(tab)
+}
+
 // With a touch screen, the buttons are larger.
 pub fn open_on_phone(width: Int, height: Int) -> BrowserTab {
   tab = open_blank_tab()
@@ -110,6 +116,18 @@ pub fn yank(tab: BrowserTab, bearing: Int, speed: Int) {
 }
 
 pub fn readings(tab: BrowserTab) -> List<Text> { tab.texts(css(".reading")) }
+
+// The table is still laid and aimed as it was on arrival, and has no report.
+pub fn expect_no_yank(tab: BrowserTab) {
+  expect tab.is_visible("Yank!") and readings(tab) == ["45°", "3.00 m/s"]
+  expect tab.count(css(".tally")) == 0
+}
+
+// The window loses the focus.
+pub fn leave_the_window(tab: BrowserTab) {
+  tab.hide()
+  tab.show()
+}
 
 // Where a point of the table's top, which is given in centimeters, is in the canvas.
 pub fn on_screen(tab: BrowserTab, x: F64, y: F64) -> (F64, F64) {

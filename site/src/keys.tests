@@ -1,5 +1,5 @@
 import test_tabs { css }
-import ./helpers { open_game, readings, watch_to_the_end }
+import ./helpers { open_game, open_on_laptop, readings, watch_to_the_end, yank }
 
 with test_tabs
 
@@ -23,6 +23,17 @@ test "an arrow key moves just the slider that has the focus" {
   tab = open_game()
   tab.press_in(css("input[aria-label=Speed]"), "right")
   expect readings(tab) == ["45°", "3.01 m/s"]
+}
+
+test "the arrow keys move just the replay while it has the focus" {
+  tab = open_on_laptop()
+  yank(tab, 90, 320)
+  replay = css("input[aria-label=Replay]")
+  tab.type(replay, "100")
+  expect tab.texts(css(".moment")) == ["0.20 s"]
+  for _ in 0..5 { tab.press_in(replay, "right") }
+  expect tab.texts(css(".moment")) == ["0.21 s"] and readings(tab) == ["90°", "3.20 m/s"]
+  expect tab.texts(css("#go")) == ["Lay it again"]
 }
 
 test "holding a key down makes one yank" {

@@ -172,6 +172,24 @@ test "a save from before the list begins it with the last yank" {
   expect rows(tab) == ["2 261° at 3.00 m/s 1 of 5"] and marked(tab) == ["2"]
 }
 
+const save_after_forgetting = `{"best":{},"tallies":{"First Cut":{"yanks":2,"hints":1,"last_pull":{"bearing":90,"speed":330},"last_snips":[],"listed":[{"number":1,"pull":{"bearing":90,"speed":270},"snips":[{"x":-76,"y":30}]}]}}}`
+
+test "the saved text still has the last yank once that's been forgotten" {
+  tab = miss_twice_at_first_cut()
+  press(tab, "Hint: direction")
+  press(tab, "Forget yank 2")
+  expect tab.stored(:local, save_key) == save_after_forgetting
+}
+
+test "a save opens at the newest yank in its list, and not at a last one that was forgotten" {
+  tab = open_with_save(save_after_forgetting)
+  tab.click(table_button(13))
+  expect readings(tab) == ["90°", "2.70 m/s"] and snips(tab) == ["(−76, 30)"]
+  expect rows(tab) == [first_row]
+  expect tab.texts(css(".whisper")) == ["The head waiter would pull 90°."]
+  expect tab.count(css(".stake .earned")) == 2
+}
+
 test "pressing a row calls off a drag of the cloth or a snip" {
   is_cutting = each(false, true)
   tab = miss_twice_at_first_cut()
