@@ -1,4 +1,5 @@
 // The sliders that set the pull, the button that makes it, and any scissors.
+import browser
 import icons { Icon }
 import ./game
 import ./rules/pull { fastest, slowest }
@@ -12,6 +13,9 @@ table go_label(phase: Phase, is_won: Bool) -> Str {
   :judged  | false => "Lay it again"
   :judged  | true  => "Next table"
 }
+
+// Space then goes on from there. Scrolling to the button would take the table out of sight.
+pub fn focus_main_button() { document.element("button#go").focus(prevent_scroll: true) }
 
 pub view Controls() {
   var times_laid = 0

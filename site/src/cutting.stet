@@ -1,20 +1,15 @@
 // Clicking the table to cut a snip, and dragging a snip to move it.
-import browser
-import ./drag { focus_main_button, spot_of }
-import ./draw/camera { Point, in_cm, point }
+import ./draw/camera { Point, in_cm }
 import ./game
 import ./rules/snip { Snip, snip_at, snip_radius }
+import ./spot { gap_to, spot_of }
 import ./taps { double_press_time }
 
 data Held { number: Int, was: Snip }
-data Press { start: PointerEvent, held: Held?, is_drag: Bool = false }
-
-var press: Press? = none
+pub type Cutting { start: PointerEvent, held: Held?, is_drag: Bool = false }
 
 // When a click or tap last cut each snip, by its number.
 var cut_times = Map<Int, F64>()
-
-pub live is_holding = @press is some(press) and press.is_drag and press.held is not none
 
 // No click is perfectly still, and a finger wanders further than a mouse.
 fn has_strayed(event: PointerEvent, start: PointerEvent) -> Bool {
@@ -23,8 +18,6 @@ fn has_strayed(event: PointerEvent, start: PointerEvent) -> Bool {
 
 fn whole(centimeters: F64) -> Int { centimeters.round().to_int_clamped() }
 
-fn gap_to(snip: Snip, spot: Point) -> F64 { (point(snip.middle()) - spot).length() }
-
 // Of the snips that a spot is in, the one whose middle is nearest.
 fn snip_under(spot: Point) -> Held? {
   gaps = game.snips.map(snip => gap_to(snip, spot))
@@ -32,29 +25,29 @@ fn snip_under(spot: Point) -> Held? {
   Held { number, was: game.snips[number] }
 }
 
-pub fn begin(event: PointerEvent) {
-  if event.button != 0 or game.phase == :pulling { return }
-
-  // A second finger doesn't take over from the first.
-  if @press is some(press) and press.start.id != event.id { return }
-  @press = Press { start: event, held: snip_under(spot_of(event)) }
+pub fn Cutting.new(start: PointerEvent) -> Cutting {
+  Cutting { start, held: snip_under(spot_of(start)) }
 }
 
-pub fn move(event: PointerEvent) {
-  Press { start, held, is_drag } = @press else return
-  if start.id != event.id or not (is_drag or has_strayed(event, start)) { return }
-  @press = Press { start, held, is_drag: true }
-  Held { number, was } = held else return
-  way = spot_of(event) - spot_of(start)
-  game.move_snip(number, was.moved(whole(way.x), whole(way.y)))
+pub fn Cutting.is_holding(self) -> Bool { @is_drag and @held is not none }
+
+// Moves any snip that's held, and returns the press as it now is.
+pub fn Cutting.follow(self, event: PointerEvent) -> Cutting {
+  is_drag = @is_drag or has_strayed(event, @start)
+  if is_drag and @held is some(held) {
+    way = spot_of(event) - spot_of(@start)
+    game.move_snip(held.number, held.was.moved(whole(way.x), whole(way.y)))
+  }
+
+  Cutting { ..self, is_drag }
 }
 
-pub fn release(event: PointerEvent) {
-  Press { start, is_drag, .. } = @press else return
-  if start.id != event.id { return }
-  @press = none
-  if not is_drag and not is_second_half(start) { cut_at(start) }
-  focus_main_button()
+pub fn Cutting.release(self) {
+  if not @is_drag and not is_second_half(@start) { cut_at(@start) }
+}
+
+pub fn Cutting.undo(self) {
+  if @is_drag and @held is some(held) { game.move_snip(held.number, held.was) }
 }
 
 // A double click would otherwise hide one snip under another. This is measured on the table, since
@@ -75,28 +68,4 @@ fn cut_at(click: PointerEvent) {
 pub fn cut_by_click(snip: Snip, click: PointerEvent) {
   @cut_times[game.snips.size] = click.time_stamp
   game.cut(snip)
-}
-
-pub fn interrupt(event: PointerEvent) {
-  if @press?.start.id == event.id { cancel() }
-}
-
-pub fn cancel() {
-  if @is_holding and @press?.held is some(held) { game.move_snip(held.number, held.was) }
-  @press = none
-}
-
-// A press is forgotten if the keyboard or another finger changes what it was about.
-task forget {
-  restart on game.is_cutting, game.phase == :pulling, game.snips.size, game.tally.hints
-
-  @press = none
-}
-
-// A button that's let go in another window may never be reported.
-task cancel_on_leaving {
-  loop {
-    await Window.wait_for(["blur"])
-    cancel()
-  }
 }

@@ -1,8 +1,7 @@
 // The keyboard's shortcuts.
 import widgets/shortcuts { Command }
-import ./cutting
-import ./drag
 import ./game
+import ./pointer
 
 pub type Order = go | turn(degrees: Int) | hurry(speed: Int) | call_off
 
@@ -28,6 +27,6 @@ pub fn press(event: KeyEvent) {
     :go => if not event.repeat { game.go_on() }
     :turn(degrees) => game.take_aim(game.aim.adjusted(turn: degrees))
     :hurry(speed) => game.take_aim(game.aim.adjusted(faster: speed))
-    :call_off => if game.is_cutting { cutting.cancel() } else { drag.cancel() }
+    :call_off => pointer.cancel()
   }
 }

@@ -1,12 +1,11 @@
 // The canvas, which is repainted whenever what it shows has changed.
 import browser
-import ./cutting
-import ./drag
 import ./draw/arrow { Arrow }
 import ./draw/camera { pixels_high }
 import ./draw/picture { Layers, Picture, paint }
 import ./game
 import ./gesture { stretch_for }
+import ./pointer
 import ./words { pull_text }
 
 const most_pixels_wide = 2100
@@ -17,7 +16,7 @@ var layers: Layers? = none
 // When a browser's graphics restart, it gives back each canvas that it lost, in any order, blank.
 var times_wiped = 0
 
-live arrow = drag.grip.map(from => Arrow {
+live arrow = pointer.grip.map(from => Arrow {
   from,
   to: from + stretch_for(game.aim),
   words: pull_text(game.aim),
@@ -70,13 +69,11 @@ pub view Stage() {
     role="img"
     aria-label="A table with {game.level.dishes.map(dish => "a {dish.kind.noun}").join(", ")}"
     class.cutting={game.is_cutting}
-    class.held={drag.grip is not none or cutting.is_holding}
-    on.pointerdown={if game.is_cutting { cutting.begin(event) } else { drag.press(event) }}
-    on.pointermove={if game.is_cutting { cutting.move(event) } else { drag.move(event) }}
-    on.pointerup={if game.is_cutting { cutting.release(event) } else { drag.release(event) }}
-    on.pointercancel={
-      if game.is_cutting { cutting.interrupt(event) } else { drag.interrupt(event) }
-    }
+    class.held={pointer.is_holding}
+    on.pointerdown={pointer.begin(event)}
+    on.pointermove={pointer.move(event)}
+    on.pointerup={pointer.release(event)}
+    on.pointercancel={pointer.interrupt(event)}
     on.mount={
       follow_size(element)
       follow_wipes(element)

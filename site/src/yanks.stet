@@ -1,9 +1,9 @@
 // The table's latest yanks, to go back to or forget.
 import fields
 import extra/data_table { column }
-import ./cutting
-import ./drag
+import ./controls { focus_main_button }
 import ./game
+import ./pointer
 import ./rules/attempt { Attempt }
 import ./rules/sitting { count_in_place }
 import ./words { pull_text, snip_text, snips_text }
@@ -13,8 +13,7 @@ Row is fields.Fields
 
 // A drag that's under way would otherwise go on to change the pull or a snip.
 fn go_back_to(yank: Attempt) {
-  drag.cancel()
-  cutting.cancel()
+  pointer.cancel()
   game.recall(yank)
 }
 
@@ -22,7 +21,7 @@ fn forget(dud: Attempt) {
   game.forget(dud)
 
   // Until the list goes, the focus falls back to it.
-  if game.attempts.is_empty() { drag.focus_main_button() }
+  if game.attempts.is_empty() { focus_main_button() }
 }
 
 pub view Yanks() {
