@@ -1,6 +1,7 @@
 import widgets/tooltips
 import ./applause { Applause }
 import ./controls { Controls }
+import ./double_press
 import ./game
 import ./help { Help }
 import ./hints { Hints }
@@ -13,7 +14,6 @@ import ./rules/sitting { Sitting }
 import ./sound { SoundSwitch }
 import ./stage { Stage }
 import ./tables { Tables }
-import ./taps
 import ./yanks { Yanks }
 
 // Sitting.judge records stars, and ends a count, only for a yank that has won. No handler goes
@@ -48,7 +48,10 @@ view Page() {
         </div>
         <Replay/>
       </div>
-      <aside on.pointerdown={taps.note_landing(event)} on.mount={taps.drop_second_halves()}>
+      <aside
+        on.pointerdown={double_press.note_landing(event)}
+        on.mount={double_press.filter_the_panel()}
+      >
         <hgroup>
           <h2>{game.level.name}</h2>
           <p>{game.level.note}</p>

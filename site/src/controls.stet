@@ -1,6 +1,7 @@
 // The sliders that set the pull, the button that makes it, and any scissors.
 import browser
 import icons { Icon }
+import ./double_press
 import ./game
 import ./rules/pull { fastest, slowest }
 import ./rules/sitting { Phase }
@@ -17,20 +18,16 @@ table go_label(phase: Phase, is_won: Bool) -> Str {
 // Space then goes on from there. Scrolling to the button would take the table out of sight.
 pub fn focus_main_button() { document.element("button#go").focus(prevent_scroll: true) }
 
-pub view Controls() {
-  var times_laid = 0
-
-  // A press that lays a table puts a new "Yank!" in the button's place. The page then drops the
-  // rest of a double click or tap, which would otherwise spend a yank.
-  fn go_on() {
-    if game.phase == :judged {
-      @times_laid += 1
-      Window.focus("go")
-    }
-
-    game.go_on()
+fn go_on() {
+  if game.phase == :judged {
+    double_press.renew_main_button()
+    Window.focus("go")
   }
 
+  game.go_on()
+}
+
+pub view Controls() {
   <form
     class="controls"
     on.submit={go_on()}
@@ -75,7 +72,12 @@ pub view Controls() {
     <div class="buttons">
       if game.level.has_scissors() { <Scissors/> }
       // This is never disabled, since it would then lose the focus.
-      <button id="go" key={@times_laid} class="primary" aria-disabled={game.phase == :pulling}>
+      <button
+        id="go"
+        key={double_press.main_button_key}
+        class="primary"
+        aria-disabled={game.phase == :pulling}
+      >
         {go_label(game.phase, game.is_won)}
       </button>
     </div>

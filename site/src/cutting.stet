@@ -1,15 +1,12 @@
 // Clicking the table to cut a snip, and dragging a snip to move it.
+import ./double_press
 import ./draw/camera { Point, in_cm }
 import ./game
 import ./rules/snip { Snip, snip_at, snip_radius }
 import ./spot { gap_to, spot_of }
-import ./taps { double_press_time }
 
 data Held { number: Int, was: Snip }
 pub type Cutting { start: PointerEvent, held: Held?, is_drag: Bool = false }
-
-// When a click or tap last cut each snip, by its number.
-var cut_times = Map<Int, F64>()
 
 // No click is perfectly still, and a finger wanders further than a mouse.
 fn has_strayed(event: PointerEvent, start: PointerEvent) -> Bool {
@@ -43,29 +40,12 @@ pub fn Cutting.follow(self, event: PointerEvent) -> Cutting {
 }
 
 pub fn Cutting.release(self) {
-  if not @is_drag and not is_second_half(@start) { cut_at(@start) }
+  if @is_drag or game.snips_left == 0 or double_press.is_on_a_fresh_snip(@start) { return }
+  spot = spot_of(@start)
+  game.cut(snip_at(whole(spot.x), whole(spot.y)) else return)
+  double_press.note_cut(@start)
 }
 
 pub fn Cutting.undo(self) {
   if @is_drag and @held is some(held) { game.move_snip(held.number, held.was) }
-}
-
-// A double click would otherwise hide one snip under another. This is measured on the table, since
-// a finger shakes, and the first half can bring a scroll bar that moves the picture.
-fn is_second_half(click: PointerEvent) -> Bool {
-  @cut_times.any((number, time) => {
-    snip = game.snips.get(number) else return false
-    click.time_stamp - time <= double_press_time
-      and gap_to(snip, spot_of(click)) <= in_cm(snip_radius)
-  })
-}
-
-fn cut_at(click: PointerEvent) {
-  spot = spot_of(click)
-  cut_by_click(snip_at(whole(spot.x), whole(spot.y)) else return, click)
-}
-
-pub fn cut_by_click(snip: Snip, click: PointerEvent) {
-  @cut_times[game.snips.size] = click.time_stamp
-  game.cut(snip)
 }

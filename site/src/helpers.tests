@@ -70,7 +70,7 @@ pub fn open_at(number: Int) -> BrowserTab {
 }
 
 // A test's steps take no time, so without this the page could take a click or tap for the second
-// half of the one before, and drop it.
+// half of the one before, and drop it (double_press.stet).
 pub fn outwait_double_press() { wait(600ms) }
 
 pub fn take_both_hints(tab: BrowserTab) {

@@ -1,5 +1,6 @@
 // What the next yank is worth, and the head waiter's help, which lowers that.
 import icons { Icon }
+import ./double_press
 import ./game
 import ./rules/score { stars_for }
 import ./tables { StarRow }
@@ -24,10 +25,9 @@ pub view Hints() {
       "Playing for " <StarRow stars={stars_for(game.tally.yanks + 1, game.tally.hints)}/>
     </p>
     if game.tally.yanks > 0 and game.tally.hints < 2 {
-      // Each hint has a button of its own, so the page drops the rest of a double click or tap. The
-      // mouse doesn't give it the focus, or Enter would then buy the next hint.
+      // The mouse doesn't give this the focus, or Enter would then buy the next hint.
       <button
-        key={game.tally.hints}
+        key={double_press.hint_key}
         class="small"
         disabled={game.phase == :pulling}
         data-tip="A hint costs a star"

@@ -1,7 +1,7 @@
 // The button that turns cutting on, and the list of snips.
 import icons { Icon }
 import widgets/shortcuts { Command }
-import ./cutting
+import ./double_press
 import ./game
 import ./rules/snip { Snip }
 import ./words { snip_text }
@@ -27,11 +27,11 @@ fn nudge(number: Int, event: KeyEvent) {
   game.move_snip(number, game.snips[number].moved(right, nearer))
 }
 
-fn cut_in_the_middle(press: PointerEvent) {
-  middle = Snip { x: 0, y: 0 }
+fn cut_in_the_middle(click: PointerEvent) {
+  game.cut(Snip { x: 0, y: 0 })
 
   // A key has a count of 0.
-  if press.click_count == 0 { game.cut(middle) } else { cutting.cut_by_click(middle, press) }
+  if click.click_count > 0 { double_press.note_cut(click) }
   Window.focus("snip-{game.snips.size}")
 }
 
@@ -55,7 +55,6 @@ pub view Scissors() {
 
 pub view Snips() {
   <fieldset class="snips" aria-label="Snips" disabled={game.phase == :pulling}>
-    // Cutting and mending make new buttons, so the page drops the rest of a double click or tap.
     <div class="prompt">
       <p aria-live="polite" class.spent={game.snips_left == 0}>
         if game.is_cutting and game.snips_left == 0 {
@@ -66,7 +65,7 @@ pub view Snips() {
       </p>
       if game.is_cutting and game.snips_left > 0 {
         <button
-          key={game.snips.size}
+          key={double_press.snips_key}
           type="button"
           class="small"
           on.click={cut_in_the_middle(event)}
@@ -75,7 +74,7 @@ pub view Snips() {
         </button>
       }
     </div>
-    <ul key={game.snips.size}>
+    <ul key={double_press.snips_key}>
       for number, snip in game.snips key number {
         <li>
           <button

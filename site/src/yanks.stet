@@ -77,7 +77,6 @@ view InPlace(yank: Attempt) {
   "{@count} of {game.level.places.size}"
 }
 
-// Each row has a button of its own, so the page drops the rest of a double click or tap.
 view Forget(dud: Attempt) {
   <button
     class="small forget"

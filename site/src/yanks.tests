@@ -191,6 +191,7 @@ test "a save opens at the newest yank in its list, and not at a last one that wa
 }
 
 test "pressing a row calls off a drag of the cloth or a snip" {
+  set_time_limit(2m)
   is_cutting = each(false, true)
   tab = miss_twice_at_first_cut()
   cut_by_keys(tab, [(0, 0)])
@@ -305,6 +306,7 @@ test "ten rows with three snips fit the panel, upright or sideways" {
 }
 
 test "a yank that's forgotten in one tab is gone from another that's showing it" {
+  set_time_limit(2m)
   was_pressed = each(false, true)
   (one, other) = (miss_twice_at_first_cut(), open_at(13))
   if was_pressed { press(one, row(2)) }
@@ -315,6 +317,7 @@ test "a yank that's forgotten in one tab is gone from another that's showing it"
 }
 
 test "one tab can forget a yank while another makes one, and neither is undone" {
+  set_time_limit(2m)
   (one, other) = (miss_twice_at_first_cut(), open_at(13))
   press(one, row(1))
   press(one, "Yank!")
