@@ -8,7 +8,8 @@ import ./tables { StarRow }
 const petal_count = 28
 
 pub view Applause() {
-  spent = game.judged_tally else return
+  win = game.judged else return
+  yanks = win.yank.number
 
   <div class="petals" aria-hidden="true">
     for petal in 0..petal_count {
@@ -16,10 +17,10 @@ pub view Applause() {
     }
   </div>
   <div class="applause">
-    <StarRow stars={stars_for(spent.yanks, spent.hints)}/>
+    <StarRow stars={stars_for(yanks, win.hints)}/>
     <p>
       <b>"Voilà!"</b>
-      " Set in {spent.yanks.with_noun("yank")}."
+      " Set in {yanks.with_noun("yank")}."
       if progress.is_menu_done and game.number < levels.size {
         " Every table is set, with {progress.total} of {3 * levels.size} stars."
       }

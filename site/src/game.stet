@@ -37,7 +37,7 @@ pub live attempts = @tally.attempts()
 pub live hinted_snips = if @tally.hints == 2 { @level.his_snips } else { [] }
 
 // What the applause is about.
-pub live judged_tally = @sitting.judged_tally
+pub live judged = @sitting.judged
 
 // What the report and the crosses are about.
 pub live reported = @sitting.reported(progress.current)

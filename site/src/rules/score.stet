@@ -1,17 +1,15 @@
 // Stars, and what a player has earned and spent at each table.
 import json { Json }
-import ./attempt { Attempt, could_be_listed, most_listed }
+import ./attempt { Attempt }
 import ./pull { Pull }
 import ./snip { Snip }
+import ./tally { Hints, Tally }
 
 pub type Stars = Int where 0 <= it <= 3
 
 // The most yanks that earn three stars, and two.
 pub const three_star_yanks = 3
 pub const two_star_yanks = 6
-
-// The first hint gives the direction, and the second the speed and any snips.
-pub type Hints = Int where 0 <= it <= 2
 
 // What setting the table on this yank earns. Each hint costs a star, but never the last one.
 pub fn stars_for(yanks: Int, hints: Hints) -> Stars {
@@ -21,40 +19,6 @@ pub fn stars_for(yanks: Int, hints: Hints) -> Stars {
 
   unaided = if yanks <= three_star_yanks { 3 } else if yanks <= two_star_yanks { 2 } else { 1 }
   max(unaided - hints, 1)
-}
-
-// What's been spent at a table since it was last set.
-pub data Tally {
-  yanks: Size = 0,
-  hints: Hints = 0,
-  // The last yank, whether or not it's listed. A tab that's still running a build from before the
-  // list can't read a save without it, and would save over the stars.
-  last_pull: Pull? = none,
-  last_snips: List<Snip> = [],
-  // A save from before the list has none, so read this through `attempts`.
-  listed: List<Attempt>? = none,
-} where (yanks == 0) == (last_pull is none) and could_be_listed(listed else [], yanks)
-
-Tally is Json
-
-pub fn Tally.last_attempt(self) -> Attempt? {
-  Attempt { number: @yanks, pull: try @last_pull, snips: @last_snips }
-}
-
-// The table's list of yanks, newest first.
-pub fn Tally.attempts(self) -> List<Attempt> {
-  claim result.size <= 10
-  claim every i in 1..result.size { result[i - 1].number > result[i].number }
-
-  // In a save from before the list, it begins with the last yank.
-  claim if @listed is none and @last_pull is some(pull) {
-    result == [Attempt { number: @yanks, pull, snips: @last_snips }]
-  } else {
-    result == (@listed else [])
-  }
-
-  if @listed is some(listed) { return listed }
-  [@last_attempt() else return []]
 }
 
 pub type Progress {
@@ -86,10 +50,10 @@ pub fn Progress.tally_at(self, table_name: Str) -> Tally {
   claim if @tallies.has(table_name) {
     @tallies.get(table_name) == result
   } else {
-    result == Tally {}
+    result == Tally()
   }
 
-  @tallies.get(table_name) else Tally {}
+  @tallies.get(table_name) else Tally()
 }
 
 pub fn Progress.attempts_at(self, table_name: Str) -> List<Attempt> {
@@ -106,16 +70,7 @@ pub spec fn differs_only_at(table_name: Str, now: Progress, was: Progress) -> Bo
 }
 
 pub fn Progress.count_yank(edit self, table_name: Str, pull: Pull, snips: [Snip]) {
-  tally = @tally_at(table_name)
-  attempt = Attempt { number: tally.yanks + 1, pull, snips }
-  earlier = tally.attempts()
-  @tallies[table_name] = Tally {
-    ..tally,
-    yanks: attempt.number,
-    last_pull: pull,
-    last_snips: snips,
-    listed: [attempt] + earlier[..min(earlier.size, most_listed - 1)],
-  }
+  @tallies[table_name] = @tally_at(table_name).with_yank(pull, snips)
 }
 
 // The yank still counts, or forgetting would be a way to win back stars.
@@ -125,15 +80,13 @@ pub fn Progress.forget(edit self, table_name: Str, dud: Attempt) {
     and @tally_at(table_name).hints == (old self).tally_at(table_name).hints
   claim differs_only_at(table_name, self, old self)
 
-  tally = @tally_at(table_name)
-  @tallies[table_name] = Tally { ..tally, listed: tally.attempts().filter(row => row != dud) }
+  @tallies[table_name] = @tally_at(table_name).without_row(dud)
 }
 
 // Returns false if both hints have been taken already.
 pub fn Progress.count_hint(edit self, table_name: Str) -> Bool {
-  tally = @tally_at(table_name)
-  hints = Hints.of(tally.hints + 1) else return false
-  @tallies[table_name] = Tally { ..tally, hints }
+  hinted = @tally_at(table_name).with_hint() else return false
+  @tallies[table_name] = hinted
   true
 }
 
@@ -146,7 +99,7 @@ pub fn Progress.stars_at(self, table_name: Str) -> Stars {
 // A win ends its table's count.
 pub fn Progress.record(edit self, table_name: Str, stars: Stars) {
   claim @stars_at(table_name) == max(stars, old @stars_at(table_name))
-  claim @tally_at(table_name) == Tally {}
+  claim @tally_at(table_name) == Tally()
 
   // Playing again never costs a star, here or at any other table.
   claim every name, earned in old @best { @stars_at(name) >= earned }

@@ -47,17 +47,3 @@ test "an old save's last yank stays forgotten once that's been saved" {
   tally = json.decode_saved<Progress>(json.encode(progress)).tally_at("First Cut")
   expect tally.attempts() == [] and (tally.yanks, tally.hints) == (2, 1)
 }
-
-fn is_readable(numbers: [Int]) -> Bool {
-  pull = `{"bearing":90,"speed":270}`
-  rows = numbers.map(number => `{"pull":` + pull + `,"number":` + "{number}}").join(",")
-  json.try_decode<Tally>(`{"yanks":20,"last_pull":` + pull + `,"listed":[` + rows + "]}")
-    is not none
-}
-
-test "a saved list that no play could have made isn't read" {
-  expect is_readable([]) and is_readable([20, 3, 1])
-  expect not is_readable([3, 3]) and not is_readable([1, 3])
-  expect not is_readable([21]) and not is_readable([0])
-  expect not is_readable([11, 10, 9, 8, 7, 6, 5, 4, 3, 2, 1])
-}

@@ -6,12 +6,16 @@ import ./place { are_all_filled, is_properly_set }
 import ./pull { Pull, Yank }
 import ./review { Review, review_of }
 import ./scene { Scene, film, outcome }
-import ./score { Progress, Tally, differs_only_at, stars_for }
+import ./score { Progress, differs_only_at, stars_for }
 import ./snip { Snip, snipped }
+import ./tally { Hints, Tally }
 
 pub type Phase = aiming | pulling | judged
 
 const first_aim = Pull { bearing: 45, speed: 300 }
+
+// A yank, and the hints that had been taken when it was judged.
+pub data Judged { yank: Attempt, hints: Hints }
 
 pub type Sitting {
   pub readonly level: Level,
@@ -20,8 +24,8 @@ pub type Sitting {
   pub readonly snips: List<Snip>,
   // The latest yank's scenes, until the table is laid again.
   pub readonly scenes: List<Scene> = [],
-  // The table's tally as that yank left it. A win ends the one in Progress, but is still on show.
-  pub readonly judged_tally: Tally? = none,
+  // That yank, once it's been judged. A win empties the table's list, but is still on show.
+  pub readonly judged: Judged? = none,
   // The yank to keep on show for as long as it's listed, until another is judged.
   pub readonly recalled: Attempt? = none,
 }
@@ -32,9 +36,9 @@ pub type Sitting {
   claim @phase == :aiming
     or @scenes == film(@level.dishes, Yank(snipped(@level.cloth, @snips), @aim))
   claim if @phase == :judged {
-    @judged_tally?.last_pull == @aim and @judged_tally?.last_snips == @snips
+    @judged?.yank.pull == @aim and @judged?.yank.snips == @snips
   } else {
-    @judged_tally is none
+    @judged is none
   }
   claim every method { @level == old @level }
   // Aiming, yanking and judging leave the snips alone.
@@ -69,7 +73,7 @@ pub fn Sitting.reported(self, progress: Progress) -> Attempt? {
 
   // Once a yank is judged, the review is of that one, and is perfect just when it has won.
   claim if @phase == :judged {
-    result?.number == @judged_tally?.yanks
+    result?.number == @judged?.yank.number
       and result?.pull == @aim
       and result?.snips == @snips
       and if review_of(@level, @aim, @snips) returns review {
@@ -78,7 +82,7 @@ pub fn Sitting.reported(self, progress: Progress) -> Attempt? {
       }
   }
 
-  if @judged_tally is some(tally) { return tally.last_attempt() }
+  if @judged is some(judged) { return judged.yank }
   attempts = progress.attempts_at(@level.name)
   if @recalled is some(attempt) and attempts.has(attempt) { attempt } else { attempts.first() }
 }
@@ -86,9 +90,9 @@ pub fn Sitting.reported(self, progress: Progress) -> Attempt? {
 // Whether the dishes on show are those of a miss that another tab has since taken off the list.
 // Setting the table there doesn't count: that starts the numbers again.
 pub fn Sitting.shows_a_forgotten_yank(self, progress: Progress) -> Bool {
-  judged = @judged_tally?.last_attempt() else return false
+  shown = @judged?.yank else return false
   tally = progress.tally_at(@level.name)
-  not @is_won() and judged.number <= tally.yanks and not tally.attempts().has(judged)
+  not @is_won() and shown.number <= tally.yanks and not tally.attempts().has(shown)
 }
 
 // The review goes by the pull and the snips that the yank had.
@@ -131,7 +135,7 @@ pub fn Sitting.take_aim(edit self, pull: Pull) {
   if @phase == :pulling { return }
   @phase = :aiming
   @scenes = []
-  @judged_tally = none
+  @judged = none
   @aim = pull
 }
 
@@ -244,7 +248,8 @@ pub fn Sitting.take_hint(edit self, edit progress: Progress) {
   claim if old @phase == :pulling or was.hints == 2 {
     self == old self and progress == old progress
   } else {
-    progress.tally_at(@level.name) == Tally { ..was, hints: was.hints + 1 }
+    progress.tally_at(@level.name) == was.with_hint()
+      and progress.tally_at(@level.name).hints == was.hints + 1
       and @phase == :aiming
       and @aim.bearing == @level.solution.bearing
       and @aim.speed == if was.hints == 0 { old @aim.speed } else { @level.solution.speed }
@@ -276,8 +281,8 @@ pub fn Sitting.judge(edit self, edit progress: Progress) {
   // Each yank is counted once.
   claim if old @phase == :pulling {
     @phase == :judged
-      and @judged_tally?.yanks == was.yanks + 1
-      and @judged_tally?.hints == was.hints
+      and @judged?.yank.number == was.yanks + 1
+      and @judged?.hints == was.hints
       and @recalled is none
   } else {
     self == old self and progress == old progress
@@ -287,11 +292,14 @@ pub fn Sitting.judge(edit self, edit progress: Progress) {
   claim if old @phase == :pulling and has_set_the_table(self) {
     progress.stars_at(name)
         == max(stars_for(was.yanks + 1, was.hints), (old progress).stars_at(name))
-      and progress.tally_at(name) == Tally {}
+      and progress.tally_at(name) == Tally()
   }
 
   claim if old @phase == :pulling and not has_set_the_table(self) {
-    progress.best == old progress.best and progress.tally_at(name) == @judged_tally
+    progress.best == old progress.best
+      and progress.tally_at(name) == was.with_yank(@aim, @snips)
+      and progress.tally_at(name).yanks == was.yanks + 1
+      and progress.tally_at(name).hints == was.hints
   }
 
   // A miss goes to the top of the list, with the pull and snips that it had, above the newest nine.
@@ -304,7 +312,7 @@ pub fn Sitting.judge(edit self, edit progress: Progress) {
   if @phase != :pulling { return }
   progress.count_yank(@level.name, @aim, @snips)
   tally = progress.tally_at(@level.name)
-  @judged_tally = tally
+  @judged = Judged { yank: tally.attempts()[0], hints: tally.hints }
   @recalled = none
   @phase = :judged
   if @is_won() {

@@ -1,6 +1,6 @@
 import ./menu { levels }
 import ./pull { Bearing }
-import ./score { Hints }
+import ./tally { last_snips_of, tally_of }
 
 // Table for One is set by 90° at 2.60 m/s.
 const winning = Pull { bearing: 90, speed: 260 }
@@ -8,13 +8,6 @@ const too_fast = Pull { bearing: 90, speed: 400 }
 
 type Step = aim_well | aim_badly | hint | yank | judge | sit_again
 type Steps = List<Step> where it.size <= 24
-
-fn tally_of(pulls: [Pull], hints: Hints) -> Tally {
-  if pulls.is_empty() { return Tally { hints } }
-  var listed = List.filled_by(pulls.size, i => Attempt { number: i + 1, pull: pulls[i] }).reversed()
-  listed.truncate(10)
-  Tally { yanks: pulls.size, hints, last_pull: pulls.last(), listed }
-}
 
 test "a sitting agrees with a plain tally, whatever order things are done in" (steps: Steps) {
   var progress = Progress()
@@ -43,8 +36,9 @@ test "a sitting agrees with a plain tally, whatever order things are done in" (s
         sitting.judge(edit progress)
         if phase == :pulling {
           phase = :judged
-          expect sitting.judged_tally == tally_of(misses + [aim], hints)
-          expect sitting.reported(progress) == Attempt { number: misses.size + 1, pull: aim }
+          latest = Attempt { number: misses.size + 1, pull: aim }
+          expect sitting.judged == Judged { yank: latest, hints }
+          expect sitting.reported(progress) == latest
           if aim == winning {
             stars = max(stars, max(3 - misses.size / 3 - hints, 1))
             (misses, hints) = ([], 0)
@@ -63,7 +57,9 @@ test "a sitting agrees with a plain tally, whatever order things are done in" (s
     expect (sitting.phase, sitting.aim) == (phase, aim)
     expect progress.tally_at("Table for One") == tally
       and progress.stars_at("Table for One") == stars
-    expect phase == :judged or sitting.reported(progress) == tally.listed?.first()
+    expect phase == :judged
+      or sitting.reported(progress)
+        == misses.last().map(pull => Attempt { number: misses.size, pull })
     expect sitting.is_won() == (phase == :judged and aim == winning)
   }
 }
@@ -144,7 +140,7 @@ test "snips agree with a plain list, whatever order things are done in" (moves: 
 
     tally = progress.tally_at("Stand Easy")
     expect (sitting.phase, sitting.snips) == (phase, snips)
-    expect (tally.yanks, tally.hints, tally.last_snips) == (yanks, hints, yanked)
+    expect (tally.yanks, tally.hints, last_snips_of(tally)) == (yanks, hints, yanked)
   }
 }
 
