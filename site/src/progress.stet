@@ -13,29 +13,25 @@ pub live is_menu_done = levels.all(level => stars_at(level.name) > 0)
 
 pub fn stars_at(table_name: Str) -> Stars { @saved.value.stars_at(table_name) }
 
-// These three go on from the newest that any tab has saved, and return the sitting afterward.
-pub fn take_hint(sitting: Sitting) -> Sitting {
-  @saved.change(it => {
-    var hinted = sitting
-    hinted.take_hint(edit it)
-    hinted
+// Makes a move on the newest that any tab has saved, saves that, and returns the sitting afterward.
+fn save_move(sitting: Sitting, move: pure fn(edit Sitting, edit Progress)) -> Sitting {
+  @saved.change(newest => {
+    var after = sitting
+    move(edit after, edit newest)
+    after
   })
+}
+
+pub fn take_hint(sitting: Sitting) -> Sitting {
+  save_move(sitting, (it, progress) => it.take_hint(edit progress))
 }
 
 pub fn judge(sitting: Sitting) -> Sitting {
-  @saved.change(it => {
-    var judged = sitting
-    judged.judge(edit it)
-    judged
-  })
+  save_move(sitting, (it, progress) => it.judge(edit progress))
 }
 
 pub fn forget(sitting: Sitting, dud: Attempt) -> Sitting {
-  @saved.change(it => {
-    var laid = sitting
-    laid.forget(dud, edit it)
-    laid
-  })
+  save_move(sitting, (it, progress) => it.forget(dud, edit progress))
 }
 
 // The first table from `start` on that has never been set.
