@@ -94,6 +94,45 @@ test "an upright phone has the panel below the picture, and a wider screen has i
   expect if width < height { panel.x == picture.x } else { panel.y == picture.y }
 }
 
+// Tells style.css's five layouts apart by what's on the screen.
+fn layout_of(tab: BrowserTab) -> Str {
+  (picture, panel) = (tab.bounding_box(stage), tab.bounding_box(css("aside")))
+  is_stacked = panel.y > picture.y
+  has_two_rows = tab.bounding_box("Chef's Surprise").y > tab.bounding_box(table_button(1)).y
+  are_sliders_last = tab.bounding_box("Faster").y > tab.bounding_box("Yank!").y
+  match (is_stacked, has_two_rows, are_sliders_last) {
+    (true, true, true) => if picture.width == panel.width { "phone" } else { "small sideways" }
+    (true, false, false) => "tablet"
+    (false, false, true) => "sideways"
+    (false, false, false) => "wide"
+    else => "a mixture"
+  }
+}
+
+test "screens on each side of every boundary get the layout that's meant for them" {
+  set_time_limit(2m)
+  tab = open_on_phone(360, 640)
+  for (width, height, layout) in [
+    (320, 320, "phone"),
+    (608, 513, "phone"),
+    (608, 900, "phone"),
+    (609, 609, "tablet"),
+    (960, 960, "tablet"),
+    (321, 260, "small sideways"),
+    (567, 320, "small sideways"),
+    (568, 320, "sideways"),
+    (608, 512, "sideways"),
+    (1366, 512, "sideways"),
+    (609, 513, "wide"),
+    (960, 959, "wide"),
+    (961, 1200, "wide"),
+    (1366, 513, "wide"),
+  ] {
+    tab.resize(width, height)
+    expect (width, height, layout_of(tab)) == (width, height, layout)
+  }
+}
+
 // The two heights are on the screen, wherever the page has been scrolled to.
 fn swipe(tab: BrowserTab, x: F64, from: F64, to: F64) {
   body = css("body")
