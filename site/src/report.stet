@@ -1,4 +1,4 @@
-// The head waiter's word on the latest yank.
+// The head waiter's word on the yank that's on show: the one just judged, or any that's listed.
 import icons { Icon }
 import ./game
 import ./words { advice_text, pull_text, remark_text, snips_text }

@@ -55,7 +55,7 @@ fn is_in_the_way(dish: Dish, spot: Point, half_width: F64) -> Bool {
     and top.y - radius * depth < spot.y < foot.y + radius * depth
 }
 
-// Marks where the latest yank left each dish.
+// Marks where the yank in the report left each dish.
 pub fn paint_crosses(pen: Pen, dishes: [Dish]) {
   lying_flat(pen, () => {
     for (ink, width) in [("rgb(28 14 10 / 0.7)", 1.3), ("#9fe3ff", 0.6)] {

@@ -50,13 +50,13 @@ pub fn paint(pen: Pen, layers: Layers, picture: Picture) {
   if picture.phase == :judged and picture.review is some(review) {
     paint_aftermath(pen, picture, review)
   } else {
-    paint_attempt(pen, layers, picture)
+    paint_with_cloth(pen, layers, picture)
   }
 
   paint_hinted(pen, picture.hinted_snips)
 }
 
-fn paint_attempt(pen: Pen, layers: Layers, picture: Picture) {
+fn paint_with_cloth(pen: Pen, layers: Layers, picture: Picture) {
   Picture { level, scene, pull, snips, phase, arrow, review, .. } = picture
   offset = point(Yank(level.cloth, pull).offset(scene.tick))
   paint_sliding_cloth(pen, layers.cloth, snips, offset)
@@ -69,7 +69,7 @@ fn paint_attempt(pen: Pen, layers: Layers, picture: Picture) {
   for place in level.places { paint_tag(pen, place, place.kind.noun, level.dishes) }
   paint_dishes(pen, scene.dishes, scene.tick)
   if phase == :aiming { paint_snips(pen, snips) }
-  if phase == :aiming and review is some(latest) { paint_crosses(pen, latest.dishes) }
+  if phase == :aiming and review is some(reported) { paint_crosses(pen, reported.dishes) }
   if arrow is some(dragged) { paint_arrow(pen, dragged) }
 }
 

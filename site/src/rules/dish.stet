@@ -2,7 +2,7 @@
 import ./crockery { Build, Kind }
 import ./physics { is_between, is_on_table, is_over_table, rubbed, ticks_per_second }
 import ./pull { Yank }
-import ./tilt { Tilt, after_drag, level }
+import ./tilt { Tilt, after_drag, untilted }
 import ./vector { Vector, zero }
 
 part proofs/dish
@@ -13,7 +13,7 @@ pub type Dish {
   pub readonly velocity: Vector = zero,
   // The way that it last moved while upright, which is the line that it leans along.
   pub readonly heading: Vector = zero,
-  pub readonly tilt: Tilt = level,
+  pub readonly tilt: Tilt = untilted,
   // The ticks at which it came to grief, if it has.
   pub readonly toppled_at: Int? = none,
   pub readonly fell_at: Int? = none,
@@ -21,14 +21,16 @@ pub type Dish {
   // A dish has toppled exactly when it has leaned too far for its height and base.
   claim (@toppled_at is not none) == (@tilt.angle.abs() * @kind.height >= @kind.base * 1_000_000)
   // Nothing can so much as rock a dish whose base is wide enough for its height and grip.
-  claim if @kind.grip * @kind.height <= 100 * @kind.base { @tilt == level and @toppled_at is none }
+  claim if @kind.grip * @kind.height <= 100 * @kind.base {
+    @tilt == untilted and @toppled_at is none
+  }
 
 pub fn Dish.new(kind: Kind, position: Vector) -> Dish { Dish { kind, position } }
 
 pub fn Dish.is_upright(self) -> Bool { @toppled_at is none and @fell_at is none }
 
 pub fn Dish.is_still(self) -> Bool {
-  @fell_at is not none or (@velocity == zero and (@tilt == level or @toppled_at is not none))
+  @fell_at is not none or (@velocity == zero and (@tilt == untilted or @toppled_at is not none))
 }
 
 pub fn Dish.stands_on(self, yank: Yank, tick: Int) -> Bool {
@@ -85,7 +87,7 @@ pub fn Dish.advanced(self, yank: Yank, tick: Int) -> Dish {
   }
 
   // Only the cloth can start it rocking, however fast it skids on the wood.
-  claim if not @stands_on(yank, tick) and @tilt == level { result.tilt == level }
+  claim if not @stands_on(yank, tick) and @tilt == untilted { result.tilt == untilted }
 
   // It stays the same kind of dish, and never gets back up.
   claim result.kind == @kind and (@is_upright() or not result.is_upright())

@@ -108,7 +108,7 @@ fn extremes(shape: Shape) -> List<Vector> {
   }
 }
 
-// A pull ends when the cloth has gone the table's diagonal, which takes this for granted.
+// Level demands this too, but by `fits_the_table`, so this works it out another way.
 test "every cloth lies within the table" {
   for number in 0..levels.size + 20 {
     expect extremes(table_at(number).cloth.outline).all(is_on_table)

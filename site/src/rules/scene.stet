@@ -11,7 +11,7 @@ part proofs/scene
 pub const cloth_travel = 200 * centimeter
 
 // Nothing is expected to move for this long. The limit is there so that a pull always ends.
-const last_tick = 6 * ticks_per_second
+const tick_limit = 6 * ticks_per_second
 
 // Two dishes that collide each change speed by this percentage of the speed at which they closed.
 const knock_percent = 85
@@ -146,7 +146,7 @@ fn Scene.is_over(self, yank: Yank) -> Bool {
   claim result == (@tick >= 3000 or has_settled(self, yank))
 
   is_cloth_gone = not yank.offset(@tick).is_within(cloth_travel, zero)
-  @tick >= last_tick or (is_cloth_gone and @is_calm())
+  @tick >= tick_limit or (is_cloth_gone and @is_calm())
 }
 
 // The end of a pull is spelled out again too: the cloth has gone, and every dish is at rest.
@@ -161,10 +161,11 @@ spec fn has_gone(yank: Yank, tick: Int) -> Bool {
   across * across + down * down > 2_000_000 * 2_000_000
 }
 
-// A dish that's on the floor is at rest, and one that has toppled needn't be level.
+// A dish that's on the floor is at rest, and one that has toppled may still be tilted.
 spec fn is_at_rest(dish: Dish) -> Bool {
-  is_level = dish.tilt.angle == 0 and dish.tilt.spin == 0
-  dish.fell_at is not none or (dish.velocity == zero and (is_level or dish.toppled_at is not none))
+  is_untilted = dish.tilt.angle == 0 and dish.tilt.spin == 0
+  dish.fell_at is not none
+    or (dish.velocity == zero and (is_untilted or dish.toppled_at is not none))
 }
 
 // Landing takes half a second.
@@ -192,7 +193,7 @@ pub fn film(dishes: [Dish], yank: Yank) -> List<Scene> {
 
   var scenes: List<Scene> = [Scene { dishes }]
   loop {
-    decreases last_tick + 1 - scenes.size
+    decreases tick_limit + 1 - scenes.size
 
     latest = scenes[scenes.size - 1]
     if latest.is_over(yank) { return scenes }

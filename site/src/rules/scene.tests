@@ -54,7 +54,7 @@ fn overlap(dish: Dish, other: Dish) -> Int {
 
 test "dishes never sink into each other, and come to rest in time" (kinds: [Kind; 6], pull: Pull) {
   scenes = film(crowd(kinds), Yank(full_cloth, pull))
-  expect scenes.size < last_tick and scenes[scenes.size - 1].dishes.all(dish => dish.is_still())
+  expect scenes.size < tick_limit and scenes[scenes.size - 1].dishes.all(dish => dish.is_still())
   for scene in scenes {
     expect scene.dishes.all(dish => scene.dishes.all(other => overlap(dish, other) < centimeter))
   }

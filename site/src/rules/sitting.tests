@@ -162,7 +162,7 @@ test "going back to a yank with too many saved snips gives just as many as the t
   expect sitting.snips == [spots[0]]
 }
 
-// A list as the ticket has it, with the table that it's at. No pull here is slow enough to win.
+// A list as README.md has it, with the table that it's at. No pull here is slow enough to win.
 data Model {
   phase: Phase = :aiming,
   aim: Pull = Pull { bearing: 45, speed: 300 },

@@ -15,7 +15,7 @@ const least_spin = radian / 20
 // A positive angle leans the way that the dish is moving. `spin` is the angle's change in a second.
 pub data Tilt { angle: Int = 0, spin: Int = 0 }
 
-pub const level = Tilt {}
+pub const untilted = Tilt {}
 
 // A dish is lost once the middle of its height has passed over the edge of its base.
 pub fn Tilt.is_past_saving(self, build: Build) -> Bool {
@@ -25,11 +25,11 @@ pub fn Tilt.is_past_saving(self, build: Build) -> Bool {
 // The tilt one tick later. `braking` is the friction on the dish, as a percentage of its weight.
 // It's positive when it slows the foot, which throws the top forward.
 pub fn Tilt.rocked(self, build: Build, braking: Int) -> Tilt {
-  claim if self == level and braking.abs() <= build.grip and not build.can_rock() {
-    result == level
+  claim if self == untilted and braking.abs() <= build.grip and not build.can_rock() {
+    result == untilted
   }
 
-  claim if self == level and braking == 0 { result == level }
+  claim if self == untilted and braking == 0 { result == untilted }
 
   // Any other dish that's thrown backward by all of its grip goes over faster and faster.
   spec is_top_heavy = build.grip * build.height > 100 * build.base
@@ -37,7 +37,7 @@ pub fn Tilt.rocked(self, build: Build, braking: Int) -> Tilt {
     result.spin < @spin and result.angle <= @angle
   }
 
-  if self == level and braking.abs() * build.height <= 100 * build.base { return level }
+  if self == untilted and braking.abs() * build.height <= 100 * build.base { return untilted }
 
   // The dish pivots on one edge of its base, and its weight pulls it back from that side.
   side = if @angle != 0 {
@@ -55,10 +55,11 @@ pub fn Tilt.rocked(self, build: Build, braking: Int) -> Tilt {
 }
 
 fn landed(spin: Int) -> Tilt {
-  if spin.abs() < least_spin { level } else { Tilt { spin: spin * bounce / 100 } }
+  if spin.abs() < least_spin { untilted } else { Tilt { spin: spin * bounce / 100 } }
 }
 
-// The tilt of a dish that starts out level, and is thrown backward by all of its grip at each tick.
+// The tilt of a dish that starts out untilted, and is thrown backward by all of its grip at each
+// tick.
 pub spec fn after_drag(build: Build, ticks: Int) -> Tilt {
-  if ticks <= 0 { level } else { after_drag(build, ticks - 1).rocked(build, -build.grip) }
+  if ticks <= 0 { untilted } else { after_drag(build, ticks - 1).rocked(build, -build.grip) }
 }

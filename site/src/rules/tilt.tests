@@ -2,7 +2,7 @@ const stand = Build { height: 300, base: 90, grip: 34 }
 
 // How many ticks of dragging it takes to topple a dish, or none if five seconds won't.
 fn ticks_to_topple(build: Build) -> Int? {
-  var tilt = level
+  var tilt = untilted
   for tick in 1..=5 * ticks_per_second {
     tilt = tilt.rocked(build, -build.grip)
     if tilt.is_past_saving(build) { return tick }
@@ -32,7 +32,7 @@ test "a narrower base, or more grip, topples it sooner, and a lower one doesn't 
 }
 
 test "after a short drag it leans back, rocks both ways and settles" {
-  var tilt = level
+  var tilt = untilted
   for _ in 0..100 { tilt = tilt.rocked(stand, -stand.grip) }
   expect tilt.angle < 0
 
@@ -43,11 +43,11 @@ test "after a short drag it leans back, rocks both ways and settles" {
     if tilt.angle > 0 { has_leaned_forward = true }
   }
 
-  expect has_leaned_forward and tilt == level
+  expect has_leaned_forward and tilt == untilted
 }
 
 test "a dish goes over forward just as it does backward" (build: Build, shoves: List<(i8, u8)>) {
-  var tilt = level, mirrored = level
+  var tilt = untilted, mirrored = untilted
   for (braking, ticks) in shoves {
     for _ in 0..ticks {
       if tilt.is_past_saving(build) { return }

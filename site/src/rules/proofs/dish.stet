@@ -3,7 +3,7 @@ part of dish
 
 // While it's upright it's still catching up, so every tick throws it back with its whole grip.
 proof fn leans_back(path: [Dish], yank: Yank, start: Size, ticks: Size) {
-  require ticks < path.size and path[0].velocity == zero and path[0].tilt == level
+  require ticks < path.size and path[0].velocity == zero and path[0].tilt == untilted
   require is_dragged(path, yank, start, ticks)
   claim if path[ticks].is_upright() {
     path[ticks].kind == path[0].kind
