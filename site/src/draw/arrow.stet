@@ -1,7 +1,7 @@
 // The arrow that follows a drag.
 import browser
 import ./camera { Pen, Point, lying_flat }
-import ./marks { paint_label }
+import ./labels { paint_label }
 
 const gold = "#ffd257"
 

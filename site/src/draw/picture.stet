@@ -9,11 +9,12 @@ import ../rules/snip { Snip, snipped }
 import ../words { remark_text }
 import ./arrow { Arrow, paint_arrow }
 import ./camera { Pen, Point, copy_layer, in_cm, make_layer, point, project, start_picture }
+import ./crosses { paint_crosses }
 import ./cutlery { paint_cover }
 import ./dishes { paint_dishes }
 import ./guides { paint_guides }
 import ./linen { paint_cloth }
-import ./marks { missed_color, paint_crosses, paint_place, paint_tag }
+import ./places { missed_color, paint_place, paint_tag }
 import ./room { paint_room }
 import ./snips { clip_snips, paint_hinted, paint_snips }
 import ./waiter { paint_hand }

@@ -3,7 +3,7 @@ import browser
 import math { tau }
 import ../rules/snip { Snip, snip_radius }
 import ./camera { Pen, Point, in_cm, lying_flat, point, project, trace_circle }
-import ./marks { paint_label, stroke_outlined, tag_size }
+import ./labels { paint_label, stroke_outlined, tag_size }
 
 const pink = "#ff8fe0"
 const gold = "#ffd257"

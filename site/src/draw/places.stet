@@ -4,11 +4,11 @@ import browser
 import ../rules/dish { Dish }
 import ../rules/place { Place, leeway }
 import ../rules/review { Remark }
-import ./camera { Pen, Point, depth, in_cm, lying_flat, point, project, stroke_line, trace_circle }
+import ./camera { Pen, Point, depth, in_cm, lying_flat, point, project, trace_circle }
 import ./china { pieces }
+import ./labels { cream, paint_label, stroke_outlined, tag_size }
 import ./lathe { Pose, paint_silhouette }
 
-const cream = "#fff3d6"
 const served_color = "#8df0a6"
 pub const missed_color = "#ff8d7a"
 
@@ -24,10 +24,6 @@ pub fn paint_place(pen: Pen, place: Place, remark: Remark?) {
 
   pose = Pose(project(point(place.position)))
   paint_silhouette(pen, pieces(place.kind), pose, "rgb(255 243 214 / 0.27)")
-}
-
-pub fn tag_size(pen: Pen) -> F64 {
-  if pen.canvas.client_width < 600 { 3.6 } else { 2.4 }
 }
 
 // Some words on a place's ring: at its near edge, unless one of the dishes is in the way there.
@@ -55,21 +51,6 @@ fn is_in_the_way(dish: Dish, spot: Point, half_width: F64) -> Bool {
     and top.y - radius * depth < spot.y < foot.y + radius * depth
 }
 
-// Marks where the yank in the report left each dish.
-pub fn paint_crosses(pen: Pen, dishes: [Dish]) {
-  lying_flat(pen, () => {
-    for (ink, width) in [("rgb(28 14 10 / 0.7)", 1.3), ("#9fe3ff", 0.6)] {
-      pen.stroke_style = ink
-      pen.line_width = width
-      for dish in dishes.filter(dish => dish.fell_at is none) {
-        for arm in [Point { x: 1.3, y: 1.3 }, Point { x: 1.3, y: -1.3 }] {
-          stroke_line(pen, point(dish.position) - arm, point(dish.position) + arm)
-        }
-      }
-    }
-  })
-}
-
 fn paint_ring(pen: Pen, place: Place, remark: Remark?) {
   trace_circle(pen, point(place.position), ring_radius(place))
   pen.fill_style = if remark == :served { "rgb(141 240 166 / 0.16)" } else { "rgb(20 8 4 / 0.24)" }
@@ -82,33 +63,4 @@ fn paint_ring(pen: Pen, place: Place, remark: Remark?) {
 
   if remark is not none and remark != :served { pen.set_line_dash([2.2, 2.4]) }
   stroke_outlined(pen, color, 0.9)
-}
-
-// Strokes the pen's path with a dark edge, so that it shows on cloth, wood and china alike.
-pub fn stroke_outlined(pen: Pen, color: Str, width: F64) {
-  for (ink, wider) in [("rgb(28 14 10 / 0.7)", 0.7), (color, 0.0)] {
-    pen.stroke_style = ink
-    pen.line_width = width + wider
-    pen.stroke()
-  }
-}
-
-// Some words on a dark tag, centered on a point of the picture.
-pub fn paint_label(pen: Pen, words: Str, center: Point, size: F64, color: Str = cream) {
-  pen.save()
-  pen.translate(center.x, center.y)
-
-  // Browsers lay out very small type badly, so it's set large and scaled down.
-  pen.scale(size / 20.0, size / 20.0)
-  pen.font = "600 20px system-ui, sans-serif"
-  pen.text_align = :center
-  pen.text_baseline = :middle
-  width = pen.measure_text(words).width + 20.0
-  pen.begin_path()
-  pen.round_rect(-width / 2.0, -15, width, 30, 15)
-  pen.fill_style = "rgb(28 14 10 / 0.8)"
-  pen.fill()
-  pen.fill_style = color
-  pen.fill_text(words, 0, 1)
-  pen.restore()
 }
