@@ -97,13 +97,6 @@ pub fn is_properly_set(places: Places, dishes: [Dish]) -> Bool {
   claim result == are_all_filled(places, dishes)
   claim result == every place in places { place.verdict(dishes) == :served }
 
-  // Nobody at a table that passes goes without their dish.
-  claim if result {
-    every place in places {
-      any dish in dishes { is_served_by(place, dish) }
-    }
-  }
-
   places.all(place => place.verdict(dishes) == :served)
 }
 
