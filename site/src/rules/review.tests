@@ -251,7 +251,7 @@ test "Stand Easy needs both of its snips, in either order" {
   expect remarks_at(stand_easy, 270, 250, snips: snips) == [stand, :served, cup, :served]
 }
 
-// The four rules for advice in README.md, read in order with no short cuts.
+// The rules for advice in README.md, read in order with no short cuts.
 fn model_advice(level: Level, pull: Pull, snips: [Snip]) -> Advice {
   (his, his_snips) = (level.solution, level.his_snips)
   by_speed = if pull.speed > his.speed { Advice.slower } else { :faster }
